@@ -1,0 +1,30 @@
+// The routes for the network's sections. Trains and closures can only name these, so a misspelled
+// place, or a journey that skips one, can't slip past a closure.
+import error
+import server/http { Request, Response, SignedIn }
+import server/verbs { Verbs }
+import ./paging { Listing, Paging }
+import ./state { database }
+import ./track { Ends, Section }
+
+pub fn add_routes(edit router: http.Router<Text>) {
+  router.read("GET /sections", list)
+  router.write("POST /sections", add)
+}
+
+fn list(_: SignedIn<Text>, request: Request, wanted: Paging) -> Listing<Ends> {
+  database.read(request, state => {
+    paging.listing(
+      state.sections.all().page(wanted.cursor, wanted.limit, (section, _) => section.ends())
+    )
+  })
+}
+
+fn add(caller: SignedIn<Text>, request: Request, ends: Ends) -> Response {
+  section = error.check_field("to", Section.between(ends.from, ends.to), "must differ from `from`")
+  database.write(request, caller, (state, tx) => {
+    if state.sections.has(section) { return http.json_of(200, section.ends()) }
+    state.sections.insert(section, tx.now)
+    http.json_of(201, section.ends())
+  })
+}

@@ -1,0 +1,26 @@
+// The stored data, and the rules that every change to it has to follow.
+import server/saved_state { Tx }
+import server/store
+import ./track { Section }
+
+pub type State {
+  // Each section of the network, with the time when it was added.
+  pub sections: store.Table<Section, Moment> = store.Table(),
+}
+
+pub State is store.Tables
+
+pub const database = saved_state.Database<State>.new()
+
+pub State is saved_state.Stored {
+  keeps_members = true
+
+  fn rules(before: State, after: State, edit tx: Tx) {
+    State { sections } = after  // A new table won't compile until it's listed here.
+
+    tx.guard_rule(
+      "a section stays in the network",
+      sections.all_old_rows(before.sections, _ => false),
+    )
+  }
+}
