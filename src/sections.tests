@@ -1,9 +1,9 @@
 import server/scenarios { anonymous, power_loss, start }
-import ./scene { log_in, with_server }
+import ./scene { logged_in, with_server }
 
 test "a section is kept once, whichever end is named first" with scenarios {
   with_server(() => {
-    admin = log_in("admin")
+    admin = logged_in("admin")
     expect admin.post("/sections", `{"from":"York","to":"Selby"}`).status() == 201
     expect admin.post("/sections", `{"from":"Selby","to":"York"}`).status() == 200
     expect admin.post("/sections", `{"from":"York","to":"York"}`).status() == 400
