@@ -1,0 +1,109 @@
+// Days of travel, and the date ranges that stand for sets of them.
+import json { Json }
+import time { Date }
+import zone
+
+// A date as a count of days from 1970-01-01.
+pub type Day = time.DayNumber
+
+pub table Weekday | title: Str {
+  mon             | "Mon"
+  tue             | "Tue"
+  wed             | "Wed"
+  thu             | "Thu"
+  fri             | "Fri"
+  sat             | "Sat"
+  sun             | "Sun"
+}
+
+pub fn weekday_of(day: Day) -> Weekday { Weekday.all[(day + 3).floor_mod(7)] }
+
+// The days from `first` to `last`, including both, that fall on one of `weekdays`.
+pub data DateRange { first: Date, last: Date, weekdays: List<Weekday> = Weekday.all }
+pub DateRange is Json
+
+pub fn DateRange.covers(self, day: Day) -> Bool {
+  @first.day_number() <= day <= @last.day_number() and @weekdays.has(weekday_of(day))
+}
+
+pub spec fn is_ascending(days: [Day]) -> Bool {
+  every i in 0..days.size {
+    every j in 0..i { days[j] < days[i] }
+  }
+}
+
+// Groups days into ranges, each of which is as long as it can be.
+pub fn group(days: [Day]) -> List<DateRange> {
+  proved require is_ascending(days)
+  claim every day: Day { result.any(range => range.covers(day)) == days.has(day) }
+  claim are_apart(result)
+
+  var ranges = List<DateRange>()
+  for at, day in days {
+    invariant every other: Day {
+      ranges.any(range => range.covers(other)) == days[..at].has(other)
+    }
+
+    invariant are_apart(ranges)
+    invariant every range in ranges { range.first.day_number() <= range.last.day_number() }
+    invariant every range in ranges { at > 0 and range.last.day_number() <= days[at - 1] }
+
+    if ranges.last() is some(latest) and latest.stretched_to(day) is some(longer) {
+      ranges[ranges.size - 1] = longer
+    } else {
+      date = Date.from_day_number(day)
+      ranges.push(DateRange { first: date, last: date, weekdays: [weekday_of(day)] })
+    }
+  }
+
+  ranges
+}
+
+// Each range ends before the next begins, so no day is in two of them.
+pub spec fn are_apart(ranges: [DateRange]) -> Bool {
+  every i in 0..ranges.size {
+    every j in 0..i { ranges[j].last.day_number() < ranges[i].first.day_number() }
+  }
+}
+
+// Returns the range with `day` as its last, or none if that would bring in another day too.
+fn DateRange.stretched_to(self, day: Day) -> DateRange? {
+  proved require @first.day_number() <= @last.day_number() < day
+  claim if result is some(longer) {
+    longer.first == @first
+      and longer.last.day_number() == day
+      and every other: Day { longer.covers(other) == (@covers(other) or other == day) }
+  }
+
+  added = weekday_of(day)
+  if not @weekdays.has(added) and day - 7 >= @first.day_number() { return none }
+
+  weekdays = Weekday.all.filter(weekday => weekday == added or @weekdays.has(weekday))
+  for between in @last.day_number() + 1..day {
+    if weekdays.has(weekday_of(between)) { return none }
+  }
+
+  DateRange { first: @first, last: Date.from_day_number(day), weekdays }
+}
+
+// Words the ranges from `group` for a notice, as in "Mon-Fri, 7 Jun 2027 to 2 Jul 2027".
+pub fn describe(ranges: [DateRange]) -> Text { ranges.map(describe_range).join("; ") }
+
+fn describe_range(range: DateRange) -> Text {
+  (first, last) = (describe_date(range.first), describe_date(range.last))
+  weekdays = describe_weekdays(range.weekdays)
+  if range.first == range.last { "{weekdays} {first}" } else { "{weekdays}, {first} to {last}" }
+}
+
+fn describe_date(date: Date) -> Text { zone.format("%-d %b %Y", date.start_of_day()) }
+
+fn describe_weekdays(weekdays: [Weekday]) -> Text {
+  if weekdays.size == 7 { return "Daily" }
+  if weekdays is [first, _, .., last]
+      and weekdays.size > 2
+      and Int(last) - Int(first) == weekdays.size - 1 {
+    return "{first.title}-{last.title}"
+  }
+
+  weekdays.map(weekday => weekday.title).join("/")
+}

@@ -1,0 +1,46 @@
+fn date(text: Str) -> Date { Date.parse(text) else panic("that isn't a date") }
+
+// June 2027 begins on a Tuesday.
+fn june(dates: [Int]) -> Text {
+  describe(group(june_days().filter(day => dates.has(Date.from_day_number(day).day))))
+}
+
+fn june_days() -> List<Day> {
+  date("2027-06-01").through(date("2027-06-30")).map(it => it.day_number())
+}
+
+test june {
+  []                             => ""
+  [6]                            => "Sun 6 Jun 2027"
+  [6, 13, 20, 27]                => "Sun, 6 Jun 2027 to 27 Jun 2027"
+  [6, 13, 27]                    => "Sun, 6 Jun 2027 to 13 Jun 2027; Sun 27 Jun 2027"
+  [5, 6, 12, 13]                 => "Sat/Sun, 5 Jun 2027 to 13 Jun 2027"
+  [2, 3, 4, 7, 8, 9, 10, 11, 14] => "Mon-Fri, 2 Jun 2027 to 14 Jun 2027"
+  [7, 9, 11, 14, 16]             => "Mon/Wed/Fri, 7 Jun 2027 to 16 Jun 2027"
+  [1, 2, 3, 4, 5, 6, 7, 8]       => "Daily, 1 Jun 2027 to 8 Jun 2027"
+  [7, 14, 15]                    => "Mon, 7 Jun 2027 to 14 Jun 2027; Tue 15 Jun 2027"
+}
+
+test "weekdays agree with the calendar" (day: Day) {
+  expect Int(weekday_of(day)) + 1 == Date.from_day_number(day).weekday()
+}
+
+// This reads the ranges as a client would, from their JSON, across a new year and a leap day.
+test "ranges expand to the days that were grouped" (picks: [Bool; 70]) {
+  dates = date("2027-12-25").through(date("2028-03-03"))
+  var days = List<Day>()
+  for at, is_picked in picks {
+    if is_picked { days.push(dates[at].day_number()) }
+  }
+
+  var expanded = List<Day>()
+  for range in json.decode<List<DateRange>>(json.encode(group(days))) {
+    for each_date in range.first.through(range.last) {
+      if range.weekdays.any(it => Int(it) + 1 == each_date.weekday()) {
+        expanded.push(each_date.day_number())
+      }
+    }
+  }
+
+  expect expanded == days
+}
