@@ -1,0 +1,92 @@
+// A timed route, which is a train's booked journey or a diversion.
+import error
+import json { Json }
+import ./track { Place, Section }
+
+pub const minutes_per_day = 1_440
+
+// Minutes after the midnight that begins a run's date. A journey may go on into its tenth day.
+pub type Minutes = Int where 0 <= it < 10 * minutes_per_day
+
+// A train's trip over one section.
+pub data Leg { from: Place, to: Place, depart: Minutes, arrive: Minutes }
+  where from != to and depart <= arrive
+
+pub fn Leg.section(self) -> Section {
+  Section.between(@from, @to) else panic("a leg's ends differ")
+}
+
+pub data Route { legs: List<Leg> }
+  where legs.size > 0 and every leg in legs {
+    legs[0].depart <= leg.depart and leg.arrive <= legs[legs.size - 1].arrive
+  }
+
+pub fn Route.first_leg(self) -> read Leg { @legs[0] }
+pub fn Route.last_leg(self) -> read Leg { @legs[@legs.size - 1] }
+pub fn Route.sections(self) -> List<Section> { @legs.map(leg => leg.section()) }
+
+// A time as a timetable gives it. The hours go on counting after midnight, as in 25:10.
+pub data ClockTime { minutes: Minutes }
+
+pub ClockTime is Shown {
+  fn text(self) -> Text {
+    "{(@minutes / 60).zero_pad(2)}:{(@minutes % 60).zero_pad(2)}"
+  }
+}
+
+pub ClockTime is FromText {
+  misfit = "must be a time from 00:00 to 239:59"
+
+  fn read(text: Str) -> ClockTime? {
+    (hours, some(minutes)) = text.cut(':') else return none
+    if not (2 <= hours.size <= 3) or minutes.size != 2 { return none }
+    (hour, minute) = (try hours.to_u64(), try minutes.to_u64())
+    if minute >= 60 { return none }
+    ClockTime { minutes: try Minutes.of(Int(hour) * 60 + Int(minute)) }
+  }
+}
+
+// A place on a route, as clients write it. Where a train only passes, one time is enough.
+pub data Stop is Json { place: Place, arrive: ClockTime? = none, depart: ClockTime? = none }
+
+pub type Stops = List<Stop> where 2 <= it.size <= 500, "must have 2 to 500 places"
+
+// Fails with 400 unless the stops make a journey that goes forward in time.
+pub fn Route.from_stops(stops: Stops) -> Route {
+  if stops[0].arrive is not none { fail invalid(0, "the first place has no arrival") }
+  if stops[stops.size - 1].depart is not none {
+    fail invalid(stops.size - 1, "the last place has no departure")
+  }
+
+  var legs = List<Leg>()
+  for at in 1..stops.size {
+    (from, to) = (stops[at - 1], stops[at])
+    depart = (from.depart else from.arrive else fail invalid(at - 1, "needs a time")).minutes
+    arrive = (to.arrive else to.depart else fail invalid(at, "needs a time")).minutes
+    if from.place == to.place { fail invalid(at, "must differ from the place before it") }
+    if legs.last() is some(previous) and depart < previous.arrive {
+      fail invalid(at - 1, goes_back)
+    }
+
+    if arrive < depart { fail invalid(at, goes_back) }
+    legs.push(Leg { from: from.place, to: to.place, depart, arrive })
+  }
+
+  Route { legs }
+}
+
+const goes_back: error.Sentence = "goes back in time; write 00:40 on the next day as 24:40"
+
+fn invalid(at: Int, reason: error.Sentence) -> error.Error {
+  error.with_field(error.bad_request(reason), "route[{at}]")
+}
+
+pub fn Route.stops(self) -> List<Stop> {
+  var stops: List<Stop> = [Stop { place: @first_leg().from }]
+  for at, leg in @legs {
+    stops[at].depart = ClockTime { minutes: leg.depart }
+    stops.push(Stop { place: leg.to, arrive: ClockTime { minutes: leg.arrive } })
+  }
+
+  stops
+}
