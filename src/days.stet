@@ -1,4 +1,5 @@
 // Days of travel, and the date ranges that stand for sets of them.
+import error
 import json { Json }
 import time { Date }
 import zone
@@ -30,6 +31,46 @@ pub spec fn is_ascending(days: [Day]) -> Bool {
   every i in 0..days.size {
     every j in 0..i { days[j] < days[i] }
   }
+}
+
+// Days in order, each of them once.
+pub type Days = List<Day> where every i in 1..it.size { it[i - 1] < it[i] }
+
+pub type SentRanges = List<DateRange>
+  where 1 <= it.size <= max_span and it.all(range => 1 <= range.weekdays.size <= 7),
+    "must have at least one range, and each needs 1 to 7 weekdays"
+
+// The most days that one request may span, which is about ten years.
+const max_span = 3_660
+
+// Returns the days that a client's ranges cover, apart from those in `except`.
+pub fn read(ranges: SentRanges, except: [Date] = []) -> Days {
+  var first = ranges[0].first, last = ranges[0].last
+  for range in ranges {
+    if range.last < range.first { fail invalid("has a range that ends before it begins") }
+    (first, last) = (min(first, range.first), max(last, range.last))
+  }
+
+  if first.year < 1970 { fail invalid("can't begin before 1970") }
+  if time.days_between(first, last) >= max_span { fail invalid("can't span over {max_span} days") }
+
+  skipped = Set.of(except.map(date => date.day_number()))
+  found = expand(ranges, first.day_number(), last.day_number()).filter(day => not skipped.has(day))
+  if found.is_empty() { fail invalid("must cover at least one day") }
+  found
+}
+
+fn invalid(reason: error.Sentence) -> error.Error {
+  error.with_field(error.bad_request(reason), "days")
+}
+
+fn expand(ranges: [DateRange], first: Day, last: Day) -> List<Day> {
+  var found = List<Day>()
+  for day in first..=last {
+    if ranges.any(range => range.covers(day)) { found.push(day) }
+  }
+
+  found
 }
 
 // Groups days into ranges, each of which is as long as it can be.

@@ -10,12 +10,15 @@ import server/http
 import server/members
 import server/saved_state
 import ./accounts
+import ./railway { Railway }
 import ./sections
 import ./state { admin_role, database }
+import ./trains
 
 fn add_routes(edit router: http.Router<Text>) {
   accounts.add_routes(edit router)
   sections.add_routes(edit router)
+  trains.add_routes(edit router)
   router.health("/healthz", () => true)
 }
 
@@ -27,11 +30,12 @@ pub fn main() {
   system.private_file_modes()  // so that this machine's other users can't read what it saves
   host = settings.host("HOST") else "127.0.0.1"
   port = settings.port("PORT") else 8080
+  railway_settings = Railway.from_settings()
   http_config = http.Config { max_body: 262_144, staff_role: admin_role }
 
   // Check the settings first, since opening the data may upgrade it, and that can't be undone.
   http_config.validate(host)
-  with saved_state.Store = database.open() {
+  with saved_state.Store = database.open(), settings.Given = settings.give(railway_settings) {
     members.add_admin_from_env("ADMIN_NAME", "ADMIN_PASSWORD", database, role: admin_role)
     cores.each(config.core_count(port), _ => {
       http.serve(

@@ -20,3 +20,32 @@ pub fn hire(name: Str, team: Team) -> TestClient {
   expect logged_in("admin").post("/people", person.finish()).status() == 201
   logged_in(name)
 }
+
+// Runs a scene with a planner and an engineer, on this network:
+//
+//     Avon - Bridge - Castle
+//        \           /
+//         `- Dale --'
+pub fn with_network(scene: fn(TestClient, TestClient)) {
+  with_server(() => {
+    (pat, eve) = (hire("pat", :planners), hire("eve", :engineers))
+    add_network(eve)
+    scene(pat, eve)
+  })
+}
+
+pub fn add_network(client: TestClient) {
+  for (from, to) in [
+    ("Avon", "Bridge"),
+    ("Bridge", "Castle"),
+    ("Avon", "Dale"),
+    ("Dale", "Castle"),
+  ] {
+    _ = client.post("/sections", json.object().put("from", from).put("to", to).finish())
+  }
+}
+
+// A train that runs every night in June, and is between Bridge and Castle from 23:50 to 01:00.
+pub const sleeper: Text = `{"days":[{"first":"2027-06-01","last":"2027-06-30"}],"route":[`
+  + `{"place":"Avon","depart":"23:00"},{"place":"Bridge","arrive":"23:40","depart":"23:50"},`
+  + `{"place":"Castle","arrive":"25:00"}]}`

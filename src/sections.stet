@@ -4,7 +4,7 @@ import error
 import server/http { Request, Response, SignedIn }
 import server/verbs { Verbs }
 import ./paging { Listing, Paging }
-import ./state { database }
+import ./state { State, database }
 import ./track { Ends, Section }
 
 pub fn add_routes(edit router: http.Router<Text>) {
@@ -27,4 +27,15 @@ fn add(caller: SignedIn<Text>, request: Request, ends: Ends) -> Response {
     state.sections.insert(section, tx.now)
     http.json_of(201, section.ends())
   })
+}
+
+// Fails with 422 unless all of these are in the network.
+pub fn require_known(state: State, wanted: [Section]) {
+  if wanted.find_where(section => not state.sections.has(section)) is some(at) {
+    fail error.new(
+      422,
+      "section {at + 1} of {wanted.size} isn't in the network",
+      code: "unknown_section",
+    )
+  }
 }

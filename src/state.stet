@@ -1,8 +1,11 @@
 // The stored data, and the rules that every change to it has to follow.
 import server/saved_state { Tx }
 import server/store
+import ./history { Name, Stamp, Version }
+import ./railway { Railway }
 import ./team { Team }
 import ./track { Section }
+import ./train { Train }
 
 pub const admin_role = 1
 
@@ -11,17 +14,58 @@ pub type State {
 
   // Each section of the network, with the time when it was added.
   pub sections: store.Table<Section, Moment> = store.Table(),
+
+  // Every version there has been, by the number of the change that entered it.
+  pub readonly trains: store.Table<Int, Version<Train>, store.InMemory, TrainIndexes> =
+    store.Table(),
+
+  last_change: Int = 0,
 }
 
 pub State is store.Tables
 
+pub data TrainIndexes { current: store.Index<Text> }
+
+pub TrainIndexes is store.Indexes<Int, Version<Train>> {
+  fn add_keys(edit self, _number: Int, version: Version<Train>) {
+    if version.ended is none { @current.add_unique(version.name) }
+  }
+}
+
 pub const database = saved_state.Database<State>.new()
+
+pub fn State.is_in_team(self, member_id: Str, team: Team) -> Bool { @teams.get(member_id) == team }
+
+pub fn State.new_stamp(edit self, tx: Tx, settings: Railway) -> Stamp {
+  @last_change += 1
+  Stamp { number: @last_change, at: tx.now, day: settings.day_at(tx.now), by: tx.user_id }
+}
+
+pub fn State.train(self, name: Str) -> Train? { (try @trains.find(it => it.current, name)).1.value }
+
+// Replaces a train, or removes it if `train` is none.
+pub fn State.set_train(edit self, name: Name, train: Train?, stamp: Stamp) {
+  if @trains.find(it => it.current, name) is some((number, version)) {
+    @trains.put(number, Version { ..version, ended: stamp })
+  }
+
+  if train is some(value) {
+    @trains.insert(stamp.number, Version { name, value, entered: stamp })
+  }
+}
+
+// A version may be added, or ended once. Nothing else about it changes.
+fn keeps_history<T: Equal + Copy + Owned>(was: Version<T>?, now: Version<T>?) -> Bool {
+  earlier = was else return true
+  now is some(later) and Version { ..later, ended: none } == earlier
+}
 
 pub State is saved_state.Stored {
   keeps_members = true
 
   fn rules(before: State, after: State, edit tx: Tx) {
-    State { teams, sections } = after  // A new table won't compile until it's listed here.
+    // A new table won't compile until it's listed here.
+    State { teams, sections, trains, last_change: _ } = after
 
     by_admin = teams.all_changes(before.teams, (_, _, _) => tx.role >= admin_role)
     tx.guard_rule("only an admin changes the teams", by_admin)
@@ -30,5 +74,14 @@ pub State is saved_state.Stored {
       "a section stays in the network",
       sections.all_old_rows(before.sections, _ => false),
     )
+
+    is_planner = before.is_in_team(tx.user_id, :planners)
+    tx.guard_rule(
+      "only planners change trains",
+      trains.all_changes(before.trains, (_, _, _) => is_planner),
+    )
+
+    trains_kept = trains.all_changes(before.trains, (_, was, now) => keeps_history(was, now))
+    tx.guard_rule("a train's history isn't rewritten", trains_kept)
   }
 }

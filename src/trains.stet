@@ -1,0 +1,72 @@
+// The routes for the timetable.
+import error
+import json { Json }
+import time { Date }
+import server/http { Request, Response, SignedIn }
+import server/verbs { Verbs }
+import ./access
+import ./days { DateRange, SentRanges }
+import ./history { Name, Version }
+import ./paging { Listing, Paging }
+import ./railway
+import ./route { Route, Stop, Stops, minutes_per_day }
+import ./sections
+import ./state { database }
+import ./train { Train }
+
+pub fn add_routes(edit router: http.Router<Text>) {
+  router.read("GET /trains", list)
+  router.read("GET /trains/:name", show)
+  router.write("PUT /trains/:name", put)
+  router.write("DELETE /trains/:name", remove)
+}
+
+data TrainReply is Json { train: Text, dates: Text, days: List<DateRange>, route: List<Stop> }
+
+fn reply(name: Str, train: Train) -> TrainReply {
+  ranges = days.group(train.days)
+  TrainReply { train: name, dates: days.describe(ranges), days: ranges, route: train.route.stops() }
+}
+
+fn list(_: SignedIn<Text>, request: Request, wanted: Paging) -> Listing<TrainReply> {
+  database.read(request, state => {
+    rows = state.trains.all_by(it => it.current)
+    paging.listing(rows.page(wanted.cursor, wanted.limit, (_, it) => reply(it.name, it.value)))
+  })
+}
+
+fn show(_: SignedIn<Text>, request: Request, name: Name) -> TrainReply {
+  database.read(request, state => reply(name, error.found(state.train(name))))
+}
+
+data SentTrain is Json { days: SentRanges, except: List<Date> = [], route: Stops }
+
+fn SentTrain.read(self) -> Train {
+  route = Route.from_stops(@route)
+  if route.first_leg().depart >= minutes_per_day {
+    fail error.with_field(error.bad_request("must leave before 24:00"), "route[0]")
+  }
+
+  Train { days: days.read(@days, @except), route }
+}
+
+fn put(caller: SignedIn<Text>, request: Request, name: Name, sent: SentTrain) -> Response {
+  (train, settings) = (sent.read(), railway.current())
+  database.write(request, caller, (state, tx) => {
+    access.require_team(state, tx, :planners)
+    sections.require_known(state, train.route.sections())
+    before = state.train(name)
+    if before != train { state.set_train(name, train, state.new_stamp(tx, settings)) }
+    http.json_of(if before is none { 201 } else { 200 }, reply(name, train))
+  })
+}
+
+fn remove(caller: SignedIn<Text>, request: Request, name: Name) -> Response {
+  settings = railway.current()
+  database.write(request, caller, (state, tx) => {
+    access.require_team(state, tx, :planners)
+    _ = error.found(state.train(name))
+    state.set_train(name, none, state.new_stamp(tx, settings))
+    http.empty(204)
+  })
+}
