@@ -10,6 +10,7 @@ import server/http
 import server/members
 import server/saved_state
 import ./accounts
+import ./closures
 import ./railway { Railway }
 import ./sections
 import ./state { admin_role, database }
@@ -19,6 +20,7 @@ fn add_routes(edit router: http.Router<Text>) {
   accounts.add_routes(edit router)
   sections.add_routes(edit router)
   trains.add_routes(edit router)
+  closures.add_routes(edit router)
   router.health("/healthz", () => true)
 }
 

@@ -49,3 +49,12 @@ pub fn add_network(client: TestClient) {
 pub const sleeper: Text = `{"days":[{"first":"2027-06-01","last":"2027-06-30"}],"route":[`
   + `{"place":"Avon","depart":"23:00"},{"place":"Bridge","arrive":"23:40","depart":"23:50"},`
   + `{"place":"Castle","arrive":"25:00"}]}`
+
+// A closure of one section. The times are in 2027, as in "06-06T00:30".
+pub fn closure_json(a: Str, b: Str, from: Str, until: Str) -> Text {
+  `{"sections":[{"from":"A","to":"B"}],"from":"2027-FROM","until":"2027-UNTIL"}`
+    .replace(`"A"`, json.quote(a))
+    .replace(`"B"`, json.quote(b))
+    .replace("FROM", from)
+    .replace("UNTIL", until)
+}

@@ -1,6 +1,7 @@
 // The stored data, and the rules that every change to it has to follow.
 import server/saved_state { Tx }
 import server/store
+import ./closure { Closure }
 import ./history { Name, Stamp, Version }
 import ./railway { Railway }
 import ./team { Team }
@@ -18,6 +19,8 @@ pub type State {
   // Every version there has been, by the number of the change that entered it.
   pub readonly trains: store.Table<Int, Version<Train>, store.InMemory, TrainIndexes> =
     store.Table(),
+  pub readonly closures: store.Table<Int, Version<Closure>, store.InMemory, ClosureIndexes> =
+    store.Table(),
 
   last_change: Int = 0,
 }
@@ -28,6 +31,14 @@ pub data TrainIndexes { current: store.Index<Text> }
 
 pub TrainIndexes is store.Indexes<Int, Version<Train>> {
   fn add_keys(edit self, _number: Int, version: Version<Train>) {
+    if version.ended is none { @current.add_unique(version.name) }
+  }
+}
+
+pub data ClosureIndexes { current: store.Index<Text> }
+
+pub ClosureIndexes is store.Indexes<Int, Version<Closure>> {
+  fn add_keys(edit self, _number: Int, version: Version<Closure>) {
     if version.ended is none { @current.add_unique(version.name) }
   }
 }
@@ -54,6 +65,21 @@ pub fn State.set_train(edit self, name: Name, train: Train?, stamp: Stamp) {
   }
 }
 
+pub fn State.closure(self, name: Str) -> Closure? {
+  (try @closures.find(it => it.current, name)).1.value
+}
+
+// Replaces a closure, or withdraws it if `closure` is none.
+pub fn State.set_closure(edit self, name: Name, closure: Closure?, stamp: Stamp) {
+  if @closures.find(it => it.current, name) is some((number, version)) {
+    @closures.put(number, Version { ..version, ended: stamp })
+  }
+
+  if closure is some(value) {
+    @closures.insert(stamp.number, Version { name, value, entered: stamp })
+  }
+}
+
 // A version may be added, or ended once. Nothing else about it changes.
 fn keeps_history<T: Equal + Copy + Owned>(was: Version<T>?, now: Version<T>?) -> Bool {
   earlier = was else return true
@@ -65,7 +91,7 @@ pub State is saved_state.Stored {
 
   fn rules(before: State, after: State, edit tx: Tx) {
     // A new table won't compile until it's listed here.
-    State { teams, sections, trains, last_change: _ } = after
+    State { teams, sections, trains, closures, last_change: _ } = after
 
     by_admin = teams.all_changes(before.teams, (_, _, _) => tx.role >= admin_role)
     tx.guard_rule("only an admin changes the teams", by_admin)
@@ -83,5 +109,14 @@ pub State is saved_state.Stored {
 
     trains_kept = trains.all_changes(before.trains, (_, was, now) => keeps_history(was, now))
     tx.guard_rule("a train's history isn't rewritten", trains_kept)
+
+    is_engineer = before.is_in_team(tx.user_id, :engineers)
+    tx.guard_rule(
+      "only engineers change closures",
+      closures.all_changes(before.closures, (_, _, _) => is_engineer),
+    )
+
+    closures_kept = closures.all_changes(before.closures, (_, was, now) => keeps_history(was, now))
+    tx.guard_rule("a closure's history isn't rewritten", closures_kept)
   }
 }

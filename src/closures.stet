@@ -1,0 +1,107 @@
+// The routes for track closures.
+import error
+import json { Json }
+import zone { LocalTime }
+import server/http { Request, Response, SignedIn }
+import server/verbs { Verbs }
+import ./access
+import ./closure { Closure, Work, local_time, wall_minute }
+import ./history { Name }
+import ./paging { Listing, Paging }
+import ./railway
+import ./sections
+import ./state { database }
+import ./track { Ends, Section }
+
+pub fn add_routes(edit router: http.Router<Text>) {
+  router.read("GET /closures", list)
+  router.read("GET /closures/:name", show)
+  router.write("PUT /closures/:name", put)
+  router.write("DELETE /closures/:name", withdraw)
+}
+
+data ClosureReply is Json {
+  closure: Text,
+  sections: List<Ends>,
+  from: LocalTime,
+  until: LocalTime,
+  reason: Text,
+}
+
+fn reply(name: Str, closure: Closure) -> ClosureReply {
+  ClosureReply {
+    closure: name,
+    sections: closure.work.sections.map(section => section.ends()),
+    from: local_time(closure.work.from),
+    until: local_time(closure.work.until),
+    reason: closure.reason,
+  }
+}
+
+fn list(_: SignedIn<Text>, request: Request, wanted: Paging) -> Listing<ClosureReply> {
+  database.read(request, state => {
+    rows = state.closures.all_by(it => it.current)
+    paging.listing(rows.page(wanted.cursor, wanted.limit, (_, it) => reply(it.name, it.value)))
+  })
+}
+
+fn show(_: SignedIn<Text>, request: Request, name: Name) -> ClosureReply {
+  database.read(request, state => reply(name, error.found(state.closure(name))))
+}
+
+type SentSections = List<Ends> where 1 <= it.size <= 500, "must have 1 to 500 sections"
+type Reason = Text where it.size <= 2_000
+
+data SentClosure is Json {
+  sections: SentSections,
+  from: LocalTime,
+  until: LocalTime,
+  reason: Reason = "",
+}
+
+fn SentClosure.named_sections(self) -> List<Section> {
+  @sections.map(ends => {
+    error.check_field(
+      "sections",
+      Section.between(ends.from, ends.to),
+      "each needs two different places",
+    )
+  })
+}
+
+fn SentClosure.read(self) -> Closure {
+  from = error.check_field("from", wall_minute(@from), "must be a whole minute, from 1970 on")
+  until = error.check_field("until", wall_minute(@until), "must be a whole minute, from 1970 on")
+  if until <= from {
+    fail error.with_field(error.bad_request("must be after `from`"), "until")
+  }
+
+  // Naming the same sections in another order mustn't count as a change.
+  var closed = @named_sections().sorted()
+  closed.dedup()
+  Closure { work: Work { sections: closed, from, until }, reason: @reason }
+}
+
+fn put(caller: SignedIn<Text>, request: Request, name: Name, sent: SentClosure) -> Response {
+  (closure, settings) = (sent.read(), railway.current())
+  database.write(request, caller, (state, tx) => {
+    access.require_team(state, tx, :engineers)
+    sections.require_known(state, sent.named_sections())
+    before = state.closure(name)
+    if before != closure {
+      state.set_closure(name, closure, state.new_stamp(tx, settings))
+    }
+
+    http.json_of(if before is none { 201 } else { 200 }, reply(name, closure))
+  })
+}
+
+fn withdraw(caller: SignedIn<Text>, request: Request, name: Name) -> Response {
+  settings = railway.current()
+  database.write(request, caller, (state, tx) => {
+    access.require_team(state, tx, :engineers)
+    _ = error.found(state.closure(name))
+    state.set_closure(name, none, state.new_stamp(tx, settings))
+    http.empty(204)
+  })
+}

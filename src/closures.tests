@@ -1,0 +1,29 @@
+import server/scenarios
+import ./scene { closure_json, with_network }
+
+test "an engineer enters, changes and withdraws a closure" with scenarios {
+  with_network((pat, eve) => {
+    night = closure_json("Castle", "Bridge", "06-06T00:30", "06-06T05:00")
+    expect pat.put("/closures/W1", night).status() == 403
+    expect eve.put("/closures/W1", night).status() == 201
+    expect eve.put("/closures/W1", night.replace("05:00", "06:00")).status() == 200
+    expect pat.get("/closures").int_at("items.size") == 1
+    expect pat.get("/closures/W1").text_at("until") == "2027-06-06T06:00:00"
+
+    expect pat.delete("/closures/W1").status() == 403
+    expect eve.delete("/closures/W1").status() == 204
+    expect pat.get("/closures/W1").status() == 404
+  })
+}
+
+test "a closure needs known track, and whole minutes in the railway's own time" with scenarios {
+  with_network((_, eve) => {
+    night = closure_json("Bridge", "Castle", "06-06T00:30", "06-06T05:00")
+    expect eve.put("/closures/W1", night.replace("Bridge", "Avon")).status() == 422
+    for until in ["00:30", "00:00", "05:00:30", "05:00:00Z", "05:00:00+01:00"] {
+      expect eve.put("/closures/W1", night.replace("05:00", until)).status() == 400
+    }
+
+    expect eve.get("/closures").int_at("items.size") == 0
+  })
+}
