@@ -38,8 +38,10 @@ pub fn Work.blocks(self, route: Route, day: Day) -> Bool {
   if @until <= midnight + route.first_leg().depart { return false }
   if midnight + route.last_leg().arrive < @from { return false }
 
-  route.legs.any(leg => @is_during(leg, day) and @closes(leg))
+  route.legs.any(leg => @stops(leg, day))
 }
+
+pub fn Work.stops(self, leg: Leg, day: Day) -> Bool { @is_during(leg, day) and @closes(leg) }
 
 fn Work.is_during(self, leg: Leg, day: Day) -> Bool {
   claim result == any minute: Int { is_closed_at(self, minute) and is_on_leg(leg, day, minute) }

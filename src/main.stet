@@ -12,6 +12,7 @@ import server/saved_state
 import ./accounts
 import ./closures
 import ./railway { Railway }
+import ./runs
 import ./sections
 import ./state { admin_role, database }
 import ./trains
@@ -21,6 +22,7 @@ fn add_routes(edit router: http.Router<Text>) {
   sections.add_routes(edit router)
   trains.add_routes(edit router)
   closures.add_routes(edit router)
+  runs.add_routes(edit router)
   router.health("/healthz", () => true)
 }
 

@@ -4,9 +4,13 @@ import server/scenarios { TestClient, anonymous, as_user }
 import ./main
 import ./team { Team }
 
-// The clock starts on Monday 2027-03-01, just after 09:00 UTC.
+// The clock starts on Monday 2027-03-01, just after 09:00 UTC, which is 10:00 on this railway.
 pub fn with_server(scene: fn()) {
-  scenarios.run(main.main, settings: ["ADMIN_NAME=admin", "ADMIN_PASSWORD=admin password"], scene)
+  scenarios.run(
+    main.main,
+    settings: ["ADMIN_NAME=admin", "ADMIN_PASSWORD=admin password", "TIME_ZONE=Europe/Paris"],
+    scene,
+  )
 }
 
 pub fn logged_in(name: Str) -> TestClient {

@@ -2,11 +2,14 @@
 import server/saved_state { Tx }
 import server/store
 import ./closure { Closure }
+import ./days { Day }
 import ./history { Name, Stamp, Version }
 import ./railway { Railway }
+import ./route { minutes_per_day }
 import ./team { Team }
 import ./track { Section }
 import ./train { Train }
+import ./train_file { TrainFile }
 
 pub const admin_role = 1
 
@@ -35,11 +38,14 @@ pub TrainIndexes is store.Indexes<Int, Version<Train>> {
   }
 }
 
-pub data ClosureIndexes { current: store.Index<Text> }
+// `section` has each version under each of its sections, in the order of when the work ends.
+pub data ClosureIndexes { current: store.Index<Text>, section: store.Index<(Section, Int)> }
 
 pub ClosureIndexes is store.Indexes<Int, Version<Closure>> {
   fn add_keys(edit self, _number: Int, version: Version<Closure>) {
     if version.ended is none { @current.add_unique(version.name) }
+    work = version.value.work
+    for section in work.sections { @section.add((section, work.until)) }
   }
 }
 
@@ -78,6 +84,27 @@ pub fn State.set_closure(edit self, name: Name, closure: Closure?, stamp: Stamp)
   if closure is some(value) {
     @closures.insert(stamp.number, Version { name, value, entered: stamp })
   }
+}
+
+pub fn State.train_file(self, name: Str) -> TrainFile? {
+  train = try @train(name)
+  closures = @closures_on(Set.of(train.route.sections()), train.days[0])
+  TrainFile { train, closures }
+}
+
+// Returns every version of a closure that's on one of these sections and isn't over before
+// `first_day`, in the order of their names.
+fn State.closures_on(self, sections: Set<Section>, first_day: Day) -> List<Version<Closure>> {
+  var numbers = Set<Int>()
+  for section in sections {
+    rows = @closures.all_by(it => it.section).under(section)
+    numbers.extend(rows.from((section, first_day * minutes_per_day)).keys())
+  }
+
+  var found =
+    numbers.map(number => @closures.get(number) else panic("the index has just given this key"))
+  found.sort_by(version => (version.name[..], version.entered.number))
+  found
 }
 
 // A version may be added, or ended once. Nothing else about it changes.
