@@ -4,14 +4,18 @@ import json { Json }
 import time { Date }
 import server/http { Request, SignedIn }
 import server/verbs { Verbs }
+import ./days { DateRange }
+import ./groups { Group }
 import ./history { Name }
 import ./notice { Promise, Status }
+import ./paging { Listing, Paging }
 import ./railway
 import ./state { State, database }
 import ./track { Ends }
-import ./train_file { Run, TrainFile }
+import ./train_file { Run, TrainFile, are_in_order }
 
 pub fn add_routes(edit router: http.Router<Text>) {
+  router.read("GET /runs", list_grouped)
   router.read("GET /trains/:name/runs", list_for_train)
 }
 
@@ -24,10 +28,64 @@ data Filter is http.Query {
 }
 
 fn Filter.runs(self, file: TrainFile, promise: Promise) -> List<Run> {
-  var runs = file.runs(@from.day_number(), @to.day_number(), promise)
-  if not @status.is_empty() { runs.retain(run => @status.has(run.situation.status)) }
-  if @closure is some(name) { runs.retain(run => run.closures.has(name)) }
-  runs
+  claim are_in_order(result)
+
+  file.runs(@from.day_number(), @to.day_number(), promise).filter(run => @matches(run))
+}
+
+fn Filter.matches(self, run: Run) -> Bool {
+  if @closure is some(name) and not run.closures.has(name) { return false }
+  @status.is_empty() or @status.has(run.situation.status)
+}
+
+data TrainGroups is Json { train: Text, groups: List<GroupReply> }
+
+// `next_deadline` is that of the group's first run.
+data GroupReply is Json {
+  status: Status,
+  dates: Text,
+  days: List<DateRange>,
+  run_count: Int,
+  next_deadline: Date,
+  closures: List<Name>,
+  closed: List<Ends>,
+}
+
+// Each item is a train with all of its groups, so that no run can be on two pages.
+fn list_grouped(
+  _: SignedIn<Text>,
+  request: Request,
+  filter: Filter,
+  wanted: Paging,
+) -> Listing<TrainGroups> {
+  promise = railway.current().promise_at(Clock.now())
+  database.read(request, state => {
+    trains = state.trains.all_by(it => it.current)
+    paging.listing(trains.page(wanted.cursor, wanted.limit, (_, train) => {
+      file = state.train_file(train.name) else panic("this train is in the timetable")
+      runs = filter.runs(file, promise)
+      if runs.is_empty() { return none }
+      TrainGroups {
+        train: train.name,
+        groups: groups.group_runs(runs).map(group => group_reply(group, runs, promise)),
+      }
+    }))
+  })
+}
+
+fn group_reply(group: Group, runs: [Run], promise: Promise) -> GroupReply {
+  members = runs.filter(run => run.situation == group.situation)
+  var closures = members.flat_map(run => run.closures).sorted()
+  closures.dedup()
+  GroupReply {
+    status: group.situation.status,
+    dates: days.describe(group.ranges),
+    days: group.ranges,
+    run_count: members.size,
+    next_deadline: Date.from_day_number(notice.deadline(members[0].day, promise.weeks)),
+    closures,
+    closed: group.situation.closed.map(section => section.ends()),
+  }
 }
 
 data RunReply is Json {

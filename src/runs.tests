@@ -51,3 +51,46 @@ test "runs are filtered by date, status and closure" with scenarios {
     }
   })
 }
+
+test "weekly closures of the same track make one group, and another place makes another"
+    with scenarios {
+  with_network((pat, eve) => {
+    _ = pat.put("/trains/1S25", sleeper)
+    for date in ["06", "13", "20"] {
+      _ = eve.put(
+        "/closures/W{date}",
+        closure_json("Bridge", "Castle", "06-{date}T00:30", "06-{date}T05:00"),
+      )
+    }
+
+    _ = eve.put("/closures/X", closure_json("Avon", "Bridge", "06-07T00:00", "06-12T00:00"))
+
+    listed = pat.get("/runs")
+    expect listed.int_at("items.0.groups.size") == 2
+    expect listed.json_at("items.0.groups.0")
+      == `{"status":"open","dates":"Sat, 5 Jun 2027 to 19 Jun 2027",`
+        + `"days":[{"first":"2027-06-05","last":"2027-06-19","weekdays":["sat"]}],"run_count":3,`
+        + `"next_deadline":"2027-03-13","closures":["W06","W13","W20"],`
+        + `"closed":[{"from":"Bridge","to":"Castle"}]}`
+    expect listed.text_at("items.0.groups.1.dates") == "Mon-Fri, 7 Jun 2027 to 11 Jun 2027"
+  })
+}
+
+test "each affected train is on one page, and the others are on none" with scenarios {
+  with_network((pat, eve) => {
+    for name in ["A", "C", "E"] { _ = pat.put("/trains/{name}", sleeper) }
+    for name in ["B", "D"] {
+      _ = pat.put("/trains/{name}", sleeper.replace("Bridge", "Dale"))
+    }
+
+    _ = eve.put("/closures/W1", closure_json("Bridge", "Castle", "06-06T00:30", "06-06T05:00"))
+
+    first = pat.get("/runs?limit=2")
+    expect first.text_at("items.0.train") == "A" and first.text_at("items.1.train") == "C"
+
+    _ = pat.put("/trains/A", sleeper.replace("23:00", "23:01"))
+    second = pat.get("/runs?limit=2&cursor={first.text_at("next")}")
+    expect second.int_at("items.size") == 1 and second.text_at("items.0.train") == "E"
+    expect second.json_at("next") == "null"
+  })
+}
