@@ -36,6 +36,12 @@ pub spec fn is_ascending(days: [Day]) -> Bool {
 // Days in order, each of them once.
 pub type Days = List<Day> where every i in 1..it.size { it[i - 1] < it[i] }
 
+pub fn has(days: Days, day: Day) -> Bool {
+  claim result == days.has(day)
+
+  days.get(days.partition_point(other => other < day)) == day
+}
+
 pub type SentRanges = List<DateRange>
   where 1 <= it.size <= max_span and it.all(range => 1 <= range.weekdays.size <= 7),
     "must have at least one range, and each needs 1 to 7 weekdays"

@@ -10,6 +10,7 @@ import server/http
 import server/members
 import server/saved_state
 import ./accounts
+import ./announcements
 import ./closures
 import ./railway { Railway }
 import ./runs
@@ -23,6 +24,7 @@ fn add_routes(edit router: http.Router<Text>) {
   trains.add_routes(edit router)
   closures.add_routes(edit router)
   runs.add_routes(edit router)
+  announcements.add_routes(edit router)
   router.health("/healthz", () => true)
 }
 

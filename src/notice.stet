@@ -11,7 +11,7 @@ pub fn deadline(day: Day, weeks: Weeks) -> Day {
 }
 
 // A run that needs an announcement is open until the end of its deadline day, and then overdue.
-pub type Status = open | overdue
+pub type Status = open | overdue | settled
 
 pub data Promise { weeks: Weeks, today: Day }
 

@@ -25,6 +25,10 @@ pub fn Route.first_leg(self) -> read Leg { @legs[0] }
 pub fn Route.last_leg(self) -> read Leg { @legs[@legs.size - 1] }
 pub fn Route.sections(self) -> List<Section> { @legs.map(leg => leg.section()) }
 
+pub fn Route.has_same_ends(self, other: Route) -> Bool {
+  @first_leg().from == other.first_leg().from and @last_leg().to == other.last_leg().to
+}
+
 // A time as a timetable gives it. The hours go on counting after midnight, as in 25:10.
 pub data ClockTime { minutes: Minutes }
 

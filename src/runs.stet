@@ -9,6 +9,7 @@ import ./groups { Group }
 import ./history { Name }
 import ./notice { Promise, Status }
 import ./paging { Listing, Paging }
+import ./plan_json { PlanReply }
 import ./railway
 import ./state { State, database }
 import ./track { Ends }
@@ -49,6 +50,7 @@ data GroupReply is Json {
   next_deadline: Date,
   closures: List<Name>,
   closed: List<Ends>,
+  announced: PlanReply?,
 }
 
 // Each item is a train with all of its groups, so that no run can be on two pages.
@@ -85,6 +87,7 @@ fn group_reply(group: Group, runs: [Run], promise: Promise) -> GroupReply {
     next_deadline: Date.from_day_number(notice.deadline(members[0].day, promise.weeks)),
     closures,
     closed: group.situation.closed.map(section => section.ends()),
+    announced: group.situation.announced.map(plan => plan_json.reply(plan)),
   }
 }
 
@@ -94,6 +97,7 @@ data RunReply is Json {
   status: Status,
   closures: List<Name>,
   closed: List<Ends>,
+  announcement: Int?,  // The number of the diversion or the cancellation that stands.
 }
 
 data RunsReply is Json { train: Text, runs: List<RunReply> }
@@ -102,16 +106,20 @@ fn list_for_train(_: SignedIn<Text>, request: Request, name: Name, filter: Filte
   promise = railway.current().promise_at(Clock.now())
   database.read(request, state => {
     file = error.found(state.train_file(name))
-    RunsReply { train: name, runs: filter.runs(file, promise).map(run => run_reply(run, promise)) }
+    RunsReply {
+      train: name,
+      runs: filter.runs(file, promise).map(run => run_reply(file, run, promise)),
+    }
   })
 }
 
-fn run_reply(run: Run, promise: Promise) -> RunReply {
+fn run_reply(file: TrainFile, run: Run, promise: Promise) -> RunReply {
   RunReply {
     date: Date.from_day_number(run.day),
     deadline: Date.from_day_number(notice.deadline(run.day, promise.weeks)),
     status: run.situation.status,
     closures: run.closures,
     closed: run.situation.closed.map(section => section.ends()),
+    announcement: file.revision(run.day)?.stamp.number,
   }
 }

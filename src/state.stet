@@ -1,8 +1,9 @@
 // The stored data, and the rules that every change to it has to follow.
 import server/saved_state { Tx }
 import server/store
+import ./announcement { Announcement }
 import ./closure { Closure }
-import ./days { Day }
+import ./days { Day, Days }
 import ./history { Name, Stamp, Version }
 import ./railway { Railway }
 import ./route { minutes_per_day }
@@ -24,6 +25,8 @@ pub type State {
     store.Table(),
   pub readonly closures: store.Table<Int, Version<Closure>, store.InMemory, ClosureIndexes> =
     store.Table(),
+
+  pub announcements: store.Table<(Text, Int), Announcement> = store.Table(),  // by train and number
 
   last_change: Int = 0,
 }
@@ -86,10 +89,23 @@ pub fn State.set_closure(edit self, name: Name, closure: Closure?, stamp: Stamp)
   }
 }
 
-pub fn State.train_file(self, name: Str) -> TrainFile? {
+// The file also has the closures on `more_sections`, for a diversion that's being considered.
+pub fn State.train_file(self, name: Str, more_sections: [Section] = []) -> TrainFile? {
   train = try @train(name)
-  closures = @closures_on(Set.of(train.route.sections()), train.days[0])
-  TrainFile { train, closures }
+  announcements = @announcements.all().under(name).values()
+
+  var sections = Set.of(more_sections)
+  sections.extend(train.route.sections())
+  for announced in announcements { sections.extend(announced.plan.new_sections()) }
+  TrainFile { train, closures: @closures_on(sections, train.days[0]), announcements }
+}
+
+// Whether `running_days` has each day of a train's that passengers have been told something about.
+pub fn State.are_announced_runs_in(self, name: Str, running_days: Days) -> Bool {
+  @announcements.all()
+    .under(name)
+    .values()
+    .all(it => it.days.all(day => days.has(running_days, day)))
 }
 
 // Returns every version of a closure that's on one of these sections and isn't over before
@@ -118,7 +134,7 @@ pub State is saved_state.Stored {
 
   fn rules(before: State, after: State, edit tx: Tx) {
     // A new table won't compile until it's listed here.
-    State { teams, sections, trains, closures, last_change: _ } = after
+    State { teams, sections, trains, closures, announcements, last_change: _ } = after
 
     by_admin = teams.all_changes(before.teams, (_, _, _) => tx.role >= admin_role)
     tx.guard_rule("only an admin changes the teams", by_admin)
@@ -145,5 +161,14 @@ pub State is saved_state.Stored {
 
     closures_kept = closures.all_changes(before.closures, (_, was, now) => keeps_history(was, now))
     tx.guard_rule("a closure's history isn't rewritten", closures_kept)
+
+    tx.guard_rule(
+      "only planners announce",
+      announcements.all_changes(before.announcements, (_, _, _) => is_planner),
+    )
+    tx.guard_rule(
+      "an announcement is never changed or removed",
+      announcements.all_old_rows(before.announcements, _ => false),
+    )
   }
 }

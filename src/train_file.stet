@@ -1,5 +1,6 @@
 // All that bears on one train's runs. A run's state is never stored. It's worked out from this each
 // time, so it can't go stale, and a closure of any length is one small change.
+import ./announcement { Announcement, Plan }
 import ./closure { Closure }
 import ./days { Day }
 import ./history { Name, Version }
@@ -8,11 +9,15 @@ import ./route { Route }
 import ./track { Section }
 import ./train { Train }
 
-// `closures` has at least those that could be in the train's way, in the order of their names.
-pub data TrainFile { train: Train, closures: List<Version<Closure>> }
+pub data TrainFile {
+  train: Train,
+  closures: List<Version<Closure>>,   // At least those that could be in its way, by name.
+  announcements: List<Announcement>,  // From first to last.
+}
 
-// What the runs of a group have in common. `closed` has the sections that are closed to the run.
-pub data Situation { status: Status, closed: List<Section> }
+// What the runs of a group have in common. `closed` has the sections that are closed to the run,
+// and `announced` is the diversion or the cancellation that its passengers were last told of.
+pub data Situation { status: Status, closed: List<Section>, announced: Plan? }
 
 pub data Run { day: Day, closures: List<Name>, situation: Situation }
 
@@ -37,33 +42,81 @@ pub spec fn are_in_order(runs: [Run]) -> Bool {
   }
 }
 
-fn TrainFile.is_affected(self, day: Day) -> Bool { @is_blocked(@train.route, day) }
+// A run stays affected after its closures have gone, until it's announced to run as booked again.
+pub fn TrainFile.is_affected(self, day: Day) -> Bool {
+  claim result == (not @avoids_closures(@train.route, day) or @revision(day) is not none)
+
+  @is_blocked(@train.route, day) or @revision(day) is not none
+}
+
+// No leg of the route is on a closed section at any minute.
+pub spec fn TrainFile.avoids_closures(self, route: Route, day: Day) -> Bool {
+  every version in @closures {
+    if version.ended is none {
+      every leg in route.legs { not version.value.work.stops(leg, day) }
+    }
+  }
+}
 
 fn TrainFile.is_blocked(self, route: Route, day: Day) -> Bool {
+  claim result == not @avoids_closures(route, day)
+
   @closures.any(it => it.ended is none and it.value.work.blocks(route, day))
+}
+
+pub fn TrainFile.is_workable(self, plan: Plan, day: Day) -> Bool {
+  match plan {
+    :divert(route) => not @is_blocked(route, day)
+    :cancel => true
+    :restore => not @is_blocked(@train.route, day)
+  }
+}
+
+// Returns the last announcement about a run, unless that restored it.
+pub fn TrainFile.revision(self, day: Day) -> read Announcement? {
+  latest = try @announcements.last_where(it => days.has(it.days, day))
+  if latest.plan is :restore { none } else { latest }
+}
+
+// Whether a run is waiting for an announcement.
+pub fn TrainFile.is_open(self, day: Day) -> Bool {
+  announced = @revision(day) else return @is_blocked(@train.route, day)
+  not @is_workable(announced.plan, day)
 }
 
 fn TrainFile.run(self, day: Day, promise: Promise) -> Run {
   claim result.day == day
 
-  (closures, closed) = @obstacles(@train.route, day)
-  status: Status = if promise.is_past_deadline(day) { :overdue } else { :open }
-  Run { day, closures, situation: Situation { status, closed } }
+  announced = @revision(day)?.plan
+  var obstacles = Obstacles {}
+  @add_obstacles(@train.route, day, edit obstacles)
+  if announced is some(:divert(route)) { @add_obstacles(route, day, edit obstacles) }
+
+  status: Status = if not @is_open(day) {
+    :settled
+  } else if promise.is_past_deadline(day) {
+    :overdue
+  } else {
+    :open
+  }
+
+  Run {
+    day,
+    closures: obstacles.names.keys().sorted(),
+    situation: Situation { status, closed: obstacles.sections.keys().sorted(), announced },
+  }
 }
 
-// Returns the names of the closures in a route's way, and the sections on which it meets them.
-fn TrainFile.obstacles(self, route: Route, day: Day) -> (List<Name>, List<Section>) {
-  var names = List<Name>(), closed = List<Section>()
+// The closures that are in a run's way, and the sections on which it meets them.
+data Obstacles { names: Set<Name> = Set(), sections: Set<Section> = Set() }
+
+fn TrainFile.add_obstacles(self, route: Route, day: Day, edit obstacles: Obstacles) {
   for version in @closures {
     work = version.value.work
     if version.ended is not none or not work.blocks(route, day) { continue }
-    names.push(version.name)
+    obstacles.names.add(version.name)
     for leg in route.legs {
-      if work.stops(leg, day) { closed.push(leg.section()) }
+      if work.stops(leg, day) { obstacles.sections.add(leg.section()) }
     }
   }
-
-  closed.sort()
-  closed.dedup()
-  (names, closed)
 }

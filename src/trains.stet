@@ -5,13 +5,13 @@ import time { Date }
 import server/http { Request, Response, SignedIn }
 import server/verbs { Verbs }
 import ./access
-import ./days { DateRange, SentRanges }
+import ./days { DateRange, Days, SentRanges }
 import ./history { Name, Version }
 import ./paging { Listing, Paging }
 import ./railway
 import ./route { Route, Stop, Stops, minutes_per_day }
 import ./sections
-import ./state { database }
+import ./state { State, database }
 import ./train { Train }
 
 pub fn add_routes(edit router: http.Router<Text>) {
@@ -55,6 +55,7 @@ fn put(caller: SignedIn<Text>, request: Request, name: Name, sent: SentTrain) ->
   database.write(request, caller, (state, tx) => {
     access.require_team(state, tx, :planners)
     sections.require_known(state, train.route.sections())
+    require_announced_runs(state, name, train.days)
     before = state.train(name)
     if before != train { state.set_train(name, train, state.new_stamp(tx, settings)) }
     http.json_of(if before is none { 201 } else { 200 }, reply(name, train))
@@ -66,7 +67,18 @@ fn remove(caller: SignedIn<Text>, request: Request, name: Name) -> Response {
   database.write(request, caller, (state, tx) => {
     access.require_team(state, tx, :planners)
     _ = error.found(state.train(name))
+    require_announced_runs(state, name, [])
     state.set_train(name, none, state.new_stamp(tx, settings))
     http.empty(204)
   })
+}
+
+// Passengers who were told of a diversion would never hear that their run had gone.
+fn require_announced_runs(state: State, name: Str, running_days: Days) {
+  if not state.are_announced_runs_in(name, running_days) {
+    fail error.conflict(
+      "a run that has been announced has to stay in the timetable",
+      code: "announced_run",
+    )
+  }
 }

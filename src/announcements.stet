@@ -1,0 +1,103 @@
+// The routes for announcing revised journeys.
+import error
+import json { Json }
+import time { Date }
+import server/http { Request, Response, SignedIn }
+import server/verbs { Verbs }
+import ./access
+import ./announcement { Announcement }
+import ./announcing { Refusal }
+import ./days { DateRange, Day, SentRanges }
+import ./history { Name }
+import ./paging { Listing, Paging }
+import ./plan_json { Action, PlanReply }
+import ./railway
+import ./route { Stops }
+import ./sections
+import ./state { database }
+
+pub fn add_routes(edit router: http.Router<Text>) {
+  router.read("GET /trains/:name/announcements", list)
+  router.write("POST /trains/:name/announcements", announce)
+}
+
+data AnnouncementReply is Json {
+  number: Int,
+  train: Text,
+  announced_at: Moment,
+  announced_by: Text,
+  plan: PlanReply,
+  dates: Text,
+  days: List<DateRange>,
+}
+
+fn reply(train: Str, announced: Announcement) -> AnnouncementReply {
+  ranges = days.group(announced.days)
+  AnnouncementReply {
+    number: announced.stamp.number,
+    train,
+    announced_at: announced.stamp.at,
+    announced_by: announced.stamp.by,
+    plan: plan_json.reply(announced.plan),
+    dates: days.describe(ranges),
+    days: ranges,
+  }
+}
+
+fn list(
+  _: SignedIn<Text>,
+  request: Request,
+  name: Name,
+  wanted: Paging,
+) -> Listing<AnnouncementReply> {
+  database.read(request, state => {
+    _ = error.found(state.train(name))
+    rows = state.announcements.all().under(name)
+    paging.listing(rows.page(wanted.cursor, wanted.limit, (_, announced) => reply(name, announced)))
+  })
+}
+
+data SentAnnouncement is Json { days: SentRanges, action: Action, route: Stops? = none }
+
+fn announce(
+  caller: SignedIn<Text>,
+  request: Request,
+  name: Name,
+  sent: SentAnnouncement,
+) -> Response {
+  (wanted, plan) = (days.read(sent.days), plan_json.read(sent.action, sent.route))
+  settings = railway.current()
+  database.write(request, caller, (state, tx) => {
+    access.require_team(state, tx, :planners)
+    file = error.found(state.train_file(name, plan.new_sections()))
+    sections.require_known(state, plan.new_sections())
+
+    stamp = state.new_stamp(tx, settings)
+    announced = announcing.announce(file, plan, wanted, stamp) catch refusal {
+      return refuse(refusal)
+    }
+
+    state.announcements.insert((name, stamp.number), announced)
+    http.json_of(201, reply(name, announced))
+  })
+}
+
+// The server's usual error, with the date of the first run that it's about.
+data RefusalReply is Json { error: Text, message: Text, date: Date? }
+
+fn refuse(refusal: Refusal) -> Response {
+  match refusal {
+    :wrong_ends =>
+      refusal_reply(422, "wrong_ends", "a diversion has to start and end where the train does")
+    :not_affected(day) =>
+      refusal_reply(409, "not_affected", "the train has no affected run on this date", day)
+    :blocked(day) => refusal_reply(409, "blocked", "the journey would meet a closure", day)
+    :already_announced =>
+      refusal_reply(409, "already_announced", "this plan has already settled all of these runs")
+  }
+}
+
+fn refusal_reply(status: u16, code: Str, message: Str, day: Day? = none) -> Response {
+  date = day.map(it => Date.from_day_number(it))
+  http.json(status, json.encode(RefusalReply { error: code, message, date }))
+}
