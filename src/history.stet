@@ -12,3 +12,16 @@ pub data Stamp { number: Int, at: Moment, day: Day, by: Text }
 
 // A version ends when it's replaced or removed.
 pub data Version<T> { name: Name, value: T, entered: Stamp, ended: Stamp? = none }
+
+// A point in the history. It has the changes up to `number`, apart from any made after `day`.
+pub data AsOf { number: Int, day: Day = 2_932_896 }
+
+pub const now = AsOf { number: Int.max_value() }
+
+pub fn AsOf.has(self, change: Stamp) -> Bool { change.number <= @number and change.day <= @day }
+
+pub fn Version.stood(self, as_of: AsOf) -> Bool {
+  claim if as_of == now { result == (@ended is none) }
+
+  as_of.has(@entered) and not (@ended is some(end) and as_of.has(end))
+}

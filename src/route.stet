@@ -25,6 +25,9 @@ pub fn Route.first_leg(self) -> read Leg { @legs[0] }
 pub fn Route.last_leg(self) -> read Leg { @legs[@legs.size - 1] }
 pub fn Route.sections(self) -> List<Section> { @legs.map(leg => leg.section()) }
 
+// How many midnights pass before the journey is over.
+pub fn Route.nights(self) -> Int { @last_leg().arrive / minutes_per_day }
+
 pub fn Route.has_same_ends(self, other: Route) -> Bool {
   @first_leg().from == other.first_leg().from and @last_leg().to == other.last_leg().to
 }

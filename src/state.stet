@@ -33,11 +33,12 @@ pub type State {
 
 pub State is store.Tables
 
-pub data TrainIndexes { current: store.Index<Text> }
+pub data TrainIndexes { current: store.Index<Text>, name: store.Index<Text> }
 
 pub TrainIndexes is store.Indexes<Int, Version<Train>> {
   fn add_keys(edit self, _number: Int, version: Version<Train>) {
     if version.ended is none { @current.add_unique(version.name) }
+    @name.add(version.name)
   }
 }
 
@@ -92,12 +93,13 @@ pub fn State.set_closure(edit self, name: Name, closure: Closure?, stamp: Stamp)
 // The file also has the closures on `more_sections`, for a diversion that's being considered.
 pub fn State.train_file(self, name: Str, more_sections: [Section] = []) -> TrainFile? {
   train = try @train(name)
+  versions = @trains.all_with_key(it => it.name, name).values()
   announcements = @announcements.all().under(name).values()
 
   var sections = Set.of(more_sections)
-  sections.extend(train.route.sections())
+  for version in versions { sections.extend(version.value.route.sections()) }
   for announced in announcements { sections.extend(announced.plan.new_sections()) }
-  TrainFile { train, closures: @closures_on(sections, train.days[0]), announcements }
+  TrainFile { train, versions, closures: @closures_on(sections, train.days[0]), announcements }
 }
 
 // Whether `running_days` has each day of a train's that passengers have been told something about.

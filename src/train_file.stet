@@ -3,7 +3,7 @@
 import ./announcement { Announcement, Plan }
 import ./closure { Closure }
 import ./days { Day }
-import ./history { Name, Version }
+import ./history { AsOf, Name, Version }
 import ./notice { Promise, Status }
 import ./route { Route }
 import ./track { Section }
@@ -11,6 +11,7 @@ import ./train { Train }
 
 pub data TrainFile {
   train: Train,
+  versions: List<Version<Train>>,     // All that it has had, including that one.
   closures: List<Version<Closure>>,   // At least those that could be in its way, by name.
   announcements: List<Announcement>,  // From first to last.
 }
@@ -81,7 +82,45 @@ pub fn TrainFile.revision(self, day: Day) -> read Announcement? {
 // Whether a run is waiting for an announcement.
 pub fn TrainFile.is_open(self, day: Day) -> Bool {
   announced = @revision(day) else return @is_blocked(@train.route, day)
-  not @is_workable(announced.plan, day)
+  not @is_workable(announced.plan, day) or @is_outdated(announced, day)
+}
+
+// Whether a run's booked route, or the closures in that route's way, aren't what they were when it
+// was announced. A change after the journey's last day doesn't count, or ending a long closure
+// early would reopen all the runs that had already gone around it.
+fn TrainFile.is_outdated(self, announced: Announcement, day: Day) -> Bool {
+  last_day = @last_day_of(announced, day)
+  then = AsOf { number: announced.stamp.number, day: last_day }
+  later = AsOf { number: history.now.number, day: last_day }
+
+  // A train that was entered after the run had gone has no past to compare.
+  booked = (@train_as_of(then) else return false).route
+  @train_as_of(later)?.route != booked
+    or @has_other_work(booked, day, later, then)
+    or @has_other_work(booked, day, then, later)
+}
+
+fn TrainFile.last_day_of(self, announced: Announcement, day: Day) -> Day {
+  booked = @train_as_of(AsOf { number: announced.stamp.number })
+    else panic("an announced train was in the timetable")
+  diverted = if announced.plan is :divert(route) { route.nights() } else { 0 }
+  min(day + max(booked.route.nights(), diverted), history.now.day)
+}
+
+fn TrainFile.train_as_of(self, as_of: AsOf) -> read Train? {
+  (try @versions.last_where(it => it.stood(as_of))).value
+}
+
+// Whether a closure that was in the route's way at one point was missing or different at the other.
+fn TrainFile.has_other_work(self, route: Route, day: Day, one: AsOf, other: AsOf) -> Bool {
+  @closures.any(it => {
+    it.stood(one)
+      and not it.stood(other)
+      and it.value.work.blocks(route, day)
+      and not @closures.any(
+        twin => twin.stood(other) and twin.name == it.name and twin.value.work == it.value.work
+      )
+  })
 }
 
 fn TrainFile.run(self, day: Day, promise: Promise) -> Run {
