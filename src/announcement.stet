@@ -1,13 +1,34 @@
 // What passengers are told about some runs of one train.
-import ./days { Days }
+import ./days { Day, Days }
 import ./history { Stamp }
+import ./notice { Weeks }
 import ./route { Route }
+import ./team { Team }
 import ./track { Section }
 
 // `restore` takes back a diversion or a cancellation, so that the train runs as booked.
 pub type Plan = divert(Frozen<Route>) | cancel | restore
 
-pub data Announcement { plan: Plan, days: Days, stamp: Stamp }
+// Lateness is judged once, by the promise that held when the announcement was made.
+pub data Announcement {
+  plan: Plan,
+  days: Days,
+  stamp: Stamp,
+  notice_weeks: Weeks,
+  late_by_engineers: Days,
+  late_by_planners: Days,
+}
+
+pub fn Announcement.late_days(self, team: Team) -> read Days {
+  match team {
+    :engineers => @late_by_engineers
+    :planners => @late_by_planners
+  }
+}
+
+pub fn Announcement.late_by(self, day: Day) -> Team? {
+  Team.all.first_where(team => days.has(@late_days(team), day))
+}
 
 // The sections that a plan uses in place of the booked ones.
 pub fn Plan.new_sections(self) -> List<Section> {

@@ -9,12 +9,14 @@ import ./announcement { Announcement }
 import ./announcing { Refusal }
 import ./days { DateRange, Day, SentRanges }
 import ./history { Name }
+import ./notice
 import ./paging { Listing, Paging }
 import ./plan_json { Action, PlanReply }
 import ./railway
 import ./route { Stops }
 import ./sections
 import ./state { database }
+import ./team { Team }
 
 pub fn add_routes(edit router: http.Router<Text>) {
   router.read("GET /trains/:name/announcements", list)
@@ -29,6 +31,29 @@ data AnnouncementReply is Json {
   plan: PlanReply,
   dates: Text,
   days: List<DateRange>,
+  late: List<LateRuns>,
+}
+
+// The runs of an announcement that were late through one team.
+data LateRuns is Json {
+  caused_by: Team,
+  dates: Text,
+  days: List<DateRange>,
+  run_count: Int,
+  most_days_late: Int,
+}
+
+fn late_runs(announced: Announcement, team: Team) -> LateRuns? {
+  late = announced.late_days(team)
+  first_deadline = notice.deadline(try late.first(), announced.notice_weeks)
+  ranges = days.group(late)
+  LateRuns {
+    caused_by: team,
+    dates: days.describe(ranges),
+    days: ranges,
+    run_count: late.size,
+    most_days_late: announced.stamp.day - first_deadline,
+  }
 }
 
 fn reply(train: Str, announced: Announcement) -> AnnouncementReply {
@@ -41,6 +66,7 @@ fn reply(train: Str, announced: Announcement) -> AnnouncementReply {
     plan: plan_json.reply(announced.plan),
     dates: days.describe(ranges),
     days: ranges,
+    late: Team.all.filter_map(team => late_runs(announced, team)),
   }
 }
 
@@ -73,7 +99,9 @@ fn announce(
     sections.require_known(state, plan.new_sections())
 
     stamp = state.new_stamp(tx, settings)
-    announced = announcing.announce(file, plan, wanted, stamp) catch refusal {
+    announced = announcing.announce(
+      file, plan, wanted, stamp, settings.notice_weeks,
+    ) catch refusal {
       return refuse(refusal)
     }
 

@@ -2,19 +2,39 @@
 import ./announcement { Announcement, Plan }
 import ./days { Day, Days }
 import ./history { Stamp }
+import ./notice { Promise, Weeks }
+import ./openings
 import ./train_file { TrainFile }
 
 pub type Refusal = wrong_ends | not_affected(Day) | blocked(Day) | already_announced
 
 // Returns the announcement to save. It leaves out the runs that this plan has already settled,
 // since it tells their passengers nothing new. If any run can't take the plan, none does.
-pub fn announce(file: TrainFile, plan: Plan, wanted: Days, stamp: Stamp) -> Announcement {
+pub fn announce(
+  file: TrainFile,
+  plan: Plan,
+  wanted: Days,
+  stamp: Stamp,
+  weeks: Weeks,
+) -> Announcement {
   claim if succeeds and result.plan is :divert(route) {
     every day in result.days { file.avoids_closures(route, day) }
   }
 
   claim if succeeds and result.plan is :restore {
     every day in result.days { file.avoids_closures(file.train.route, day) }
+  }
+
+  // Each run with too little notice is put down to one team, and no other run is.
+  claim if succeeds {
+    every day: Day {
+      (engineers, planners) = (result.late_by_engineers.has(day), result.late_by_planners.has(day))
+      if result.days.has(day) and day - stamp.day < 7 * weeks {
+        engineers != planners
+      } else {
+        not engineers and not planners
+      }
+    }
   }
 
   if plan is :divert(route) and not route.has_same_ends(file.train.route) {
@@ -31,5 +51,17 @@ pub fn announce(file: TrainFile, plan: Plan, wanted: Days, stamp: Stamp) -> Anno
 
   news = wanted.filter(day => file.is_open(day) or file.revision(day)?.plan != plan)
   if news.is_empty() { fail Refusal.already_announced }
-  Announcement { plan, days: news, stamp }
+
+  promise = Promise { weeks, today: stamp.day }
+  late = news.filter(day => promise.is_past_deadline(day))
+  by_engineers =
+    late.filter(day => promise.blame(day, openings.opening_of(file, day)) == :engineers)
+  Announcement {
+    plan,
+    days: news,
+    stamp,
+    notice_weeks: weeks,
+    late_by_engineers: by_engineers,
+    late_by_planners: late.filter(day => not days.has(by_engineers, day)),
+  }
 }

@@ -1,5 +1,6 @@
 // The railway's promise, to settle each run a fixed number of weeks before its day.
 import ./days { Day }
+import ./team { Team }
 
 pub type Weeks = Int where 0 <= it <= 520
 
@@ -19,4 +20,22 @@ pub fn Promise.is_past_deadline(self, day: Day) -> Bool {
   claim result == (day - @today < 7 * @weeks)
 
   @today > deadline(day, @weeks)
+}
+
+// The team whose change left a run waiting for an announcement, and the day of that change.
+pub data Opening { team: Team, day: Day }
+
+// Returns who is to blame if the run on `day` is announced today, or none if that's in time. A run
+// has no opening if it was settled, and planners are changing their minds.
+pub fn Promise.blame(self, day: Day, opening: Opening?) -> Team? {
+  claim (result is not none) == (day - @today < 7 * @weeks)
+
+  // Neither team is blamed for a deadline that the other made it miss.
+  claim if result is some(team) {
+    (team is :engineers)
+      == (opening is some(it) and it.team is :engineers and day - it.day < 7 * @weeks)
+  }
+
+  if not @is_past_deadline(day) { return none }
+  if opening is some(it) and it.day > deadline(day, @weeks) { it.team } else { :planners }
 }

@@ -8,10 +8,12 @@ import ./days { DateRange }
 import ./groups { Group }
 import ./history { Name }
 import ./notice { Promise, Status }
+import ./openings
 import ./paging { Listing, Paging }
 import ./plan_json { PlanReply }
 import ./railway
 import ./state { State, database }
+import ./team { Team }
 import ./track { Ends }
 import ./train_file { Run, TrainFile, are_in_order }
 
@@ -41,13 +43,13 @@ fn Filter.matches(self, run: Run) -> Bool {
 
 data TrainGroups is Json { train: Text, groups: List<GroupReply> }
 
-// `next_deadline` is that of the group's first run.
+// `first_deadline` is that of the group's first run.
 data GroupReply is Json {
   status: Status,
   dates: Text,
   days: List<DateRange>,
   run_count: Int,
-  next_deadline: Date,
+  first_deadline: Date,
   closures: List<Name>,
   closed: List<Ends>,
   announced: PlanReply?,
@@ -69,13 +71,13 @@ fn list_grouped(
       if runs.is_empty() { return none }
       TrainGroups {
         train: train.name,
-        groups: groups.group_runs(runs).map(group => group_reply(group, runs, promise)),
+        groups: groups.group_runs(runs).map(group => group_reply(file, group, runs, promise)),
       }
     }))
   })
 }
 
-fn group_reply(group: Group, runs: [Run], promise: Promise) -> GroupReply {
+fn group_reply(file: TrainFile, group: Group, runs: [Run], promise: Promise) -> GroupReply {
   members = runs.filter(run => run.situation == group.situation)
   var closures = members.flat_map(run => run.closures).sorted()
   closures.dedup()
@@ -84,7 +86,7 @@ fn group_reply(group: Group, runs: [Run], promise: Promise) -> GroupReply {
     dates: days.describe(group.ranges),
     days: group.ranges,
     run_count: members.size,
-    next_deadline: Date.from_day_number(notice.deadline(members[0].day, promise.weeks)),
+    first_deadline: deadline_of(file, members[0], promise),
     closures,
     closed: group.situation.closed.map(section => section.ends()),
     announced: group.situation.announced.map(plan => plan_json.reply(plan)),
@@ -98,6 +100,9 @@ data RunReply is Json {
   closures: List<Name>,
   closed: List<Ends>,
   announcement: Int?,  // The number of the diversion or the cancellation that stands.
+  opened_on: Date?,
+  opened_by: Team?,
+  late_by: Team?,  // For an overdue run, or one that was settled late.
 }
 
 data RunsReply is Json { train: Text, runs: List<RunReply> }
@@ -114,12 +119,34 @@ fn list_for_train(_: SignedIn<Text>, request: Request, name: Name, filter: Filte
 }
 
 fn run_reply(file: TrainFile, run: Run, promise: Promise) -> RunReply {
+  (announced, opening) = (file.revision(run.day), openings.opening_of(file, run.day))
+  late_by = if run.situation.status is :settled and announced is some(it) {
+    it.late_by(run.day)
+  } else {
+    promise.blame(run.day, opening)
+  }
+
   RunReply {
     date: Date.from_day_number(run.day),
-    deadline: Date.from_day_number(notice.deadline(run.day, promise.weeks)),
+    deadline: deadline_of(file, run, promise),
     status: run.situation.status,
     closures: run.closures,
     closed: run.situation.closed.map(section => section.ends()),
-    announcement: file.revision(run.day)?.stamp.number,
+    announcement: announced?.stamp.number,
+    opened_on: opening.map(it => Date.from_day_number(it.day)),
+    opened_by: opening?.team,
+    late_by,
   }
+}
+
+// A settled run keeps the deadline that its announcement was judged by.
+fn deadline_of(file: TrainFile, run: Run, promise: Promise) -> Date {
+  is_settled = run.situation.status is :settled
+  weeks = if is_settled and file.revision(run.day) is some(it) {
+    it.notice_weeks
+  } else {
+    promise.weeks
+  }
+
+  Date.from_day_number(notice.deadline(run.day, weeks))
 }

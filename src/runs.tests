@@ -70,7 +70,7 @@ test "weekly closures of the same track make one group, and another place makes 
     expect listed.json_at("items.0.groups.0")
       == `{"status":"open","dates":"Sat, 5 Jun 2027 to 19 Jun 2027",`
         + `"days":[{"first":"2027-06-05","last":"2027-06-19","weekdays":["sat"]}],"run_count":3,`
-        + `"next_deadline":"2027-03-13","closures":["W06","W13","W20"],`
+        + `"first_deadline":"2027-03-13","closures":["W06","W13","W20"],`
         + `"closed":[{"from":"Bridge","to":"Castle"}]}`
     expect listed.text_at("items.0.groups.1.dates") == "Mon-Fri, 7 Jun 2027 to 11 Jun 2027"
   })

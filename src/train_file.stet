@@ -59,10 +59,10 @@ pub spec fn TrainFile.avoids_closures(self, route: Route, day: Day) -> Bool {
   }
 }
 
-fn TrainFile.is_blocked(self, route: Route, day: Day) -> Bool {
-  claim result == not @avoids_closures(route, day)
+fn TrainFile.is_blocked(self, route: Route, day: Day, as_of: AsOf = history.now) -> Bool {
+  claim if as_of == history.now { result == not @avoids_closures(route, day) }
 
-  @closures.any(it => it.ended is none and it.value.work.blocks(route, day))
+  @closures.any(it => it.stood(as_of) and it.value.work.blocks(route, day))
 }
 
 pub fn TrainFile.is_workable(self, plan: Plan, day: Day) -> Bool {
@@ -73,25 +73,34 @@ pub fn TrainFile.is_workable(self, plan: Plan, day: Day) -> Bool {
   }
 }
 
+pub fn TrainFile.last_announcement(self, day: Day) -> read Announcement? {
+  @announcements.last_where(it => days.has(it.days, day))
+}
+
 // Returns the last announcement about a run, unless that restored it.
 pub fn TrainFile.revision(self, day: Day) -> read Announcement? {
-  latest = try @announcements.last_where(it => days.has(it.days, day))
+  latest = try @last_announcement(day)
   if latest.plan is :restore { none } else { latest }
 }
 
-// Whether a run is waiting for an announcement.
-pub fn TrainFile.is_open(self, day: Day) -> Bool {
-  announced = @revision(day) else return @is_blocked(@train.route, day)
-  not @is_workable(announced.plan, day) or @is_outdated(announced, day)
+// Whether a run is waiting for an announcement, or was at some point since its last one.
+pub fn TrainFile.is_open(self, day: Day, as_of: AsOf = history.now) -> Bool {
+  announced = @revision(day) else {
+    train = @train_as_of(as_of) else return false
+    return days.has(train.days, day) and @is_blocked(train.route, day, as_of)
+  }
+
+  (announced.plan is :divert(route) and @is_blocked(route, day, as_of))
+    or @is_outdated(announced, day, as_of)
 }
 
 // Whether a run's booked route, or the closures in that route's way, aren't what they were when it
 // was announced. A change after the journey's last day doesn't count, or ending a long closure
 // early would reopen all the runs that had already gone around it.
-fn TrainFile.is_outdated(self, announced: Announcement, day: Day) -> Bool {
+fn TrainFile.is_outdated(self, announced: Announcement, day: Day, as_of: AsOf) -> Bool {
   last_day = @last_day_of(announced, day)
   then = AsOf { number: announced.stamp.number, day: last_day }
-  later = AsOf { number: history.now.number, day: last_day }
+  later = AsOf { number: as_of.number, day: last_day }
 
   // A train that was entered after the run had gone has no past to compare.
   booked = (@train_as_of(then) else return false).route
@@ -108,6 +117,7 @@ fn TrainFile.last_day_of(self, announced: Announcement, day: Day) -> Day {
 }
 
 fn TrainFile.train_as_of(self, as_of: AsOf) -> read Train? {
+  if as_of == history.now { return @train }
   (try @versions.last_where(it => it.stood(as_of))).value
 }
 

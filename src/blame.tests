@@ -1,0 +1,95 @@
+// The sleeper's run of 5 June is due on 13 March, which is 12 days after the clock starts.
+import server/scenarios { Reply, day, kill, move_clock, start }
+import ./scene {
+  cancel, closure_json, divert, restore, sleeper, weekend_work, with_closure, with_network,
+}
+
+// Says which runs of an announcement were late, and through whom.
+fn lateness(reply: Reply) -> List<Text> {
+  List.filled_by(reply.int_at("late.size"), at => {
+    "{reply.text_at("late.{at}.caused_by")}: {reply.text_at("late.{at}.dates")}"
+  })
+}
+
+const planners_late: List<Text> = ["planners: Sat 5 Jun 2027"]
+const engineers_late: List<Text> = ["engineers: Sat 5 Jun 2027"]
+
+test "an announcement is in time on its deadline day, and late by planners on the next"
+    with scenarios {
+  with_closure((pat, _) => {
+    move_clock(day * 13)
+    announced = cancel(pat, "06-05", "06-07")
+    expect lateness(announced) == planners_late
+    expect announced.int_at("late.0.most_days_late") == 1
+  })
+}
+
+test "engineers are blamed only for the runs whose deadline had passed when they closed the track"
+    with scenarios {
+  with_network((pat, eve) => {
+    _ = pat.put("/trains/1S25", sleeper)
+    move_clock(day * 13)
+    _ = eve.put("/closures/W1", weekend_work)
+    move_clock(day)
+    listed = pat.get("/trains/1S25/runs")
+    expect listed.text_at("runs.0.late_by") == "engineers"
+      and listed.text_at("runs.0.opened_on") == "2027-03-14"
+    expect listed.text_at("runs.1.late_by") == "planners"
+
+    expect lateness(divert(pat, "06-05", "06-07"))
+      == ["engineers: Sat 5 Jun 2027", "planners: Sun 6 Jun 2027"]
+    expect pat.get("/trains/1S25/runs").text_at("runs.0.late_by") == "engineers"
+  })
+}
+
+test "engineers are blamed for changing, withdrawing or adding a closure after the deadline"
+    with scenarios {
+  change = each(0..3)
+  with_closure((pat, eve) => {
+    expect lateness(divert(pat, "06-05", "06-05")) == []
+    move_clock(day * 13)
+    _ = match change {
+      0 => eve.put("/closures/W1", weekend_work.replace("00:30", "00:20"))
+      1 => eve.delete("/closures/W1")
+      else => eve.put("/closures/W2", closure_json("Avon", "Dale", "06-05T23:00", "06-06T05:00"))
+    }
+
+    answer = if change == 1 {
+      restore(pat, "06-05", "06-05")
+    } else {
+      cancel(pat, "06-05", "06-05")
+    }
+
+    expect lateness(answer) == engineers_late
+  })
+}
+
+test "a late change doesn't excuse planners who had already missed the deadline" with scenarios {
+  with_closure((pat, eve) => {
+    move_clock(day * 13)
+    _ = eve.put("/closures/W1", weekend_work.replace("00:30", "00:20"))
+    expect lateness(cancel(pat, "06-05", "06-05")) == planners_late
+  })
+}
+
+test "planners are blamed for a late train, and for a late change of mind" with scenarios {
+  with_network((pat, eve) => {
+    move_clock(day * 13)
+    _ = eve.put("/closures/W1", weekend_work)
+    _ = pat.put("/trains/1S25", sleeper)
+    expect lateness(cancel(pat, "06-05", "06-05")) == planners_late
+    expect lateness(divert(pat, "06-05", "06-05")) == planners_late
+  })
+}
+
+test "a longer promise moves the deadlines, but not what was already judged" with scenarios {
+  with_closure((pat, _) => {
+    _ = cancel(pat, "06-05", "06-05")
+    kill()
+    start(["NOTICE_WEEKS=20"])
+    expect pat.get("/trains/1S25/announcements").int_at("items.0.late.size") == 0
+    listed = pat.get("/trains/1S25/runs")
+    expect listed.text_at("runs.0.deadline") == "2027-03-13"
+    expect listed.text_at("runs.1.deadline") == "2027-01-17"
+  })
+}
