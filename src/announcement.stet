@@ -26,6 +26,8 @@ pub fn Announcement.late_days(self, team: Team) -> read Days {
   }
 }
 
+pub fn Announcement.is_late_by(self, team: Team) -> Bool { not @late_days(team).is_empty() }
+
 pub fn Announcement.late_by(self, day: Day) -> Team? {
   Team.all.first_where(team => days.has(@late_days(team), day))
 }

@@ -21,6 +21,7 @@ import ./team { Team }
 pub fn add_routes(edit router: http.Router<Text>) {
   router.read("GET /trains/:name/announcements", list)
   router.write("POST /trains/:name/announcements", announce)
+  router.read("GET /late-announcements", list_late)
 }
 
 data AnnouncementReply is Json {
@@ -80,6 +81,23 @@ fn list(
     _ = error.found(state.train(name))
     rows = state.announcements.all().under(name)
     paging.listing(rows.page(wanted.cursor, wanted.limit, (_, announced) => reply(name, announced)))
+  })
+}
+
+data LateFilter is http.Query { caused_by: Team? = none }
+
+fn list_late(
+  _: SignedIn<Text>,
+  request: Request,
+  filter: LateFilter,
+  wanted: Paging,
+) -> Listing<AnnouncementReply> {
+  database.read(request, state => {
+    rows = state.announcements.all_by(it => it.late)
+    paging.listing(rows.page(wanted.cursor, wanted.limit, ((train, _), announced) => {
+      if filter.caused_by is some(team) and not announced.is_late_by(team) { return none }
+      reply(train, announced)
+    }))
   })
 }
 

@@ -93,3 +93,25 @@ test "a longer promise moves the deadlines, but not what was already judged" wit
     expect listed.text_at("runs.1.deadline") == "2027-01-17"
   })
 }
+
+test "the report has each late announcement, even one that has been replaced" with scenarios {
+  with_closure((pat, eve) => {
+    _ = cancel(pat, "06-06", "06-07")
+    move_clock(day * 20)
+    _ = cancel(pat, "06-05", "06-05")
+    _ = eve.delete("/closures/W1")
+    _ = restore(pat, "06-05", "06-07")
+
+    report = eve.get("/late-announcements")
+    expect report.int_at("items.size") == 2
+    expect report.text_at("items.0.late.0.caused_by") == "planners"
+    expect report.json_at("items.1.late")
+      == `[{"caused_by":"engineers","dates":"Sat-Mon, 5 Jun 2027 to 7 Jun 2027",`
+        + `"days":[{"first":"2027-06-05","last":"2027-06-07","weekdays":["mon","sat","sun"]}],`
+        + `"run_count":3,"most_days_late":8}]`
+
+    filtered = eve.get("/late-announcements?caused_by=engineers")
+    expect filtered.int_at("items.size") == 1
+      and filtered.text_at("items.0.plan.action") == "restore"
+  })
+}

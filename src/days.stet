@@ -146,11 +146,14 @@ fn describe_date(date: Date) -> Text { zone.format("%-d %b %Y", date.start_of_da
 
 fn describe_weekdays(weekdays: [Weekday]) -> Text {
   if weekdays.size == 7 { return "Daily" }
-  if weekdays is [first, _, .., last]
-      and weekdays.size > 2
-      and Int(last) - Int(first) == weekdays.size - 1 {
-    return "{first.title}-{last.title}"
+
+  // Three or more in a row are written by their ends, even across a weekend, as in "Fri-Mon".
+  starts = weekdays.filter(weekday => not weekdays.has(weekday.plus(-1)))
+  if weekdays.size >= 3 and starts is [first] {
+    return "{first.title}-{first.plus(weekdays.size - 1).title}"
   }
 
   weekdays.map(weekday => weekday.title).join("/")
 }
+
+fn Weekday.plus(self, count: Int) -> Weekday { Weekday.all[(Int(self) + count).floor_mod(7)] }

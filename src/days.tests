@@ -16,6 +16,7 @@ test june {
   [6, 13, 27]                    => "Sun, 6 Jun 2027 to 13 Jun 2027; Sun 27 Jun 2027"
   [5, 6, 12, 13]                 => "Sat/Sun, 5 Jun 2027 to 13 Jun 2027"
   [2, 3, 4, 7, 8, 9, 10, 11, 14] => "Mon-Fri, 2 Jun 2027 to 14 Jun 2027"
+  [4, 5, 6, 7, 11]               => "Fri-Mon, 4 Jun 2027 to 11 Jun 2027"
   [7, 9, 11, 14, 16]             => "Mon/Wed/Fri, 7 Jun 2027 to 16 Jun 2027"
   [1, 2, 3, 4, 5, 6, 7, 8]       => "Daily, 1 Jun 2027 to 8 Jun 2027"
   [7, 14, 15]                    => "Mon, 7 Jun 2027 to 14 Jun 2027; Tue 15 Jun 2027"

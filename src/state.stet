@@ -26,7 +26,9 @@ pub type State {
   pub readonly closures: store.Table<Int, Version<Closure>, store.InMemory, ClosureIndexes> =
     store.Table(),
 
-  pub announcements: store.Table<(Text, Int), Announcement> = store.Table(),  // by train and number
+  // By train and number.
+  pub announcements: store.Table<(Text, Int), Announcement, store.InMemory, AnnouncementIndexes> =
+    store.Table(),
 
   last_change: Int = 0,
 }
@@ -50,6 +52,15 @@ pub ClosureIndexes is store.Indexes<Int, Version<Closure>> {
     if version.ended is none { @current.add_unique(version.name) }
     work = version.value.work
     for section in work.sections { @section.add((section, work.until)) }
+  }
+}
+
+// `late` has the announcements with any late run, by number.
+pub data AnnouncementIndexes { late: store.Index<Int> }
+
+pub AnnouncementIndexes is store.Indexes<(Text, Int), Announcement> {
+  fn add_keys(edit self, _key: (Text, Int), announced: Announcement) {
+    if Team.all.any(team => announced.is_late_by(team)) { @late.add(announced.stamp.number) }
   }
 }
 
