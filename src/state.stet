@@ -122,7 +122,7 @@ pub fn State.are_announced_runs_in(self, name: Str, running_days: Days) -> Bool 
 }
 
 // Returns every version of a closure that's on one of these sections and isn't over before
-// `first_day`, in the order of their names.
+// `first_day`.
 fn State.closures_on(self, sections: Set<Section>, first_day: Day) -> List<Version<Closure>> {
   var numbers = Set<Int>()
   for section in sections {
@@ -130,10 +130,7 @@ fn State.closures_on(self, sections: Set<Section>, first_day: Day) -> List<Versi
     numbers.extend(rows.from((section, first_day * minutes_per_day)).keys())
   }
 
-  var found =
-    numbers.map(number => @closures.get(number) else panic("the index has just given this key"))
-  found.sort_by(version => (version.name[..], version.entered.number))
-  found
+  numbers.map(number => @closures.get(number) else panic("the index has just given this key"))
 }
 
 // A version may be added, or ended once. Nothing else about it changes.

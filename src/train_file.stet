@@ -12,7 +12,7 @@ import ./train { Train }
 pub data TrainFile {
   train: Train,
   versions: List<Version<Train>>,     // All that it has had, including that one.
-  closures: List<Version<Closure>>,   // At least those that could be in its way, by name.
+  closures: List<Version<Closure>>,   // At least those that could be in its way, in each version.
   announcements: List<Announcement>,  // From first to last.
 }
 
@@ -30,10 +30,22 @@ pub fn TrainFile.runs(self, first: Day, last: Day, promise: Promise) -> List<Run
   }
 
   claim are_in_order(result)
+  claim every run in result {
+    if run.situation.status is :settled { @is_safely_settled(run) }
+  }
 
   @train.days
     .filter(day => first <= day <= last and @is_affected(day))
     .map(day => @run(day, promise))
+}
+
+// Passengers have been told that the run is canceled, or of a diversion that it can really take.
+spec fn TrainFile.is_safely_settled(self, run: Run) -> Bool {
+  match run.situation.announced {
+    some(:divert(route)) => @avoids_closures(route, run.day)
+    some(:cancel) => true
+    some(:restore) | none => false
+  }
 }
 
 // No day comes twice.
@@ -135,6 +147,9 @@ fn TrainFile.has_other_work(self, route: Route, day: Day, one: AsOf, other: AsOf
 
 fn TrainFile.run(self, day: Day, promise: Promise) -> Run {
   claim result.day == day
+  claim if @train.days.has(day) and @is_affected(day) and result.situation.status is :settled {
+    @is_safely_settled(result)
+  }
 
   announced = @revision(day)?.plan
   var obstacles = Obstacles {}
