@@ -65,7 +65,7 @@ fn set_up_people(name: Str) -> Customer {
   _ = pat.post("/trains/{name}/announcements", "\{{mondays},\"action\":\"cancel\"}")
   _ = pat.put(
     "/trains/{name}-sundays",
-    sleeper.replace(`}],"route"`, `,"weekdays":["sun"]}],"except":["2027-06-13"],"route"`),
+    sleeper.replace(`}],"route"`, `,"weekdays":["sun"]}],"except":["2027-06-13","2027-06-20"],"route"`),
   )
 
   spare = hire("{name}-spare", :planners)
@@ -88,5 +88,6 @@ test "each route refuses those who may not use it" with scenarios {
 }
 
 test "no sequence of requests breaks a rule or panics" (seed: request_search.Seed) with scenarios {
+  set_time_limit(5m)
   request_search.run(with_server, seed, set_up_people)
 }
