@@ -54,6 +54,8 @@ test "a new closure on the diversion opens the run for as long as it's there" wi
     _ = eve.put("/closures/W2", closure_json("Dale", "Castle", "06-07T01:00", "06-07T05:00"))
     expect statuses(pat) == ["settled", "open", "settled"]
     expect pat.get("/trains/1S25/runs").json_at("runs.1.closures") == `["W1","W2"]`
+    expect pat.get("/runs?status=open").json_at("items.0.groups.0.closed")
+      == `[{"from":"Bridge","to":"Castle"},{"from":"Dale","to":"Castle"}]`
 
     _ = eve.delete("/closures/W2")
     expect statuses(pat) == ["settled", "settled", "settled"]

@@ -24,14 +24,14 @@ pub fn local_time(minute: WallMinute) -> LocalTime {
 }
 
 // The sections are closed in both directions at `from`, and are open again at `until`.
-pub data Work { sections: List<Section>, from: WallMinute, until: WallMinute } where from < until
+pub data Work { sections: Set<Section>, from: WallMinute, until: WallMinute } where from < until
 
 // The reason is kept apart from the work, since rewording it changes nothing for any train.
 pub data Closure { work: Work, reason: Text }
 
 // Whether a train that follows `route` on `day` would be on a closed section.
 pub fn Work.blocks(self, route: Route, day: Day) -> Bool {
-  claim result == any leg in route.legs { @is_during(leg, day) and @closes(leg) }
+  claim result == any leg in route.legs { @is_during(leg, day) and @sections.has(leg.section) }
 
   // Most closures are on other days, and this saves looking at each leg for those.
   midnight = day * minutes_per_day
@@ -41,7 +41,9 @@ pub fn Work.blocks(self, route: Route, day: Day) -> Bool {
   route.legs.any(leg => @stops(leg, day))
 }
 
-pub fn Work.stops(self, leg: Leg, day: Day) -> Bool { @is_during(leg, day) and @closes(leg) }
+pub fn Work.stops(self, leg: Leg, day: Day) -> Bool {
+  @is_during(leg, day) and @sections.has(leg.section)
+}
 
 fn Work.is_during(self, leg: Leg, day: Day) -> Bool {
   claim result == any minute: Int { is_closed_at(self, minute) and is_on_leg(leg, day, minute) }
@@ -56,15 +58,6 @@ fn Work.is_during(self, leg: Leg, day: Day) -> Bool {
   }
 
   enters < @until and @from < leaves
-}
-
-fn Work.closes(self, leg: Leg) -> Bool {
-  claim result == any section in @sections {
-    (section.low == leg.from and section.high == leg.to)
-      or (section.low == leg.to and section.high == leg.from)
-  }
-
-  @sections.any(section => section.joins(leg.from, leg.to))
 }
 
 spec fn is_closed_at(work: Work, minute: Int) -> Bool { work.from <= minute < work.until }

@@ -2,17 +2,20 @@ fn minute(text: Str) -> WallMinute {
   wall_minute(LocalTime.read(text) else panic("that isn't a time")) else panic("it's out of range")
 }
 
+fn between(a: Str, b: Str) -> Section {
+  Section.between(a, b) else panic("those are the same place")
+}
+
 // Whether closing a section stops the run of 5 June, which is on B-C from 23:50 to 01:00, and
 // then crosses C-D within a minute.
 fn is_blocked(a: Str, b: Str, from: Str, until: Str) -> Bool {
   legs: List<Leg> = [
-    Leg { from: "A", to: "B", depart: 1_380, arrive: 1_420 },
-    Leg { from: "B", to: "C", depart: 1_430, arrive: 1_500 },
-    Leg { from: "C", to: "D", depart: 1_500, arrive: 1_500 },
+    Leg { section: between("A", "B"), is_ascending: true, depart: 1_380, arrive: 1_420 },
+    Leg { section: between("B", "C"), is_ascending: true, depart: 1_430, arrive: 1_500 },
+    Leg { section: between("C", "D"), is_ascending: true, depart: 1_500, arrive: 1_500 },
   ]
-  section = Section.between(a, b) else panic("those are the same place")
   work = Work {
-    sections: [section],
+    sections: Set.of([between(a, b)]),
     from: minute("2027-06-{from}"),
     until: minute("2027-06-{until}"),
   }

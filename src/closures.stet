@@ -31,7 +31,7 @@ data ClosureReply is Json {
 fn reply(name: Str, closure: Closure) -> ClosureReply {
   ClosureReply {
     closure: name,
-    sections: closure.work.sections.map(section => section.ends()),
+    sections: closure.work.sections.keys().map(section => section.ends()),
     from: local_time(closure.work.from),
     until: local_time(closure.work.until),
     reason: closure.reason,
@@ -76,10 +76,7 @@ fn SentClosure.read(self) -> Closure {
     fail error.with_field(error.bad_request("must be after `from`"), "until")
   }
 
-  // Naming the same sections in another order mustn't count as a change.
-  var closed = @named_sections().sorted()
-  closed.dedup()
-  Closure { work: Work { sections: closed, from, until }, reason: @reason }
+  Closure { work: Work { sections: Set.of(@named_sections()), from, until }, reason: @reason }
 }
 
 fn put(caller: SignedIn<Text>, request: Request, name: Name, sent: SentClosure) -> Response {

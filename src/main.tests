@@ -65,7 +65,10 @@ fn set_up_people(name: Str) -> Customer {
   _ = pat.post("/trains/{name}/announcements", "\{{mondays},\"action\":\"cancel\"}")
   _ = pat.put(
     "/trains/{name}-sundays",
-    sleeper.replace(`}],"route"`, `,"weekdays":["sun"]}],"except":["2027-06-13","2027-06-20"],"route"`),
+    sleeper.replace(
+      `}],"route"`,
+      `,"weekdays":["sun"]}],"except":["2027-06-13","2027-06-20"],"route"`,
+    ),
   )
 
   spare = hire("{name}-spare", :planners)

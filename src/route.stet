@@ -1,20 +1,27 @@
 // A timed route, which is a train's booked journey or a diversion.
 import error
 import json { Json }
-import ./track { Place, Section }
+import ./track { Ends, Place, Section }
 
 pub const minutes_per_day = 1_440
 
 // Minutes after the midnight that begins a run's date. A journey may go on into its tenth day.
 pub type Minutes = Int where 0 <= it < 10 * minutes_per_day
 
-// A train's trip over one section.
-pub data Leg { from: Place, to: Place, depart: Minutes, arrive: Minutes }
-  where from != to and depart <= arrive
+// A train's trip over one section. It's ascending if it goes from the section's low end to its
+// high.
+pub data Leg { section: Section, is_ascending: Bool, depart: Minutes, arrive: Minutes }
+  where depart <= arrive
 
-pub fn Leg.section(self) -> Section {
-  Section.between(@from, @to) else panic("a leg's ends differ")
+pub fn Leg.from(self) -> read Place {
+  if @is_ascending { @section.low } else { @section.high }
 }
+
+pub fn Leg.to(self) -> read Place {
+  if @is_ascending { @section.high } else { @section.low }
+}
+
+pub fn Leg.ends(self) -> Ends { Ends { from: @from(), to: @to() } }
 
 pub data Route { legs: List<Leg> }
   where legs.size > 0 and every leg in legs {
@@ -23,13 +30,13 @@ pub data Route { legs: List<Leg> }
 
 pub fn Route.first_leg(self) -> read Leg { @legs[0] }
 pub fn Route.last_leg(self) -> read Leg { @legs[@legs.size - 1] }
-pub fn Route.sections(self) -> List<Section> { @legs.map(leg => leg.section()) }
+pub fn Route.sections(self) -> List<Section> { @legs.map(leg => leg.section) }
 
 // How many midnights pass before the journey is over.
 pub fn Route.nights(self) -> Int { @last_leg().arrive / minutes_per_day }
 
 pub fn Route.has_same_ends(self, other: Route) -> Bool {
-  @first_leg().from == other.first_leg().from and @last_leg().to == other.last_leg().to
+  @first_leg().from() == other.first_leg().from() and @last_leg().to() == other.last_leg().to()
 }
 
 // A time as a timetable gives it. The hours go on counting after midnight, as in 25:10.
@@ -70,13 +77,14 @@ pub fn Route.from_stops(stops: Stops) -> Route {
     (from, to) = (stops[at - 1], stops[at])
     depart = (from.depart else from.arrive else fail invalid(at - 1, "needs a time")).minutes
     arrive = (to.arrive else to.depart else fail invalid(at, "needs a time")).minutes
-    if from.place == to.place { fail invalid(at, "must differ from the place before it") }
+    section = Section.between(from.place, to.place)
+      else fail invalid(at, "must differ from the place before it")
     if legs.last() is some(previous) and depart < previous.arrive {
       fail invalid(at - 1, goes_back)
     }
 
     if arrive < depart { fail invalid(at, goes_back) }
-    legs.push(Leg { from: from.place, to: to.place, depart, arrive })
+    legs.push(Leg { section, is_ascending: from.place == section.low, depart, arrive })
   }
 
   Route { legs }
@@ -89,10 +97,10 @@ fn invalid(at: Int, reason: error.Sentence) -> error.Error {
 }
 
 pub fn Route.stops(self) -> List<Stop> {
-  var stops: List<Stop> = [Stop { place: @first_leg().from }]
+  var stops: List<Stop> = [Stop { place: @first_leg().from() }]
   for at, leg in @legs {
     stops[at].depart = ClockTime { minutes: leg.depart }
-    stops.push(Stop { place: leg.to, arrive: ClockTime { minutes: leg.arrive } })
+    stops.push(Stop { place: leg.to(), arrive: ClockTime { minutes: leg.arrive } })
   }
 
   stops

@@ -19,9 +19,16 @@ test "an overnight route keeps its times, and a passing time serves as both" {
   route = read_route(
     `[{"place":"A","depart":"23:30"},{"place":"B","depart":"23:55"},{"place":"C","arrive":"24:40"}]`
   )
-  expect route.legs.map(leg => "{leg.from}{leg.to} {leg.depart}-{leg.arrive}")
+  expect route.legs.map(leg => "{leg.from()}{leg.to()} {leg.depart}-{leg.arrive}")
     == ["AB 1410-1435", "BC 1435-1480"]
   expect Route.from_stops(route.stops()) == route
+}
+
+test "a route keeps its direction" {
+  route = read_route(
+    `[{"place":"B","depart":"10:00"},{"place":"A","depart":"10:30"},{"place":"B","arrive":"11:00"}]`
+  )
+  expect route.stops().map(stop => stop.place) == ["B", "A", "B"]
 }
 
 test "a route that can't be run is refused" {

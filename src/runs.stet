@@ -15,7 +15,7 @@ import ./railway
 import ./state { State, database }
 import ./team { Team }
 import ./track { Ends }
-import ./train_file { Run, TrainFile, are_in_order }
+import ./train_file { Run, Situation, TrainFile, are_in_order }
 
 pub fn add_routes(edit router: http.Router<Text>) {
   router.read("GET /runs", list_grouped)
@@ -88,9 +88,19 @@ fn group_reply(file: TrainFile, group: Group, runs: [Run], promise: Promise) -> 
     run_count: members.size,
     first_deadline: deadline_of(file, members[0], promise),
     closures,
-    closed: group.situation.closed.map(section => section.ends()),
+    closed: closed_legs(file, group.situation),
     announced: group.situation.announced.map(plan => plan_json.reply(plan)),
   }
+}
+
+// The legs on which a group's runs meet a closure, as booked and then as diverted.
+fn closed_legs(file: TrainFile, situation: Situation) -> List<Ends> {
+  var closed = situation.closed_legs.map(at => file.train.route.legs[at].ends())
+  if situation.announced is some(:divert(route)) {
+    for at in situation.closed_diverted_legs { closed.push_unique(route.legs[at].ends()) }
+  }
+
+  closed
 }
 
 data RunReply is Json {
@@ -98,7 +108,6 @@ data RunReply is Json {
   deadline: Date,
   status: Status,
   closures: List<Name>,
-  closed: List<Ends>,
   announcement: Int?,  // The number of the diversion or the cancellation that stands.
   opened_on: Date?,
   opened_by: Team?,
@@ -131,7 +140,6 @@ fn run_reply(file: TrainFile, run: Run, promise: Promise) -> RunReply {
     deadline: deadline_of(file, run, promise),
     status: run.situation.status,
     closures: run.closures,
-    closed: run.situation.closed.map(section => section.ends()),
     announcement: announced?.stamp.number,
     opened_on: opening.map(it => Date.from_day_number(it.day)),
     opened_by: opening?.team,

@@ -13,7 +13,7 @@ test "a closure after midnight affects the run that set out the day before, once
     expect listed.text_at("runs.0.date") == "2027-06-05"
     expect listed.text_at("runs.0.deadline") == "2027-03-13"
     expect listed.json_at("runs.0.closures") == `["W1","W2"]`
-    expect listed.int_at("runs.0.closed.size") == 2
+    expect pat.get("/runs").int_at("items.0.groups.0.closed.size") == 2
 
     _ = eve.delete("/closures/W1")
     _ = eve.delete("/closures/W2")

@@ -7,10 +7,13 @@ const section = Section { low: "Avon", high: "Bridge" }
 
 const a_train = Train {
   days: [5],
-  route: Route { legs: [Leg { from: "Avon", to: "Bridge", depart: 0, arrive: 9 }] },
+  route: Route { legs: [Leg { section, is_ascending: true, depart: 0, arrive: 9 }] },
 }
 
-const a_closure = Closure { work: Work { sections: [section], from: 0, until: 9_000 }, reason: "" }
+const a_closure = Closure {
+  work: Work { sections: Set.of([section]), from: 0, until: 9_000 },
+  reason: "",
+}
 
 fn stamp(number: Int) -> Stamp { Stamp { number, at: Moment.epoch(), day: 0, by: "" } }
 

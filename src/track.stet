@@ -26,10 +26,6 @@ pub fn Section.between(a: Place, b: Place) -> Section? {
   }
 }
 
-pub fn Section.joins(self, a: Str, b: Str) -> Bool {
-  (@low == a and @high == b) or (@low == b and @high == a)
-}
-
 // A section as clients write it, with its ends in either order.
 pub data Ends is Json { from: Place, to: Place }
 

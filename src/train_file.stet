@@ -6,7 +6,6 @@ import ./days { Day }
 import ./history { AsOf, Name, Version }
 import ./notice { Promise, Status }
 import ./route { Route }
-import ./track { Section }
 import ./train { Train }
 
 pub data TrainFile {
@@ -16,9 +15,13 @@ pub data TrainFile {
   announcements: List<Announcement>,  // From first to last.
 }
 
-// What the runs of a group have in common. `closed` has the sections that are closed to the run,
-// and `announced` is the diversion or the cancellation that its passengers were last told of.
-pub data Situation { status: Status, closed: List<Section>, announced: Plan? }
+// What the runs of a group have in common.
+pub data Situation {
+  status: Status,
+  announced: Plan?,  // The diversion or the cancellation that passengers were last told of.
+  closed_legs: List<Int>,  // The positions of the booked legs that meet a closure.
+  closed_diverted_legs: List<Int>,  // The same, for the announced diversion.
+}
 
 pub data Run { day: Day, closures: List<Name>, situation: Situation }
 
@@ -152,9 +155,13 @@ fn TrainFile.run(self, day: Day, promise: Promise) -> Run {
   }
 
   announced = @revision(day)?.plan
-  var obstacles = Obstacles {}
-  @add_obstacles(@train.route, day, edit obstacles)
-  if announced is some(:divert(route)) { @add_obstacles(route, day, edit obstacles) }
+  var names = Set<Name>()
+  closed_legs = @closed_legs(@train.route, day, edit names)
+  closed_diverted_legs: List<Int> = if announced is some(:divert(route)) {
+    @closed_legs(route, day, edit names)
+  } else {
+    []
+  }
 
   status: Status = if not @is_open(day) {
     :settled
@@ -164,23 +171,23 @@ fn TrainFile.run(self, day: Day, promise: Promise) -> Run {
     :open
   }
 
-  Run {
-    day,
-    closures: obstacles.names.keys().sorted(),
-    situation: Situation { status, closed: obstacles.sections.keys().sorted(), announced },
-  }
+  situation = Situation { status, announced, closed_legs, closed_diverted_legs }
+  Run { day, closures: names.keys().sorted(), situation }
 }
 
-// The closures that are in a run's way, and the sections on which it meets them.
-data Obstacles { names: Set<Name> = Set(), sections: Set<Section> = Set() }
-
-fn TrainFile.add_obstacles(self, route: Route, day: Day, edit obstacles: Obstacles) {
+// Returns the positions of the legs that meet a closure, and adds those closures to `names`.
+fn TrainFile.closed_legs(self, route: Route, day: Day, edit names: Set<Name>) -> List<Int> {
+  var closed = List<Int>()
   for version in @closures {
     work = version.value.work
     if version.ended is not none or not work.blocks(route, day) { continue }
-    obstacles.names.add(version.name)
-    for leg in route.legs {
-      if work.stops(leg, day) { obstacles.sections.add(leg.section()) }
+    names.add(version.name)
+    for at, leg in route.legs {
+      if work.stops(leg, day) { closed.push(at) }
     }
   }
+
+  closed.sort()
+  closed.dedup()
+  closed
 }
