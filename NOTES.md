@@ -21,3 +21,31 @@
    run after its deadline.
 6. An announcement that was accepted is never lost or rewritten.
 7. Only engineers change closures, and only planners change trains or announce journeys.
+
+## Other rules
+- The deadline day itself is still in time.
+- A run is dated by the day on which it's booked to leave its first place.
+- A closure shuts its sections in both directions for one period. It doesn't shut the places
+  themselves, and nightly work is one closure for each night.
+- A train may leave a section in the minute that it closes, and enter in the minute that it reopens.
+  A leg that takes no time counts as taking a minute.
+- Routes and closures can only name sections that were added, spelled exactly. A section is never
+  removed.
+- A diversion starts and ends where the train does. It can't leave before the run's date.
+- An announcement is refused whole if any of its runs isn't affected or would meet a closure. Runs
+  that the same plan has already settled are left out, and if that's all of them it gets 409.
+- A settled run reopens if a closure in its booked route's way is added, withdrawn, or given other
+  times or sections, or if that route changes. A new `reason` isn't a change, and nor is one made
+  after the journey's last day.
+- A closure in a diversion's way reopens the run whenever it's entered.
+- If a change is undone before anything more is announced, the run is settled again.
+- A reopened run keeps its deadline. Confirming its old plan is a new announcement, which may be late.
+- A run whose closures have all gone drops off the list, unless it was diverted or canceled. Then it's
+  open until planners restore it or confirm the plan.
+- Planners are blamed for a train that they enter or change after the deadline, and for replacing a
+  settled run's plan after it.
+- A run that has ever been announced can't be taken out of its train's days.
+- Runs in the past are listed too, and can still be announced.
+- A new `NOTICE_WEEKS` moves the deadlines of unsettled runs. Earlier announcements keep their verdicts.
+- Dates start in 1970. A train's days span at most 3,660, a route has at most 500 places and ends
+  before 240:00, a closure has at most 500 sections, and a request's body is at most 256 KiB.
