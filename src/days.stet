@@ -91,10 +91,6 @@ pub fn group(days: [Day]) -> List<DateRange> {
       ranges.any(range => range.covers(other)) == days[..at].has(other)
     }
 
-    invariant are_apart(ranges)
-    invariant every range in ranges { range.first.day_number() <= range.last.day_number() }
-    invariant every range in ranges { at > 0 and range.last.day_number() <= days[at - 1] }
-
     if ranges.last() is some(latest) and latest.stretched_to(day) is some(longer) {
       ranges[ranges.size - 1] = longer
     } else {

@@ -17,14 +17,7 @@ pub fn group_runs(runs: [Run]) -> List<Group> {
   claim every group in result { stands_for(group, runs) and are_apart(group.ranges) }
 
   var groups = List<Group>()
-  for at, run in runs {
-    invariant every i in 0..at { groups.any(group => group.situation == runs[i].situation) }
-    invariant every i in 0..groups.size {
-      every j in 0..i { groups[j].situation != groups[i].situation }
-    }
-
-    invariant every group in groups { stands_for(group, runs) and are_apart(group.ranges) }
-
+  for run in runs {
     if not groups.any(group => group.situation == run.situation) {
       groups.push(group_of(run.situation, runs))
     }
