@@ -49,6 +49,11 @@ pub data ClosureIndexes { current: store.Index<Text>, section: store.Index<(Sect
 
 pub ClosureIndexes is store.Indexes<Int, Version<Closure>> {
   fn add_keys(edit self, _number: Int, version: Version<Closure>) {
+    claim every name: Text {
+      @current.has(name)
+        == ((old @current).has(name) or (version.ended is none and name == version.name))
+    }
+
     if version.ended is none { @current.add_unique(version.name) }
     work = version.value.work
     for section in work.sections { @section.add((section, work.until)) }
@@ -66,7 +71,12 @@ pub AnnouncementIndexes is store.Indexes<(Text, Int), Announcement> {
 
 pub const database = saved_state.Database<State>.new()
 
-pub fn State.is_in_team(self, member_id: Str, team: Team) -> Bool { @teams.get(member_id) == team }
+pub fn State.is_in_team(self, member_id: Str, team: Team) -> Bool {
+  // The rules and the routes both call this, so only this claim would notice a mistake in it.
+  claim result == (@teams.row(member_id) is some(own) and own == team)
+
+  @teams.get(member_id) == team
+}
 
 pub fn State.new_stamp(edit self, tx: Tx, settings: Railway) -> Stamp {
   @last_change += 1
@@ -147,38 +157,40 @@ pub State is saved_state.Stored {
     State { teams, sections, trains, closures, announcements, last_change: _ } = after
 
     by_admin = teams.all_changes(before.teams, (_, _, _) => tx.role >= admin_role)
-    tx.guard_rule("only an admin changes the teams", by_admin)
+    kept_by_admin = tx.keeps_rule("only an admin changes the teams", by_admin)
+    proved require kept_by_admin
 
-    tx.guard_rule(
-      "a section stays in the network",
-      sections.all_old_rows(before.sections, _ => false),
-    )
+    sections_stay = sections.all_old_rows(before.sections, _ => false)
+    kept_sections = tx.keeps_rule("a section stays in the network", sections_stay)
+    proved require kept_sections
 
     is_planner = before.is_in_team(tx.user_id, :planners)
-    tx.guard_rule(
-      "only planners change trains",
-      trains.all_changes(before.trains, (_, _, _) => is_planner),
-    )
+    trains_by_planner = trains.all_changes(before.trains, (_, _, _) => is_planner)
+    kept_trains_by_planner = tx.keeps_rule("only planners change trains", trains_by_planner)
+    proved require kept_trains_by_planner
 
-    trains_kept = trains.all_changes(before.trains, (_, was, now) => keeps_history(was, now))
-    tx.guard_rule("a train's history isn't rewritten", trains_kept)
+    train_history = trains.all_changes(before.trains, (_, was, now) => keeps_history(was, now))
+    kept_train_history = tx.keeps_rule("a train's history isn't rewritten", train_history)
+    proved require kept_train_history
 
     is_engineer = before.is_in_team(tx.user_id, :engineers)
-    tx.guard_rule(
-      "only engineers change closures",
-      closures.all_changes(before.closures, (_, _, _) => is_engineer),
-    )
+    closures_by_engineer = closures.all_changes(before.closures, (_, _, _) => is_engineer)
+    kept_closures_by_engineer =
+      tx.keeps_rule("only engineers change closures", closures_by_engineer)
+    proved require kept_closures_by_engineer
 
-    closures_kept = closures.all_changes(before.closures, (_, was, now) => keeps_history(was, now))
-    tx.guard_rule("a closure's history isn't rewritten", closures_kept)
+    closure_history =
+      closures.all_changes(before.closures, (_, was, now) => keeps_history(was, now))
+    kept_closure_history = tx.keeps_rule("a closure's history isn't rewritten", closure_history)
+    proved require kept_closure_history
 
-    tx.guard_rule(
-      "only planners announce",
-      announcements.all_changes(before.announcements, (_, _, _) => is_planner),
-    )
-    tx.guard_rule(
-      "an announcement is never changed or removed",
-      announcements.all_old_rows(before.announcements, _ => false),
-    )
+    announced_by_planner = announcements.all_changes(before.announcements, (_, _, _) => is_planner)
+    kept_announced_by_planner = tx.keeps_rule("only planners announce", announced_by_planner)
+    proved require kept_announced_by_planner
+
+    announcements_stay = announcements.all_old_rows(before.announcements, _ => false)
+    kept_announcements =
+      tx.keeps_rule("an announcement is never changed or removed", announcements_stay)
+    proved require kept_announcements
   }
 }
