@@ -113,7 +113,7 @@ fn announce(
   settings = railway.current()
   database.write(request, caller, (state, tx) => {
     access.require_team(state, tx, :planners)
-    file = error.found(state.train_file(name, plan.new_sections()))
+    file = error.found(state.train_file(name, plan))
     sections.require_known(state, plan.new_sections())
 
     stamp = state.new_stamp(tx, settings)

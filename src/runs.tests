@@ -94,3 +94,25 @@ test "each affected train is on one page, and the others are on none" with scena
     expect second.json_at("next") == "null"
   })
 }
+
+// One period of the closures' index ends with 17 December 2027, and the next begins on the 18th.
+test "a closure is found whatever its length, and whichever period it's in" with scenarios {
+  (from, until, count) = each(
+    ("2027-12-17T23:50", "2027-12-18T00:00", 1),
+    ("2027-12-18T00:00", "2027-12-18T00:10", 1),
+    ("2027-12-18T01:00", "2028-12-01T00:00", 0),
+    ("2027-01-01T00:00", "2028-06-01T00:00", 17),
+    ("2026-01-01T00:00", "2027-12-01T23:51", 1),
+    ("2026-01-01T00:00", "2027-12-01T23:50", 0),
+    ("2027-12-18T00:59", "2029-06-01T00:00", 1),
+    ("1970-01-01T00:00", "9999-12-31T23:59", 17),
+  )
+  with_network((pat, eve) => {
+    _ = pat.put("/trains/1S25", sleeper.replace("06-01", "12-01").replace("06-30", "12-17"))
+    work = closure_json("Bridge", "Castle", "A1", "A2")
+      .replace("2027-A1", from)
+      .replace("2027-A2", until)
+    expect eve.put("/closures/W1", work).status() == 201
+    expect pat.get("/trains/1S25/runs").int_at("runs.size") == count
+  })
+}

@@ -1,12 +1,15 @@
 // The stored data, and the rules that every change to it has to follow.
+part finding
+
 import server/saved_state { Tx }
 import server/store
-import ./announcement { Announcement }
+import ./announcement { Announcement, Plan }
 import ./closure { Closure }
 import ./days { Day, Days }
 import ./history { Name, Stamp, Version }
+import ./periods { Key, Span, shuts_any }
 import ./railway { Railway }
-import ./route { minutes_per_day }
+import ./route { Route }
 import ./team { Team }
 import ./track { Section }
 import ./train { Train }
@@ -44,8 +47,8 @@ pub TrainIndexes is store.Indexes<Int, Version<Train>> {
   }
 }
 
-// `section` has each version under each of its sections, in the order of when the work ends.
-pub data ClosureIndexes { current: store.Index<Text>, section: store.Index<(Section, Int)> }
+// `place_and_time` has each version under each of its sections, in each of its periods.
+pub data ClosureIndexes { current: store.Index<Text>, place_and_time: store.Index<Key> }
 
 pub ClosureIndexes is store.Indexes<Int, Version<Closure>> {
   fn add_keys(edit self, _number: Int, version: Version<Closure>) {
@@ -54,9 +57,12 @@ pub ClosureIndexes is store.Indexes<Int, Version<Closure>> {
         == ((old @current).has(name) or (version.ended is none and name == version.name))
     }
 
+    claim every key: Key {
+      if periods.has_key(version.value.work, key) { @place_and_time.has(key) }
+    }
+
     if version.ended is none { @current.add_unique(version.name) }
-    work = version.value.work
-    for section in work.sections { @section.add((section, work.until)) }
+    for key in periods.keys_of(version.value.work) { @place_and_time.add(key) }
   }
 }
 
@@ -83,7 +89,18 @@ pub fn State.new_stamp(edit self, tx: Tx, settings: Railway) -> Stamp {
   Stamp { number: @last_change, at: tx.now, day: settings.day_at(tx.now), by: tx.user_id }
 }
 
-pub fn State.train(self, name: Str) -> Train? { (try @trains.find(it => it.current, name)).1.value }
+pub fn State.train(self, name: Str) -> Train? {
+  claim every train: Train { (result == train) == @has_train(name, train) }
+
+  (try @trains.find(it => it.current, name)).1.value
+}
+
+// The timetable now has this train under this name.
+pub spec fn State.has_train(self, name: Str, train: Train) -> Bool {
+  any _, version in @trains.contents() {
+    version.name == name and version.ended is none and version.value == train
+  }
+}
 
 // Replaces a train, or removes it if `train` is none.
 pub fn State.set_train(edit self, name: Name, train: Train?, stamp: Stamp) {
@@ -111,36 +128,12 @@ pub fn State.set_closure(edit self, name: Name, closure: Closure?, stamp: Stamp)
   }
 }
 
-// The file also has the closures on `more_sections`, for a diversion that's being considered.
-pub fn State.train_file(self, name: Str, more_sections: [Section] = []) -> TrainFile? {
-  train = try @train(name)
-  versions = @trains.all_with_key(it => it.name, name).values()
-  announcements = @announcements.all().under(name).values()
-
-  var sections = Set.of(more_sections)
-  for version in versions { sections.extend(version.value.route.sections()) }
-  for announced in announcements { sections.extend(announced.plan.new_sections()) }
-  TrainFile { train, versions, closures: @closures_on(sections, train.days[0]), announcements }
-}
-
 // Whether `running_days` has each day of a train's that passengers have been told something about.
 pub fn State.are_announced_runs_in(self, name: Str, running_days: Days) -> Bool {
   @announcements.all()
     .under(name)
     .values()
     .all(it => it.days.all(day => days.has(running_days, day)))
-}
-
-// Returns every version of a closure that's on one of these sections and isn't over before
-// `first_day`.
-fn State.closures_on(self, sections: Set<Section>, first_day: Day) -> List<Version<Closure>> {
-  var numbers = Set<Int>()
-  for section in sections {
-    rows = @closures.all_by(it => it.section).under(section)
-    numbers.extend(rows.from((section, first_day * minutes_per_day)).keys())
-  }
-
-  numbers.map(number => @closures.get(number) else panic("the index has just given this key"))
 }
 
 // A version may be added, or ended once. Nothing else about it changes.

@@ -5,6 +5,7 @@ import ./closure { Closure }
 import ./days { Day }
 import ./history { AsOf, Name, Version }
 import ./notice { Promise, Status }
+import ./periods { Span }
 import ./route { Route }
 import ./train { Train }
 
@@ -77,7 +78,11 @@ pub spec fn TrainFile.avoids_closures(self, route: Route, day: Day) -> Bool {
 fn TrainFile.is_blocked(self, route: Route, day: Day, as_of: AsOf = history.now) -> Bool {
   claim if as_of == history.now { result == not @avoids_closures(route, day) }
 
-  @closures.any(it => it.stood(as_of) and it.value.work.blocks(route, day))
+  // Listing runs spends most of its time here, and few closures pass the first test.
+  journey = Span.of_journey(route, day)
+  @closures.any(
+    it => journey.overlaps(it.value.work) and it.stood(as_of) and it.value.work.blocks(route, day)
+  )
 }
 
 pub fn TrainFile.is_workable(self, plan: Plan, day: Day) -> Bool {

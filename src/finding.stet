@@ -1,0 +1,155 @@
+// Finds all that's stored about one train. The claims here are about the whole of each table, so
+// they carry what's proved of a TrainFile over to everything that the railway has entered.
+part of state
+
+// The file also has the closures in the way of `proposed`, a plan that's being considered.
+pub fn State.train_file(self, name: Str, proposed: Plan? = none) -> TrainFile? {
+  claim every train: Train { (result?.train == train) == @has_train(name, train) }
+  claim if result is some(file) { @has_all_versions(file.versions, name) }
+  claim if result is some(file) { @has_all_announcements(file.announcements, name) }
+  claim if result is some(file) {
+    every version in file.closures { @has_closure(version) }
+  }
+
+  claim if result is some(file) {
+    every version in file.versions { @has_all_closures(file, version.value.route) }
+  }
+
+  claim if result is some(file) {
+    every announced in file.announcements {
+      if announced.plan is :divert(route) { @has_all_closures(file, route) }
+    }
+  }
+
+  claim if result is some(file) and proposed is some(:divert(route)) {
+    @has_all_closures(file, route)
+  }
+
+  train = try @train(name)
+  (versions, announcements) = (@versions_of(name), @announcements_of(name))
+  sections = sections_used(versions, announcements, proposed)
+  closures = @closures_on(sections, Span.of_runs(train.days))
+  TrainFile { train, versions, closures, announcements }
+}
+
+fn State.versions_of(self, name: Str) -> List<Version<Train>> {
+  claim @has_all_versions(result, name)
+
+  @trains.all_with_key(it => it.name, name).values()
+}
+
+// These are the versions that are stored under this name, and no others.
+pub spec fn State.has_all_versions(self, versions: [Version<Train>], name: Str) -> Bool {
+  every version: Version<Train> {
+    versions.has(version)
+      == (version.name == name and any _, stored in @trains.contents() { stored == version })
+  }
+}
+
+fn State.announcements_of(self, name: Str) -> List<Announcement> {
+  claim @has_all_announcements(result, name)
+
+  @announcements.all().under(name).values()
+}
+
+// These are the announcements that are stored for this train, and no others.
+pub spec fn State.has_all_announcements(self, found: [Announcement], name: Str) -> Bool {
+  every announced: Announcement {
+    found.has(announced)
+      == any key, stored in @announcements.contents() { key.0 == name and stored == announced }
+  }
+}
+
+fn sections_used(
+  versions: [Version<Train>],
+  announcements: [Announcement],
+  proposed: Plan?,
+) -> Set<Section> {
+  claim every version in versions { has_sections(result, version.value.route) }
+  claim every announced in announcements {
+    if announced.plan is :divert(route) { has_sections(result, route) }
+  }
+
+  claim if proposed is some(:divert(route)) { has_sections(result, route) }
+
+  var sections = Set<Section>()
+  if proposed is some(plan) { sections.extend(plan.new_sections()) }
+  for version in versions { sections.extend(version.value.route.sections()) }
+  for announced in announcements { sections.extend(announced.plan.new_sections()) }
+  sections
+}
+
+spec fn has_sections(sections: Set<Section>, route: Route) -> Bool {
+  every leg in route.legs { sections.has(leg.section) }
+}
+
+// The file has every version of a closure that would stop any of its train's runs on this route.
+pub spec fn State.has_all_closures(self, file: TrainFile, route: Route) -> Bool {
+  every _, version in @closures.contents() {
+    every day in file.train.days {
+      every leg in route.legs {
+        if version.value.work.stops(leg, day) {
+          any found in file.closures { identical(found, version) }
+        }
+      }
+    }
+  }
+}
+
+pub spec fn State.has_closure(self, version: Version<Closure>) -> Bool {
+  any _, stored in @closures.contents() { identical(stored, version) }
+}
+
+// Returns every version of a closure that shuts one of these sections at some time in `span`.
+fn State.closures_on(self, sections: Set<Section>, span: Span) -> List<Version<Closure>> {
+  claim every version in result { @has_closure(version) }
+  claim every _, version in @closures.contents() {
+    if shuts_any(version.value.work, sections, span) {
+      any found in result { identical(found, version) }
+    }
+  }
+
+  var found = List<Version<Closure>>()
+  numbers = @closure_numbers(sections, span).keys()
+  for at, number in numbers {
+    invariant every version in found { @has_closure(version) }
+    invariant every done in numbers[..at] {
+      if @closures.row(done) is some(version) and span.overlaps(version.value.work) {
+        any kept in found { identical(kept, version) }
+      }
+    }
+
+    version = @closures.get(number) else panic("the index has just given this key")
+    if span.overlaps(version.value.work) { found.push(version) }
+  }
+
+  found
+}
+
+fn State.closure_numbers(self, sections: Set<Section>, span: Span) -> Set<Int> {
+  claim every number, version in @closures.contents() {
+    if shuts_any(version.value.work, sections, span) { result.has(number) }
+  }
+
+  keys = periods.keys_to_search(sections, span)
+  var numbers = Set<Int>()
+  for at, key in keys {
+    invariant every done in keys[..at] {
+      every number, version in @closures.contents() {
+        if periods.has_key(version.value.work, done) { numbers.has(number) }
+      }
+    }
+
+    numbers.extend(@numbers_under(key))
+  }
+
+  numbers
+}
+
+fn State.numbers_under(self, key: Key) -> List<Int> {
+  claim every number, version in @closures.contents() {
+    if periods.has_key(version.value.work, key) { result.has(number) }
+  }
+
+  @closures.all_with_key(it => it.place_and_time, key).keys()
+}
