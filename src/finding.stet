@@ -29,7 +29,7 @@ pub fn State.train_file(self, name: Str, proposed: Plan? = none) -> TrainFile? {
   (versions, announcements) = (@versions_of(name), @announcements_of(name))
   sections = sections_used(versions, announcements, proposed)
   closures = @closures_on(sections, Span.of_runs(train.days))
-  TrainFile { train, versions, closures, announcements }
+  TrainFile(train, versions, closures, announcements)
 }
 
 fn State.versions_of(self, name: Str) -> List<Version<Train>> {

@@ -22,6 +22,10 @@ pub fn AsOf.has(self, change: Stamp) -> Bool { change.number <= @number and chan
 
 pub fn Version.stood(self, as_of: AsOf) -> Bool {
   claim if as_of == now { result == (@ended is none) }
+  claim result
+    == (@entered.number <= as_of.number
+      and @entered.day <= as_of.day
+      and if @ended is some(end) { as_of.number < end.number or as_of.day < end.day })
 
   as_of.has(@entered) and not (@ended is some(end) and as_of.has(end))
 }

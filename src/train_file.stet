@@ -1,5 +1,7 @@
 // All that bears on one train's runs. A run's state is never stored. It's worked out from this each
 // time, so it can't go stale, and a closure of any length is one small change.
+part waiting
+
 import ./announcement { Announcement, Plan }
 import ./closure { Closure }
 import ./days { Day }
@@ -9,11 +11,29 @@ import ./periods { Span }
 import ./route { Route }
 import ./train { Train }
 
-pub data TrainFile {
-  train: Train,
-  versions: List<Version<Train>>,     // All that it has had, including that one.
-  closures: List<Version<Closure>>,   // At least those that could be in its way, in each version.
-  announcements: List<Announcement>,  // From first to last.
+pub type TrainFile {
+  pub readonly train: Train,
+  pub readonly versions: List<Version<Train>>,     // All that it has had, including that one.
+  pub readonly closures: List<Version<Closure>>,   // At least those that could be in its way.
+  pub readonly announcements: List<Announcement>,  // From first to last.
+}
+  claim is_current(@train, @versions)
+
+pub spec fn is_current(train: Train, versions: [Version<Train>]) -> Bool {
+  (any version in versions { version.ended is none }) and every version in versions {
+    if version.ended is none { version.value == train }
+  }
+}
+
+pub fn TrainFile.new(
+  take train: Train,
+  take versions: List<Version<Train>>,
+  take closures: List<Version<Closure>>,
+  take announcements: List<Announcement>,
+) -> TrainFile {
+  proved require is_current(train, versions)
+
+  TrainFile { train, versions, closures, announcements }
 }
 
 // What the runs of a group have in common.
@@ -34,6 +54,7 @@ pub fn TrainFile.runs(self, first: Day, last: Day, promise: Promise) -> List<Run
   }
 
   claim are_in_order(result)
+  claim every run in result { run.situation.status == @status_of(run.day, promise) }
   claim every run in result {
     if run.situation.status is :settled { @is_safely_settled(run) }
   }
@@ -41,6 +62,11 @@ pub fn TrainFile.runs(self, first: Day, last: Day, promise: Promise) -> List<Run
   @train.days
     .filter(day => first <= day <= last and @is_affected(day))
     .map(day => @run(day, promise))
+}
+
+pub spec fn TrainFile.status_of(self, day: Day, promise: Promise) -> Status {
+  if not @is_waiting(day, history.now) { return :settled }
+  if day - promise.today < 7 * promise.weeks { :overdue } else { :open }
 }
 
 // Passengers have been told that the run is canceled, or of a diversion that it can really take.
@@ -76,6 +102,7 @@ pub spec fn TrainFile.avoids_closures(self, route: Route, day: Day) -> Bool {
 }
 
 fn TrainFile.is_blocked(self, route: Route, day: Day, as_of: AsOf = history.now) -> Bool {
+  claim result == @meets_closure(route, day, as_of)
   claim if as_of == history.now { result == not @avoids_closures(route, day) }
 
   // Listing runs spends most of its time here, and few closures pass the first test.
@@ -94,17 +121,25 @@ pub fn TrainFile.is_workable(self, plan: Plan, day: Day) -> Bool {
 }
 
 pub fn TrainFile.last_announcement(self, day: Day) -> read Announcement? {
+  claim result == @announcements.last_where(it => it.days.has(day))
+
   @announcements.last_where(it => days.has(it.days, day))
 }
 
 // Returns the last announcement about a run, unless that restored it.
 pub fn TrainFile.revision(self, day: Day) -> read Announcement? {
+  claim every announced: Announcement {
+    (result == announced) == (@last_announcement(day) == announced and announced.plan != :restore)
+  }
+
   latest = try @last_announcement(day)
   if latest.plan is :restore { none } else { latest }
 }
 
 // Whether a run is waiting for an announcement, or was at some point since its last one.
 pub fn TrainFile.is_open(self, day: Day, as_of: AsOf = history.now) -> Bool {
+  claim result == @is_waiting(day, as_of)
+
   announced = @revision(day) else {
     train = @train_as_of(as_of) else return false
     return days.has(train.days, day) and @is_blocked(train.route, day, as_of)
@@ -118,6 +153,8 @@ pub fn TrainFile.is_open(self, day: Day, as_of: AsOf = history.now) -> Bool {
 // was announced. A change after the journey's last day doesn't count, or ending a long closure
 // early would reopen all the runs that had already gone around it.
 fn TrainFile.is_outdated(self, announced: Announcement, day: Day, as_of: AsOf) -> Bool {
+  claim result == @has_changed_since(announced, day, as_of)
+
   last_day = @last_day_of(announced, day)
   then = AsOf { number: announced.stamp.number, day: last_day }
   later = AsOf { number: as_of.number, day: last_day }
@@ -137,12 +174,16 @@ fn TrainFile.last_day_of(self, announced: Announcement, day: Day) -> Day {
 }
 
 fn TrainFile.train_as_of(self, as_of: AsOf) -> read Train? {
+  claim result == @booked(as_of)
+
   if as_of == history.now { return @train }
   (try @versions.last_where(it => it.stood(as_of))).value
 }
 
 // Whether a closure that was in the route's way at one point was missing or different at the other.
 fn TrainFile.has_other_work(self, route: Route, day: Day, one: AsOf, other: AsOf) -> Bool {
+  claim result == @had_other_work(route, day, one, other)
+
   @closures.any(it => {
     it.stood(one)
       and not it.stood(other)
@@ -154,7 +195,7 @@ fn TrainFile.has_other_work(self, route: Route, day: Day, one: AsOf, other: AsOf
 }
 
 fn TrainFile.run(self, day: Day, promise: Promise) -> Run {
-  claim result.day == day
+  claim result.day == day and result.situation.status == @status_of(day, promise)
   claim if @train.days.has(day) and @is_affected(day) and result.situation.status is :settled {
     @is_safely_settled(result)
   }

@@ -1,0 +1,114 @@
+// Says for the proofs when a run is waiting for an announcement, and so when one is reopened.
+part of train_file
+
+pub spec fn TrainFile.is_waiting(self, day: Day, as_of: AsOf) -> Bool {
+  if @revision(day) is some(announced) {
+    (announced.plan is :divert(route) and @meets_closure(route, day, as_of))
+      or @has_changed_since(announced, day, as_of)
+  } else {
+    @booked(as_of) is some(train)
+      and train.days.has(day)
+      and @meets_closure(train.route, day, as_of)
+  }
+}
+
+spec fn TrainFile.booked(self, as_of: AsOf) -> Train? {
+  @versions.last_where(it => it.stood(as_of))?.value
+}
+
+pub spec fn is_in_way(closure: Version<Closure>, route: Route, day: Day) -> Bool {
+  any leg in route.legs { closure.value.work.stops(leg, day) }
+}
+
+spec fn TrainFile.meets_closure(self, route: Route, day: Day, as_of: AsOf) -> Bool {
+  any closure in @closures { closure.stood(as_of) and is_in_way(closure, route, day) }
+}
+
+// Only the changes up to the day on which the booked journey or its diversion ends are counted.
+spec fn TrainFile.has_changed_since(self, announced: Announcement, day: Day, as_of: AsOf) -> Bool {
+  last_day = @journey_ends_on(announced, day)
+  then = AsOf { number: announced.stamp.number, day: last_day }
+  later = AsOf { number: as_of.number, day: last_day }
+  @booked(then) is some(train)
+    and (@booked(later)?.route != train.route
+      or @had_other_work(train.route, day, then, later)
+      or @had_other_work(train.route, day, later, then))
+}
+
+spec fn TrainFile.journey_ends_on(self, announced: Announcement, day: Day) -> Day {
+  booked = @booked(AsOf { number: announced.stamp.number })?.route.last_leg().arrive else 0
+  diverted = if announced.plan is :divert(route) { route.last_leg().arrive } else { 0 }
+  min(day + max(booked, diverted) / 1_440, history.now.day)
+}
+
+spec fn TrainFile.had_other_work(self, route: Route, day: Day, one: AsOf, other: AsOf) -> Bool {
+  any closure in @closures {
+    closure.stood(one) and is_in_way(closure, route, day) and not @had_same_work(closure, other)
+  }
+}
+
+spec fn TrainFile.had_same_work(self, closure: Version<Closure>, as_of: AsOf) -> Bool {
+  any twin in @closures { twin.stood(as_of) and is_same_work(twin, closure) }
+}
+
+spec fn is_same_work(a: Version<Closure>, b: Version<Closure>) -> Bool {
+  a.name == b.name and a.value.work == b.value.work
+}
+
+// Passengers are never left with an announcement that was made for other work. Until a run's date
+// has passed, it's only settled if each closure that's in its way now was there, unchanged, when it
+// was announced, if none that was in its way then has changed or gone, and if its route is the
+// same.
+pub proof fn a_change_reopens_the_run(file: TrainFile, day: Day, announced: Announcement) {
+  require file.revision(day) == announced
+  require every version in file.versions { is_dated_by(version, day) }
+  require every closure in file.closures { is_dated_by(closure, day) }
+  require any version in file.versions { was_there(version, announced) }
+  require not file.is_waiting(day, history.now)
+
+  claim any version in file.versions {
+    was_there(version, announced) and version.value.route == file.train.route
+  }
+
+  claim every closure in file.closures {
+    if is_in_way(closure, file.train.route, day) and closure.ended is none {
+      any earlier in file.closures {
+        was_there(earlier, announced) and is_same_work(earlier, closure)
+      }
+    }
+  }
+
+  claim every closure in file.closures {
+    if is_in_way(closure, file.train.route, day) and was_there(closure, announced) {
+      any later in file.closures { later.ended is none and is_same_work(later, closure) }
+    }
+  }
+}
+
+// A run that was announced clear of the closures stays settled until its train or a closure in the
+// way of one of its routes is changed.
+pub proof fn only_a_change_reopens_the_run(file: TrainFile, day: Day, announced: Announcement) {
+  require file.revision(day) == announced
+  require if announced.plan is :divert(route) { file.avoids_closures(route, day) }
+  require every version in file.versions { is_numbered_by(version, announced.stamp.number) }
+  require every closure in file.closures {
+    if any version in file.versions { is_in_way(closure, version.value.route, day) } {
+      is_numbered_by(closure, announced.stamp.number)
+    }
+  }
+
+  claim not file.is_waiting(day, history.now)
+}
+
+spec fn was_there<T>(version: Version<T>, announced: Announcement) -> Bool {
+  version.entered.number <= announced.stamp.number
+    and if version.ended is some(end) { announced.stamp.number < end.number }
+}
+
+spec fn is_dated_by<T>(version: Version<T>, day: Day) -> Bool {
+  version.entered.day <= day and if version.ended is some(end) { end.day <= day }
+}
+
+pub spec fn is_numbered_by<T>(version: Version<T>, number: Int) -> Bool {
+  version.entered.number <= number and if version.ended is some(end) { end.number <= number }
+}
