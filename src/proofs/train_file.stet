@@ -1,0 +1,51 @@
+// A lemma for src/proofs/openings.stet.
+part of train_file
+
+pub spec fn is_in_any_way(file: TrainFile, day: Day, closure: Version<Closure>) -> Bool {
+  (any version in file.versions { is_in_way(closure, version.value.route, day) })
+    or (file.revision(day)?.plan is some(:divert(route)) and is_in_way(closure, route, day))
+}
+
+pub spec fn is_same_at<T>(version: Version<T>, one: Int, other: Int) -> Bool {
+  (version.entered.number <= one) == (version.entered.number <= other)
+    and if version.ended is some(end) { (end.number <= one) == (end.number <= other) }
+}
+
+// Whether a run is waiting depends only on its train, and on the closures in its way.
+pub proof fn depends_only_on_its_own(file: TrainFile, day: Day, one: AsOf, other: AsOf) {
+  require one.day == other.day
+  require every version in file.versions { is_same_at(version, one.number, other.number) }
+  require every closure in file.closures {
+    if is_in_any_way(file, day, closure) { is_same_at(closure, one.number, other.number) }
+  }
+
+  claim file.is_waiting(day, one) == file.is_waiting(day, other)
+
+  if file.revision(day) is some(announced) {
+    last_day = file.journey_ends_on(announced, day)
+    then = AsOf { number: announced.stamp.number, day: last_day }
+    (first, second) = (AsOf { ..one, day: last_day }, AsOf { ..other, day: last_day })
+    prove file.booked(first) == file.booked(second)
+    if file.booked(then) is some(train) {
+      prove every closure in file.closures {
+        if is_in_way(closure, train.route, day) { closure.stood(first) == closure.stood(second) }
+      }
+
+      prove every closure in file.closures {
+        if is_in_way(closure, train.route, day) {
+          file.had_same_work(closure, first) == file.had_same_work(closure, second)
+        }
+      }
+
+      prove file.had_other_work(train.route, day, then, first)
+        == file.had_other_work(train.route, day, then, second)
+      prove file.had_other_work(train.route, day, first, then)
+        == file.had_other_work(train.route, day, second, then)
+    }
+
+    prove file.has_changed_since(announced, day, one)
+      == file.has_changed_since(announced, day, other)
+  } else {
+    prove file.booked(one) == file.booked(other)
+  }
+}
