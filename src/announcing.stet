@@ -3,7 +3,9 @@ import ./announcement { Announcement, Plan }
 import ./days { Day, Days }
 import ./history { Stamp }
 import ./notice { Promise, Weeks }
-import ./openings
+import ./openings { is_to_blame }
+import ./route { Route }
+import ./track { Place }
 import ./train_file { TrainFile }
 
 pub type Refusal = wrong_ends | not_affected(Day) | blocked(Day) | already_announced
@@ -17,6 +19,17 @@ pub fn announce(
   stamp: Stamp,
   weeks: Weeks,
 ) -> Announcement {
+  claim succeeds == is_acceptable(file, plan, wanted)
+  claim if succeeds {
+    result.plan == plan and result.stamp == stamp and result.notice_weeks == weeks
+  }
+
+  claim if succeeds {
+    every day: Day {
+      result.days.has(day) == (wanted.has(day) and is_news(file, plan, day))
+    }
+  }
+
   claim if succeeds and result.plan is :divert(route) {
     every day in result.days { file.avoids_closures(route, day) }
   }
@@ -35,6 +48,14 @@ pub fn announce(
         not engineers and not planners
       }
     }
+  }
+
+  claim if succeeds {
+    every day in result.late_by_engineers { is_to_blame(file, day, weeks, :engineers) }
+  }
+
+  claim if succeeds {
+    every day in result.late_by_planners { is_to_blame(file, day, weeks, :planners) }
   }
 
   if plan is :divert(route) and not route.has_same_ends(file.train.route) {
@@ -64,4 +85,29 @@ pub fn announce(
     late_by_engineers: by_engineers,
     late_by_planners: late.filter(day => not days.has(by_engineers, day)),
   }
+}
+
+// Each of the runs is affected and can take the plan, and one of them hasn't been settled by it.
+pub spec fn is_acceptable(file: TrainFile, plan: Plan, wanted: Days) -> Bool {
+  (every day in wanted {
+    file.train.days.has(day) and file.is_affected(day) and can_take(file, plan, day)
+  })
+    and (any day in wanted { is_news(file, plan, day) })
+    and if plan is :divert(route) { ends_of(route) == ends_of(file.train.route) }
+}
+
+spec fn can_take(file: TrainFile, plan: Plan, day: Day) -> Bool {
+  match plan {
+    :divert(route) => file.avoids_closures(route, day)
+    :cancel => true
+    :restore => file.avoids_closures(file.train.route, day)
+  }
+}
+
+pub spec fn is_news(file: TrainFile, plan: Plan, day: Day) -> Bool {
+  file.is_waiting(day, history.now) or file.revision(day)?.plan != plan
+}
+
+spec fn ends_of(route: Route) -> (Place, Place) {
+  (route.legs[0].from(), route.legs[route.legs.size - 1].to())
 }

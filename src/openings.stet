@@ -3,7 +3,7 @@ part proofs/openings
 
 import ./days { Day }
 import ./history { AsOf, Stamp, Version }
-import ./notice { Opening }
+import ./notice { Opening, Weeks }
 import ./team { Team }
 import ./train_file { TrainFile, is_in_any_way, is_same_at }
 
@@ -38,9 +38,21 @@ pub fn opening_of(file: TrainFile, day: Day) -> Opening? {
   Opening { team: change.team, day: change.stamp.day }
 }
 
+// Whether a late announcement for the run would be this team's doing. It's the engineers' if they
+// opened the run after its deadline. It's the planners' if they opened it themselves, were given it
+// in time, or are replacing a plan that had settled it.
+pub spec fn is_to_blame(file: TrainFile, day: Day, weeks: Weeks, team: Team) -> Bool {
+  if not was_settled_when_announced(file, day) { return true }
+  if not file.is_waiting(day, history.now) { return team is :planners }
+  any opening: Opening {
+    is_opening(file, day, opening)
+      and (team is :engineers) == (opening.team is :engineers and day - opening.day < 7 * weeks)
+  }
+}
+
 // The team made a change on that day, just before which the run wasn't waiting, and since which it
 // has been without a break.
-pub spec fn is_opening(file: TrainFile, day: Day, opening: Opening) -> Bool {
+spec fn is_opening(file: TrainFile, day: Day, opening: Opening) -> Bool {
   any stamp: Stamp {
     is_made_by(file, stamp, opening.team)
       and stamp.day == opening.day
