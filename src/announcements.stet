@@ -113,17 +113,12 @@ fn announce(
   settings = railway.current()
   database.write(request, caller, (state, tx) => {
     access.require_team(state, tx, :planners)
-    file = error.found(state.train_file(name, plan))
+    _ = error.found(state.train(name))
     sections.require_known(state, plan.new_sections())
-
-    stamp = state.new_stamp(tx, settings)
-    announced = announcing.announce(
-      file, plan, wanted, stamp, settings.notice_weeks,
-    ) catch refusal {
+    announced = state.announce(name, plan, wanted, tx, settings) catch refusal {
       return refuse(refusal)
     }
 
-    state.announcements.insert((name, stamp.number), announced)
     http.json_of(201, reply(name, announced))
   })
 }

@@ -7,6 +7,7 @@ pub fn State.train_file(self, name: Str, proposed: Plan? = none) -> TrainFile? {
   claim every train: Train { (result?.train == train) == @has_train(name, train) }
   claim if result is some(file) { @has_all_versions(file.versions, name) }
   claim if result is some(file) { @has_all_announcements(file.announcements, name) }
+  claim if result is some(file) and @is_numbered() { are_in_order(file.announcements) }
   claim if result is some(file) {
     every version in file.closures { @has_closure(version) }
   }
@@ -48,8 +49,17 @@ pub spec fn State.has_all_versions(self, versions: [Version<Train>], name: Str) 
 
 fn State.announcements_of(self, name: Str) -> List<Announcement> {
   claim @has_all_announcements(result, name)
+  claim if @is_numbered() { are_in_order(result) }
 
-  @announcements.all().under(name).values()
+  // A proof only knows the order of these rows if it sees their keys.
+  @announcements.all().under(name).to_list().map(row => row.1)
+}
+
+// The announcements go from first to last.
+pub spec fn are_in_order(found: [Announcement]) -> Bool {
+  every i in 0..found.size {
+    every j in 0..i { found[j].stamp.number < found[i].stamp.number }
+  }
 }
 
 // These are the announcements that are stored for this train, and no others.

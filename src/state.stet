@@ -1,19 +1,21 @@
 // The stored data, and the rules that every change to it has to follow.
-part finding
+part finding, proofs/state
 
 import server/saved_state { Tx }
 import server/store
 import ./announcement { Announcement, Plan }
+import ./announcing
 import ./closure { Closure }
 import ./days { Day, Days }
 import ./history { Name, Stamp, Version }
+import ./notice { Weeks }
 import ./periods { Key, Span, shuts_any }
 import ./railway { Railway }
 import ./route { Route }
 import ./team { Team }
 import ./track { Section }
 import ./train { Train }
-import ./train_file { TrainFile }
+import ./train_file { TrainFile, is_in_way, is_numbered_by }
 
 pub const admin_role = 1
 
@@ -30,8 +32,10 @@ pub type State {
     store.Table(),
 
   // By train and number.
-  pub announcements: store.Table<(Text, Int), Announcement, store.InMemory, AnnouncementIndexes> =
-    store.Table(),
+  pub readonly announcements: store.Table<(
+    Text,
+    Int,
+  ), Announcement, store.InMemory, AnnouncementIndexes> = store.Table(),
 
   last_change: Int = 0,
 }
@@ -85,8 +89,13 @@ pub fn State.is_in_team(self, member_id: Str, team: Team) -> Bool {
 }
 
 pub fn State.new_stamp(edit self, tx: Tx, settings: Railway) -> Stamp {
-  @last_change += 1
-  Stamp { number: @last_change, at: tx.now, day: settings.day_at(tx.now), by: tx.user_id }
+  stamp = @next_stamp(tx, settings)
+  @last_change = stamp.number
+  stamp
+}
+
+fn State.next_stamp(self, tx: Tx, settings: Railway) -> Stamp {
+  Stamp { number: @last_change + 1, at: tx.now, day: settings.day_at(tx.now), by: tx.user_id }
 }
 
 pub fn State.train(self, name: Str) -> Train? {
@@ -128,6 +137,91 @@ pub fn State.set_closure(edit self, name: Name, closure: Closure?, stamp: Stamp)
   }
 }
 
+// Saves an announcement for a train that's in the timetable, or fails with the reason why not.
+pub fn State.announce(
+  edit self,
+  name: Str,
+  plan: Plan,
+  wanted: Days,
+  tx: Tx,
+  settings: Railway,
+) -> Announcement {
+  claim if succeeds { @announcements.row((name, result.stamp.number)) == result }
+  claim if succeeds and (old self).train_file(name, plan) returns some(file) {
+    result == announcing.announce(file, plan, wanted, result.stamp, settings.notice_weeks)
+  }
+
+  claim if succeeds { (old self).is_clear(name, result) }
+
+  // The runs that it names are settled.
+  claim if succeeds and (old self).is_numbered() and @train_file(name) returns some(file) {
+    every day in result.days { not file.is_waiting(day, history.now) }
+  }
+
+  spec before = self
+  stamp = @next_stamp(tx, settings)
+  announced = @consider(name, plan, wanted, stamp, settings.notice_weeks)
+  @last_change = stamp.number
+  @announcements.insert((name, stamp.number), announced)
+  prove if before.is_numbered() { @is_numbered() }
+  prove @is_clear(name, announced)
+  proof if before.is_numbered() and @train_file(name) returns some(file) {
+    settles_its_runs(self, name, announced, file)
+  }
+
+  announced
+}
+
+fn State.consider(
+  self,
+  name: Str,
+  plan: Plan,
+  wanted: Days,
+  stamp: Stamp,
+  weeks: Weeks,
+) -> Announcement {
+  claim if succeeds {
+    result.plan == plan and result.stamp == stamp and @is_clear(name, result)
+  }
+
+  file = @train_file(name, plan) else panic("the caller has found this train")
+  announced = announcing.announce(file, plan, wanted, stamp, weeks)
+  proof if plan is :divert(route) { sees_every_closure(self, file, route) }
+  proof sees_every_closure(self, file, file.train.route)
+  announced
+}
+
+// The journeys that were announced avoid every stored closure.
+pub spec fn State.is_clear(self, name: Str, announced: Announcement) -> Bool {
+  every day in announced.days {
+    match announced.plan {
+      :divert(route) => @avoids_closures(route, day)
+      :cancel => true
+      :restore => every train: Train {
+        if @has_train(name, train) { @avoids_closures(train.route, day) }
+      }
+    }
+  }
+}
+
+// No leg of the route is on a section that any stored closure now shuts.
+pub spec fn State.avoids_closures(self, route: Route, day: Day) -> Bool {
+  every _, closure in @closures.contents() {
+    if closure.ended is none { not is_in_way(closure, route, day) }
+  }
+}
+
+// No change has a higher number than `last_change`, so the next one will come after them all.
+pub spec fn State.is_numbered(self) -> Bool {
+  (every _, version in @trains.contents() { is_numbered_by(version, @last_change) })
+    and (every _, version in @closures.contents() { is_numbered_by(version, @last_change) })
+    and every key, announced in @announcements.contents() {
+      key.1 == announced.stamp.number and key.1 <= @last_change
+    }
+}
+
+pub proof fn new_state_is_numbered() { claim State {}.is_numbered() }
+
 // Whether `running_days` has each day of a train's that passengers have been told something about.
 pub fn State.are_announced_runs_in(self, name: Str, running_days: Days) -> Bool {
   @announcements.all()
@@ -142,12 +236,24 @@ fn keeps_history<T: Equal + Copy + Owned>(was: Version<T>?, now: Version<T>?) ->
   now is some(later) and Version { ..later, ended: none } == earlier
 }
 
+// Whether the change that added or ended a version has a number above `after`, and up to `last`.
+fn is_stamped_within<T: Copy + Owned>(
+  was: Version<T>?,
+  now: Version<T>?,
+  after: Int,
+  last: Int,
+) -> Bool {
+  version = now else return false
+  (was is not none or after < version.entered.number <= last)
+    and not (version.ended is some(end) and not (after < end.number <= last))
+}
+
 pub State is saved_state.Stored {
   keeps_members = true
 
   fn rules(before: State, after: State, edit tx: Tx) {
     // A new table won't compile until it's listed here.
-    State { teams, sections, trains, closures, announcements, last_change: _ } = after
+    State { teams, sections, trains, closures, announcements, last_change } = after
 
     by_admin = teams.all_changes(before.teams, (_, _, _) => tx.role >= admin_role)
     kept_by_admin = tx.keeps_rule("only an admin changes the teams", by_admin)
@@ -185,5 +291,26 @@ pub State is saved_state.Stored {
     kept_announcements =
       tx.keeps_rule("an announcement is never changed or removed", announcements_stay)
     proved require kept_announcements
+
+    // Runs are reopened, and teams are blamed, by the order of these numbers.
+    in_order = before.last_change <= last_change
+      and trains.all_changes(
+        before.trains,
+        (_, was, now) => is_stamped_within(was, now, before.last_change, last_change),
+      )
+      and closures.all_changes(
+        before.closures,
+        (_, was, now) => is_stamped_within(was, now, before.last_change, last_change),
+      )
+      and announcements.all_changes(before.announcements, (key, _, now) => {
+        now?.stamp.number == key.1 and before.last_change < key.1 <= last_change
+      })
+
+    kept_in_order = tx.keeps_rule("a change is numbered after all the earlier ones", in_order)
+    proved require kept_in_order
+
+    if not tx.skips_proof {
+      proved require if before.is_numbered() { after.is_numbered() }
+    }
   }
 }

@@ -39,8 +39,10 @@ fn broken_rule(user_id: Str, make_edit: fn(edit State)) -> Text {
   before.set_train("T", a_train, stamp(1))
   before.set_closure("W", a_closure, stamp(2))
   announce(edit before, 3, 5)
+  before.last_change = 3
 
   var after = copy before, tx = saved_state.fake_tx(user_id, Moment.epoch())
+  after.last_change = 4
   make_edit(edit after)
   saved_state.run_rules(before, after, edit tx)
   if tx.broken_rule is some(rule) { "{rule.text()}" } else { "" }
@@ -70,4 +72,12 @@ test "the past isn't rewritten" {
   kept = "an announcement is never changed or removed"
   expect broken_rule("pat", it => announce(edit it, 3, 6)) == kept
   expect broken_rule("pat", it => it.announcements.remove(("T", 3))) == kept
+}
+
+test "a change can't be given a place in the past, or in the future" {
+  (number, in_order) = (each(0, 5), "a change is numbered after all the earlier ones")
+  expect broken_rule("pat", it => it.set_train("U", a_train, stamp(number))) == in_order
+  expect broken_rule("eve", it => it.set_closure("W", none, stamp(number))) == in_order
+  expect broken_rule("pat", it => announce(edit it, number, 5)) == in_order
+  expect broken_rule("pat", it => it.last_change = 2) == in_order
 }
