@@ -4,7 +4,7 @@ import json { Json }
 import time { Date }
 import server/http { Request, SignedIn }
 import server/verbs { Verbs }
-import ./days { DateRange }
+import ./days { DateRange, Day, are_apart }
 import ./groups { Group }
 import ./history { Name }
 import ./notice { Promise, Status }
@@ -12,9 +12,10 @@ import ./openings
 import ./paging { Listing, Paging }
 import ./plan_json { PlanReply }
 import ./railway
-import ./state { State, database }
+import ./state { State, database, sees_every_closure }
 import ./team { Team }
 import ./track { Ends }
+import ./train { Train }
 import ./train_file { Run, Situation, TrainFile, are_in_order }
 
 pub fn add_routes(edit router: http.Router<Text>) {
@@ -31,9 +32,56 @@ data Filter is http.Query {
 }
 
 fn Filter.runs(self, file: TrainFile, promise: Promise) -> List<Run> {
+  claim every day: Day {
+    result.any(run => run.day == day) == @lists(file, day, promise)
+  }
+
   claim are_in_order(result)
+  claim every run in result { file.is_described_by(run, promise) }
 
   file.runs(@from.day_number(), @to.day_number(), promise).filter(run => @matches(run))
+}
+
+spec fn Filter.lists(self, file: TrainFile, day: Day, promise: Promise) -> Bool {
+  file.train.days.has(day)
+    and file.is_affected(day)
+    and @from.day_number() <= day <= @to.day_number()
+    and (@status.size == 0 or @status.has(file.status_of(day, promise)))
+    and if @closure is some(name) { file.is_touched_by(name, day) }
+}
+
+// With no filter, a run is listed if any closure that engineers have entered is in its way.
+pub proof fn no_stopped_run_is_hidden(
+  state: State,
+  name: Text,
+  train: Train,
+  day: Day,
+  promise: Promise,
+) {
+  require state.has_train(name, train) and train.days.has(day)
+  require not state.avoids_closures(train.route, day)
+  claim if state.train_file(name) returns found {
+    found is some(file) and Filter {}.lists(file, day, promise)
+  }
+
+  if state.train_file(name) returns some(file) {
+    prove file.train == train
+    prove state.has_all_closures(file, train.route)
+    sees_every_closure(state, file, train.route)
+  }
+}
+
+// A run that's listed as settled is canceled, or its diversion avoids every closure that engineers
+// have entered.
+pub proof fn no_settled_run_meets_a_closure(state: State, name: Text, day: Day, promise: Promise) {
+  claim if state.train_file(name) is some(file)
+      and Filter { status: [:settled] }.lists(file, day, promise) {
+    match file.revision(day)?.plan {
+      some(:divert(route)) => state.avoids_closures(route, day)
+      some(:cancel) => true
+      some(:restore) | none => false
+    }
+  }
 }
 
 fn Filter.matches(self, run: Run) -> Bool {
@@ -67,17 +115,41 @@ fn list_grouped(
     trains = state.trains.all_by(it => it.current)
     paging.listing(trains.page(wanted.cursor, wanted.limit, (_, train) => {
       file = state.train_file(train.name) else panic("this train is in the timetable")
-      runs = filter.runs(file, promise)
-      if runs.is_empty() { return none }
-      TrainGroups {
-        train: train.name,
-        groups: groups.group_runs(runs).map(group => group_reply(file, group, runs, promise)),
-      }
+      found = group_replies(file, filter, promise)
+      if found.is_empty() { return none }
+      TrainGroups { train: train.name, groups: found }
     }))
   })
 }
 
+fn group_replies(file: TrainFile, filter: Filter, promise: Promise) -> List<GroupReply> {
+  claim every day: Day {
+    result.any(group => group.covers(day)) == filter.lists(file, day, promise)
+  }
+
+  // No run is in two groups, or in two ranges of one.
+  claim every day: Day {
+    every i in 0..result.size {
+      every j in 0..i { not (result[i].covers(day) and result[j].covers(day)) }
+    }
+  }
+
+  claim every group in result { are_apart(group.days) }
+  claim every group in result {
+    every day: Day {
+      if group.covers(day) { group.status == file.status_of(day, promise) }
+    }
+  }
+
+  runs = filter.runs(file, promise)
+  groups.group_runs(runs).map(group => group_reply(file, group, runs, promise))
+}
+
+spec fn GroupReply.covers(self, day: Day) -> Bool { @days.any(range => range.covers(day)) }
+
 fn group_reply(file: TrainFile, group: Group, runs: [Run], promise: Promise) -> GroupReply {
+  claim result.days == group.ranges and result.status == group.situation.status
+
   members = runs.filter(run => run.situation == group.situation)
   var closures = members.flat_map(run => run.closures).sorted()
   closures.dedup()
@@ -120,14 +192,27 @@ fn list_for_train(_: SignedIn<Text>, request: Request, name: Name, filter: Filte
   promise = railway.current().promise_at(Clock.now())
   database.read(request, state => {
     file = error.found(state.train_file(name))
-    RunsReply {
-      train: name,
-      runs: filter.runs(file, promise).map(run => run_reply(file, run, promise)),
-    }
+    RunsReply { train: name, runs: run_replies(file, filter, promise) }
   })
 }
 
+fn run_replies(file: TrainFile, filter: Filter, promise: Promise) -> List<RunReply> {
+  claim every day: Day {
+    result.any(run => run.date.day_number() == day) == filter.lists(file, day, promise)
+  }
+
+  claim every i in 0..result.size {
+    every j in 0..i { result[j].date.day_number() < result[i].date.day_number() }
+  }
+
+  claim every run in result { run.status == file.status_of(run.date.day_number(), promise) }
+
+  filter.runs(file, promise).map(run => run_reply(file, run, promise))
+}
+
 fn run_reply(file: TrainFile, run: Run, promise: Promise) -> RunReply {
+  claim result.date.day_number() == run.day and result.status == run.situation.status
+
   (announced, opening) = (file.revision(run.day), openings.opening_of(file, run.day))
   late_by = if run.situation.status is :settled and announced is some(it) {
     it.late_by(run.day)

@@ -54,7 +54,7 @@ pub fn TrainFile.runs(self, first: Day, last: Day, promise: Promise) -> List<Run
   }
 
   claim are_in_order(result)
-  claim every run in result { run.situation.status == @status_of(run.day, promise) }
+  claim every run in result { @is_described_by(run, promise) }
   claim every run in result {
     if run.situation.status is :settled { @is_safely_settled(run) }
   }
@@ -64,13 +64,31 @@ pub fn TrainFile.runs(self, first: Day, last: Day, promise: Promise) -> List<Run
     .map(day => @run(day, promise))
 }
 
+pub spec fn TrainFile.is_described_by(self, run: Run, promise: Promise) -> Bool {
+  run.situation.status == @status_of(run.day, promise)
+    and run.situation.announced == @revision(run.day)?.plan
+    and every name: Name { run.closures.has(name) == @is_touched_by(name, run.day) }
+}
+
+// This closure is now in the way of the run's booked route, or of its diversion.
+pub spec fn TrainFile.is_touched_by(self, name: Name, day: Day) -> Bool {
+  @is_closed_by(name, @train.route, day)
+    or (@revision(day)?.plan is some(:divert(route)) and @is_closed_by(name, route, day))
+}
+
+spec fn TrainFile.is_closed_by(self, name: Name, route: Route, day: Day) -> Bool {
+  any closure in @closures {
+    closure.name == name and closure.ended is none and is_in_way(closure, route, day)
+  }
+}
+
 pub spec fn TrainFile.status_of(self, day: Day, promise: Promise) -> Status {
   if not @is_waiting(day, history.now) { return :settled }
   if day - promise.today < 7 * promise.weeks { :overdue } else { :open }
 }
 
 // Passengers have been told that the run is canceled, or of a diversion that it can really take.
-spec fn TrainFile.is_safely_settled(self, run: Run) -> Bool {
+pub spec fn TrainFile.is_safely_settled(self, run: Run) -> Bool {
   match run.situation.announced {
     some(:divert(route)) => @avoids_closures(route, run.day)
     some(:cancel) => true
@@ -195,7 +213,7 @@ fn TrainFile.has_other_work(self, route: Route, day: Day, one: AsOf, other: AsOf
 }
 
 fn TrainFile.run(self, day: Day, promise: Promise) -> Run {
-  claim result.day == day and result.situation.status == @status_of(day, promise)
+  claim result.day == day and @is_described_by(result, promise)
   claim if @train.days.has(day) and @is_affected(day) and result.situation.status is :settled {
     @is_safely_settled(result)
   }
@@ -223,6 +241,10 @@ fn TrainFile.run(self, day: Day, promise: Promise) -> Run {
 
 // Returns the positions of the legs that meet a closure, and adds those closures to `names`.
 fn TrainFile.closed_legs(self, route: Route, day: Day, edit names: Set<Name>) -> List<Int> {
+  claim every name: Name {
+    names.has(name) == ((old names).has(name) or @is_closed_by(name, route, day))
+  }
+
   var closed = List<Int>()
   for version in @closures {
     work = version.value.work
