@@ -44,6 +44,12 @@ data LateRuns is Json {
   most_days_late: Int,
 }
 
+spec fn AnnouncementReply.blames(self, team: Team, day: Day) -> Bool {
+  any runs in @late {
+    runs.caused_by == team and runs.days.any(range => range.covers(day))
+  }
+}
+
 fn late_runs(announced: Announcement, team: Team) -> LateRuns? {
   late = announced.late_days(team)
   first_deadline = notice.deadline(try late.first(), announced.notice_weeks)
@@ -58,6 +64,15 @@ fn late_runs(announced: Announcement, team: Team) -> LateRuns? {
 }
 
 fn reply(train: Str, announced: Announcement) -> AnnouncementReply {
+  claim every day: Day {
+    result.days.any(range => range.covers(day)) == announced.days.has(day)
+  }
+
+  claim every day: Day {
+    result.blames(:engineers, day) == announced.late_by_engineers.has(day)
+      and result.blames(:planners, day) == announced.late_by_planners.has(day)
+  }
+
   ranges = days.group(announced.days)
   AnnouncementReply {
     number: announced.stamp.number,

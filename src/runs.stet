@@ -8,7 +8,7 @@ import ./days { DateRange, Day, are_apart }
 import ./groups { Group }
 import ./history { Name }
 import ./notice { Promise, Status }
-import ./openings
+import ./openings { is_to_blame }
 import ./paging { Listing, Paging }
 import ./plan_json { PlanReply }
 import ./railway
@@ -212,6 +212,11 @@ fn run_replies(file: TrainFile, filter: Filter, promise: Promise) -> List<RunRep
 
 fn run_reply(file: TrainFile, run: Run, promise: Promise) -> RunReply {
   claim result.date.day_number() == run.day and result.status == run.situation.status
+  claim if run.situation.status is not :settled {
+    result.deadline.day_number() == run.day - 7 * promise.weeks
+      and (result.late_by is not none) == (result.deadline.day_number() < promise.today)
+      and if result.late_by is some(team) { is_to_blame(file, run.day, promise.weeks, team) }
+  }
 
   (announced, opening) = (file.revision(run.day), openings.opening_of(file, run.day))
   late_by = if run.situation.status is :settled and announced is some(it) {

@@ -75,6 +75,10 @@ pub data AnnouncementIndexes { late: store.Index<Int> }
 
 pub AnnouncementIndexes is store.Indexes<(Text, Int), Announcement> {
   fn add_keys(edit self, _key: (Text, Int), announced: Announcement) {
+    claim if announced.late_by_engineers.size + announced.late_by_planners.size > 0 {
+      @late.has(announced.stamp.number)
+    }
+
     if Team.all.any(team => announced.is_late_by(team)) { @late.add(announced.stamp.number) }
   }
 }
