@@ -117,6 +117,11 @@ pub spec fn State.has_train(self, name: Str, train: Train) -> Bool {
 
 // Replaces a train, or removes it if `train` is none.
 pub fn State.set_train(edit self, name: Name, train: Train?, stamp: Stamp) {
+  claim every other: Train { @has_train(name, other) == (train == other) }
+  claim every number, version in @trains.contents() {
+    version.name == name or (old @trains).row(number) == version
+  }
+
   if @trains.find(it => it.current, name) is some((number, version)) {
     @trains.put(number, Version { ..version, ended: stamp })
   }
@@ -132,6 +137,16 @@ pub fn State.closure(self, name: Str) -> Closure? {
 
 // Replaces a closure, or withdraws it if `closure` is none.
 pub fn State.set_closure(edit self, name: Name, closure: Closure?, stamp: Stamp) {
+  claim if closure is some(value) {
+    identical(@closures.row(stamp.number), some(Version { name, value, entered: stamp }))
+  }
+
+  // The closure that had this name is ended, and no other is.
+  claim every number, was in (old @closures).contents() {
+    @closures.row(number) is some(now)
+      and now.ended == if was.name == name and was.ended is none { some(stamp) } else { was.ended }
+  }
+
   if @closures.find(it => it.current, name) is some((number, version)) {
     @closures.put(number, Version { ..version, ended: stamp })
   }
@@ -228,6 +243,12 @@ pub proof fn new_state_is_numbered() { claim State {}.is_numbered() }
 
 // Whether `running_days` has each day of a train's that passengers have been told something about.
 pub fn State.are_announced_runs_in(self, name: Str, running_days: Days) -> Bool {
+  claim result == every key, announced in @announcements.contents() {
+    if key.0 == name {
+      every day in announced.days { running_days.has(day) }
+    }
+  }
+
   @announcements.all()
     .under(name)
     .values()
@@ -295,6 +316,15 @@ pub State is saved_state.Stored {
     kept_announcements =
       tx.keeps_rule("an announcement is never changed or removed", announcements_stay)
     proved require kept_announcements
+
+    // An announcement is only listed through its train, so it would be lost with the run.
+    runs_stay = trains.all_changes(before.trains, (_, _, now) => {
+      version = now else return true
+      after.are_announced_runs_in(version.name, after.train(version.name)?.days else [])
+    })
+
+    kept_runs = tx.keeps_rule("an announced run stays in the timetable", runs_stay)
+    proved require kept_runs
 
     // Runs are reopened, and teams are blamed, by the order of these numbers.
     in_order = before.last_change <= last_change

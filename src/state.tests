@@ -81,3 +81,12 @@ test "a change can't be given a place in the past, or in the future" {
   expect broken_rule("pat", it => announce(edit it, number, 5)) == in_order
   expect broken_rule("pat", it => it.last_change = 2) == in_order
 }
+
+test "an announced run can't be taken out of the timetable" {
+  stays = "an announced run stays in the timetable"
+  expect broken_rule("pat", it => it.set_train("T", none, stamp(4))) == stays
+  expect broken_rule("pat", it => it.set_train("T", Train { ..a_train, days: [6] }, stamp(4)))
+    == stays
+  expect broken_rule("pat", it => it.set_train("T", Train { ..a_train, days: [5, 6] }, stamp(4)))
+    == ""
+}
