@@ -1,3 +1,5 @@
+import ./reader { dates_in }
+
 fn date(text: Str) -> Date { Date.parse(text) else panic("that isn't a date") }
 
 // June 2027 begins on a Tuesday.
@@ -44,4 +46,40 @@ test "ranges expand to the days that were grouped" (picks: [Bool; 70]) {
   }
 
   expect expanded == days
+}
+
+fn expect_words_to_name(dates: [Date]) {
+  var days = List<Day>()
+  for it in dates { days.push(it.day_number()) }
+  expect dates_in(describe(group(days))) == dates
+}
+
+// This has every set of weekdays, from every first day, for less than a week and for more.
+test "the words for any weekly pattern stand for just its days" {
+  calendar = date("2027-12-20").through(date("2028-01-31"))
+  for weekdays in 1..128 {
+    for first in 0..7 {
+      for size in [1, 3, 6, 7, 8, 13, 15, 30] {
+        within = calendar[first..first + size]
+        expect_words_to_name(within.filter(it => ((weekdays >> (it.weekday() - 1)) & 1) == 1))
+      }
+    }
+  }
+}
+
+test "the words for any days stand for just those days" (first: Day, picks: [Bool; 70]) {
+  if first < 0 { return }  // Dates before 1970 are refused.
+  var dates = List<Date>()
+  for at, is_picked in picks {
+    if is_picked and Day.of(first + at) is some(day) { dates.push(Date.from_day_number(day)) }
+  }
+
+  expect_words_to_name(dates)
+}
+
+test "the words name each date of a year as the calendar does" {
+  year = each(1970, 2027, 2028, 2100, 9999)
+  dates = date("{year}-01-01").through(date("{year}-12-31"))
+  expect_words_to_name(dates)
+  for it in dates { expect_words_to_name([it]) }
 }
