@@ -1,12 +1,14 @@
 // A plain model of the rules. Unlike the server, it keeps each run's state and updates it after
-// every change, and it finds conflicts by stepping through the hours. Dates are days of March 2027,
-// and the promise is one week.
+// every change, and it finds conflicts by stepping through the minutes. Dates are days of March
+// 2027, and the promise is one week.
 
-// A journey has its places, and the hour at which it's at each.
-pub data Journey { places: List<Text>, hours: List<Int> }
+// A trip over one section. Its minutes count from the start of the run's date.
+pub data Hop { from: Text, to: Text, leaves: Int, arrives: Int }
+
+pub data Journey { hops: List<Hop> }
 pub data Timetabled { journey: Journey, dates: List<Int> }
 
-// Each section is named by its two places. Hours count from the start of day 0.
+// Each section is named by its two places. Minutes count from the start of day 0.
 pub data Works { sections: List<(Text, Text)>, from: Int, until: Int }
 
 pub type Answer = divert(Journey) | cancel | restore
@@ -23,25 +25,34 @@ pub data Model {
   runs: Map<(Text, Int), ModelRun> = Map(),
 }
 
-fn meets(journey: Journey, date: Int, works: Works) -> Bool {
-  for at in 1..journey.places.size {
-    (a, b) = (journey.places[at - 1], journey.places[at])
-    if not works.sections.has((a, b)) and not works.sections.has((b, a)) { continue }
-    for hour in journey.hours[at - 1]..journey.hours[at] {
-      if works.from <= date * 24 + hour < works.until { return true }
-    }
+fn Hop.meets(self, date: Int, works: Works) -> Bool {
+  if not works.sections.has((@from, @to)) and not works.sections.has((@to, @from)) { return false }
+  for minute in @leaves..max(@arrives, @leaves + 1) {
+    if works.from <= date * 1_440 + minute < works.until { return true }
   }
 
   false
 }
 
+fn Journey.last_minute(self) -> Int { @hops[@hops.size - 1].arrives }
+
 fn Model.in_the_way(self, journey: Journey, date: Int) -> Map<Text, Works> {
   var found = copy @works
-  found.retain((_, works) => meets(journey, date, works))
+  found.retain((_, works) => journey.hops.any(hop => hop.meets(date, works)))
   found
 }
 
 fn Model.run(self, train: Str, date: Int) -> ModelRun { @runs.get((train, date)) else ModelRun {} }
+
+// The hops of every booked journey and diversion.
+pub fn Model.hops(self) -> List<Hop> {
+  var hops = @trains.values().flat_map(it => it.journey.hops)
+  for _, run in @runs {
+    if run.told?.answer is some(:divert(journey)) { hops.extend(journey.hops) }
+  }
+
+  hops
+}
 
 pub fn Model.closures_of(self, train: Str, date: Int) -> List<Text> {
   timetabled = @trains.get(train) else return []
@@ -71,14 +82,14 @@ pub fn Model.update(edit self, team: Str) {
       var run = @run(train, date)
       var is_open = not @closures_of(train, date).is_empty()
       if edit run.told is some(told) {
-        var last_hour = told.booked.hours.max() else 0
+        var last_minute = told.booked.last_minute()
         is_open = false
         if told.answer is :divert(journey) {
-          last_hour = max(last_hour, journey.hours.max() else 0)
+          last_minute = max(last_minute, journey.last_minute())
           is_open = not @in_the_way(journey, date).is_empty()
         }
 
-        if @today <= date + last_hour / 24 {
+        if @today <= date + last_minute / 1_440 {
           told.is_outdated = @trains.get(train)?.journey != told.booked
             or @in_the_way(told.booked, date) != told.works
         }
@@ -108,6 +119,15 @@ pub fn Model.set_train(edit self, train: Str, timetabled: Timetabled) -> Bool {
   @trains[train] = timetabled
   @update("planners")
   true
+}
+
+// Returns the status that the request should get.
+pub fn Model.remove_train(edit self, train: Str) -> Int {
+  if not @trains.has(train) { return 404 }
+  if @runs.any(((name, _), run) => name == train and run.was_announced) { return 409 }
+  _ = @trains.swap_remove(train)
+  @update("planners")
+  204
 }
 
 // Returns each late run's date and who caused it, or none if the announcement should be refused.
