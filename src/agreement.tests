@@ -1,11 +1,10 @@
 // Takes the same random steps on the real server and on the model, and compares all that's listed.
 import json
 import random { Rng }
-import server/scenarios { Reply, TestClient, day, kill, move_clock, start }
-import ./model { Answer, Hop, Journey, Model, Timetabled, Works }
+import server/scenarios { TestClient, kill, move_clock, start }
+import ./comparison { Filter, clock, march, route_json }
+import ./model { Answer, Hop, Journey, Model, Notice, Timetabled, Works, trains }
 import ./scene { with_network }
-
-const trains: List<Text> = ["T0", "T1"]
 
 const network: List<(Text, Text)> = [
   ("Avon", "Bridge"),
@@ -40,22 +39,6 @@ fn any_journey(edit rng: Rng) -> Journey {
 
   Journey { hops }
 }
-
-fn clock(minute: Int) -> Text { "{(minute / 60).zero_pad(2)}:{(minute % 60).zero_pad(2)}" }
-
-fn route_json(journey: Journey) -> Text {
-  stops = List.filled_by(journey.hops.size + 1, at => {
-    (before, after) = (journey.hops.get(at - 1), journey.hops.get(at))
-    var stop = json.object().put("place", if before is some(hop) { hop.to } else { "Avon" })
-    if before is some(hop) { stop = stop.put("arrive", clock(hop.arrives)) }
-    if after is some(hop) { stop = stop.put("depart", clock(hop.leaves)) }
-    stop.finish()
-  })
-
-  "[{stops.join(",")}]"
-}
-
-fn march(date: Int) -> Text { "2027-03-{date.zero_pad(2)}" }
 
 fn days_json(dates: [Int]) -> Text {
   ranges =
@@ -156,71 +139,47 @@ fn announce(edit rng: Rng, edit model: Model, pat: TestClient, train: Str) {
   expected = model.announce(train, dates, answer)
   expect reply.status()
     == if not model.trains.has(train) { 404 } else if expected is none { 409 } else { 201 }
-  if expected is some(late) { expect labeled_dates(reply, "late", "caused_by") == late }
+  if expected is some(notice) {
+    model.notices.push(Notice { ..notice, number: reply.int_at("number") })
+    comparison.expect_notice(json.parse(reply.body).root(), model.notices[model.notices.size - 1])
+  }
 }
 
-// Expands the ranges of each item in a list, and pairs each date with a field of its item.
-fn labeled_dates(reply: Reply, list: Str, field: Str) -> List<(Int, Text)> {
-  weekdays: List<Text> = ["sun", "mon", "tue", "wed", "thu", "fri", "sat"]  // 1 March is a Monday.
-  var found = List<(Int, Text)>()
-  for item in json.parse(reply.json_at(list)).root().items() {
-    size_before = found.size
-    for range in item.at("days").items() {
-      for date in 1..=31 {
-        if range.at("first").text() <= march(date) <= range.at("last").text()
-            and range.at("weekdays").decode<List<Text>>().has(weekdays[date % 7]) {
-          found.push((date, item.at(field).text()))
-        }
-      }
-    }
-
-    expect item.at("run_count").int() == found.size - size_before
-  }
-
-  found.sorted()
+// The clock goes on to the first or the last hour of the railway's next day.
+fn pass_a_day(edit rng: Rng, edit model: Model, edit hour: Int) {
+  if model.today == 20 { return }
+  next_hour = pick(edit rng, [0, 23])
+  move_clock(1h * (24 + next_hour - hour))
+  (model.today, hour) = (model.today + 1, next_hour)
 }
 
-fn compare(model: Model, client: TestClient) {
-  grouped = client.get("/runs")
-  var item = 0
-  for train in trains {
-    var expected = List<(Int, Text)>()
-    for date in 1..=31 {
-      if model.status(train, date) is some(status) { expected.push((date, status)) }
-    }
+fn restart(edit model: Model, weeks: Int) {
+  kill()
+  start(["NOTICE_WEEKS={weeks}"])
+  model.weeks = weeks
+}
 
-    listed = client.get("/trains/{train}/runs")
-    if not model.trains.has(train) {
-      expect listed.status() == 404
-      continue
-    }
-
-    expect listed.int_at("runs.size") == expected.size
-    for at, (date, status) in expected {
-      expect listed.text_at("runs.{at}.date") == march(date)
-        and listed.text_at("runs.{at}.status") == status
-      expect listed.json_at("runs.{at}.closures") == json.encode(model.closures_of(train, date))
-    }
-
-    if expected.is_empty() { continue }
-    expect grouped.text_at("items.{item}.train") == train
-    expect labeled_dates(grouped, "items.{item}.groups", "status") == expected
-    item += 1
+fn any_filter(edit rng: Rng) -> Filter {
+  var filter = Filter {}
+  if rng.below(2) == 0 { filter.from = 7 + rng.below(8) }
+  if rng.below(2) == 0 { filter.to = 11 + rng.below(8) }
+  if rng.below(3) == 0 { filter.closure = "W{rng.below(3)}" }
+  for status in ["open", "overdue", "settled"] {
+    if rng.below(3) == 0 { filter.statuses.push(status) }
   }
 
-  expect grouped.int_at("items.size") == item
+  filter
 }
 
 test "the server agrees with a plain model" (seed: u64) with scenarios {
   set_time_limit(5m)
   with_network((pat, eve) => {
-    kill()
-    start(["NOTICE_WEEKS=1"])
     for (from, to) in network {
       _ = eve.post("/sections", json.object().put("from", from).put("to", to).finish())
     }
 
-    var rng = random.new(seed), model = Model {}, past = List<(Text, Works)>()
+    var rng = random.new(seed), model = Model {}, past = List<(Text, Works)>(), hour = 10
+    restart(edit model, 1)
     for train in trains { put_train(edit rng, edit model, pat, train) }
 
     for _ in 0..50 {
@@ -229,19 +188,22 @@ test "the server agrees with a plain model" (seed: u64) with scenarios {
         put_train(edit rng, edit model, pat, train)
       }
 
-      match rng.below(17) {
+      match rng.below(18) {
         0 => put_train(edit rng, edit model, pat, train)
         1 => remove_train(edit model, pat, train)
         2 => withdraw(edit rng, edit model, eve)
         3..=6 => put_closure(edit rng, edit model, edit past, eve)
-        7..=10 => if model.today < 20 {
-          model.today += 1
-          move_clock(day)
-        }
+        7..=10 => pass_a_day(edit rng, edit model, edit hour)
+        11 => restart(edit model, pick(edit rng, [0, 1, 1, 2]))
         else => announce(edit rng, edit model, pat, train)
       }
 
-      compare(model, eve)
+      comparison.expect_runs(model, eve, Filter {}, 50)
+      comparison.expect_runs(model, eve, any_filter(edit rng), 1)
+      comparison.expect_report(model, eve, pick<Text>(edit rng, ["", "engineers", "planners"]))
     }
+
+    for team in ["", "engineers", "planners"] { comparison.expect_report(model, eve, team) }
+    comparison.expect_announcements(model, eve)
   })
 }

@@ -1,6 +1,8 @@
 // A plain model of the rules. Unlike the server, it keeps each run's state and updates it after
 // every change, and it finds conflicts by stepping through the minutes. Dates are days of March
-// 2027, and the promise is one week.
+// 2027.
+
+pub const trains: List<Text> = ["T0", "T1"]
 
 // A trip over one section. Its minutes count from the start of the run's date.
 pub data Hop { from: Text, to: Text, leaves: Int, arrives: Int }
@@ -13,16 +15,35 @@ pub data Works { sections: List<(Text, Text)>, from: Int, until: Int }
 
 pub type Answer = divert(Journey) | cancel | restore
 
-// What passengers were told, and how things stood then.
-data Told { answer: Answer, booked: Journey, works: Map<Text, Works>, is_outdated: Bool = false }
+// An announcement that was accepted. `late` pairs each late run's date with who caused it.
+pub data Notice {
+  number: Int = 0,
+  train: Text,
+  dates: List<Int>,
+  answer: Answer,
+  made_on: Int,
+  weeks: Int,
+  late: List<(Int, Text)>,
+}
+
+// What passengers were told, and how things stood then. `notice` is a position in `notices`.
+data Told {
+  answer: Answer,
+  notice: Int,
+  booked: Journey,
+  works: Map<Text, Works>,
+  is_outdated: Bool = false,
+}
 
 data ModelRun { told: Told? = none, opened: (Text, Int)? = none, was_announced: Bool = false }
 
 pub data Model {
   today: Int = 1,
+  weeks: Int = 1,
   trains: Map<Text, Timetabled> = Map(),
   works: Map<Text, Works> = Map(),
   runs: Map<(Text, Int), ModelRun> = Map(),
+  notices: List<Notice> = [],
 }
 
 fn Hop.meets(self, date: Int, works: Works) -> Bool {
@@ -69,15 +90,61 @@ pub fn Model.closures_of(self, train: Str, date: Int) -> List<Text> {
 pub fn Model.status(self, train: Str, date: Int) -> Text? {
   run = @run(train, date)
   if run.opened is not none {
-    return if @today > date - 7 { "overdue" } else { "open" }
+    return if @today > date - 7 * @weeks { "overdue" } else { "open" }
   }
 
   if run.told is not none { "settled" } else { none }
 }
 
+// Who is to blame if the run is announced today.
+fn Model.blame(self, train: Str, date: Int) -> Text? {
+  deadline = date - 7 * @weeks
+  if @today <= deadline { return none }
+  is_excused = @run(train, date).opened is some(("engineers", opened)) and opened > deadline
+  if is_excused { "engineers" } else { "planners" }
+}
+
+// All that the lists say about a run. `closed` has the booked hops that meet a closure, and then
+// the diverted ones.
+pub data Listed {
+  date: Int,
+  deadline: Int,
+  status: Text,
+  closures: List<Text>,
+  closed: List<Hop>,
+  notice: Notice?,
+  opened: (Text, Int)?,
+  late_by: Text?,
+}
+
+pub fn Model.listed(self, train: Str, date: Int) -> Listed? {
+  (status, run) = (try @status(train, date), @run(train, date))
+  notice = run.told.map(told => copy @notices[told.notice])
+  var hops = copy (try @trains.get(train)).journey.hops
+  if notice?.answer is some(:divert(journey)) { hops.extend(journey.hops) }
+
+  var listed = Listed {
+    date,
+    deadline: date - 7 * @weeks,
+    status,
+    closures: @closures_of(train, date),
+    closed: hops.filter(hop => @works.any((_, works) => hop.meets(date, works))),
+    notice,
+    opened: run.opened,
+    late_by: @blame(train, date),
+  }
+
+  if status == "settled" and notice is some(it) {
+    listed.deadline = date - 7 * it.weeks
+    listed.late_by = it.late.first_where(late => late.0 == date)?.1
+  }
+
+  listed
+}
+
 // Call this after each change, with the team that made it.
 pub fn Model.update(edit self, team: Str) {
-  for train in ["T0", "T1"] {
+  for train in trains {
     for date in 1..=31 {
       var run = @run(train, date)
       var is_open = not @closures_of(train, date).is_empty()
@@ -130,8 +197,9 @@ pub fn Model.remove_train(edit self, train: Str) -> Int {
   204
 }
 
-// Returns each late run's date and who caused it, or none if the announcement should be refused.
-pub fn Model.announce(edit self, train: Str, dates: [Int], answer: Answer) -> List<(Int, Text)>? {
+// Returns none if the announcement should be refused. Otherwise the caller numbers it, and adds it
+// to `notices`.
+pub fn Model.announce(edit self, train: Str, dates: [Int], answer: Answer) -> Notice? {
   booked = copy (try @trains.get(train)).journey
   for date in dates {
     if @status(train, date) is none { return none }
@@ -144,19 +212,14 @@ pub fn Model.announce(edit self, train: Str, dates: [Int], answer: Answer) -> Li
   )
   if news.is_empty() { return none }
 
-  var late = List<(Int, Text)>()
+  late = news.filter_map(date => (date, try @blame(train, date)))
   for date in news {
-    if @today > date - 7 {
-      is_excused = @run(train, date).opened is some(("engineers", opened)) and opened > date - 7
-      late.push((date, if is_excused { "engineers" } else { "planners" }))
-    }
-
-    told = Told { answer, booked, works: @in_the_way(booked, date) }
+    told = Told { answer, notice: @notices.size, booked, works: @in_the_way(booked, date) }
     @runs[(train, date)] = ModelRun {
       told: if answer is :restore { none } else { told },
       was_announced: true,
     }
   }
 
-  late
+  Notice { train, dates: news, answer, made_on: @today, weeks: @weeks, late }
 }
