@@ -13,19 +13,22 @@ pub data Stamp { number: Int, at: Moment, day: Day, by: Text }
 // A version ends when it's replaced or removed.
 pub data Version<T> { name: Name, value: T, entered: Stamp, ended: Stamp? = none }
 
-// A point in the history. It has the changes up to `number`, apart from any made after `day`.
-pub data AsOf { number: Int, day: Day = 2_932_896 }
+// A point in the history. It has the changes up to `number`, apart from any that came after change
+// `since` and are dated after `day`.
+pub data AsOf { number: Int, since: Int = 0, day: Day = 2_932_896 }
 
 pub const now = AsOf { number: Int.max_value() }
 
-pub fn AsOf.has(self, change: Stamp) -> Bool { change.number <= @number and change.day <= @day }
+pub fn AsOf.has(self, change: Stamp) -> Bool {
+  change.number <= @number and (change.number <= @since or change.day <= @day)
+}
 
 pub fn Version.stood(self, as_of: AsOf) -> Bool {
   claim if as_of == now { result == (@ended is none) }
-  claim result
-    == (@entered.number <= as_of.number
-      and @entered.day <= as_of.day
-      and if @ended is some(end) { as_of.number < end.number or as_of.day < end.day })
+  claim if as_of.day == now.day {
+    result
+      == (@entered.number <= as_of.number and if @ended is some(end) { as_of.number < end.number })
+  }
 
   as_of.has(@entered) and not (@ended is some(end) and as_of.has(end))
 }

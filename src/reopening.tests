@@ -1,6 +1,7 @@
 import server/scenarios { day, move_clock }
 import ./scene {
   cancel, closure_json, divert, logged_in, restore, sleeper, statuses, weekend_work, with_closure,
+  with_network,
 }
 
 test "changing a closure's times reopens its runs, until they're announced again" with scenarios {
@@ -68,5 +69,33 @@ test "ending work early reopens the run that's under way, but not one that has a
     eve = logged_in("eve")
     _ = eve.put("/closures/W1", weekend_work.replace("06-08T05", "06-07T05"))
     expect statuses(eve) == ["settled", "overdue", "overdue"]
+  })
+}
+
+test "a run still reopens if its train or its closure was entered while the clock was far ahead"
+    with scenarios {
+  is_train_ahead = each(true, false)
+  with_network((pat, eve) => {
+    _ = if is_train_ahead {
+      eve.put("/closures/W1", weekend_work)
+    } else {
+      pat.put("/trains/1S25", sleeper)
+    }
+
+    move_clock(day * 365)
+    entered = if is_train_ahead {
+      logged_in("pat").put("/trains/1S25", sleeper)
+    } else {
+      logged_in("eve").put("/closures/W1", weekend_work)
+    }
+
+    expect entered.status() == 201
+    move_clock(day * -365)
+
+    expect cancel(logged_in("pat"), "06-05", "06-07").status() == 201
+    engineer = logged_in("eve")
+    expect statuses(engineer) == ["settled", "settled", "settled"]
+    expect engineer.delete("/closures/W1").status() == 204
+    expect statuses(engineer) == ["open", "open", "open"]
   })
 }

@@ -173,22 +173,16 @@ pub fn TrainFile.is_open(self, day: Day, as_of: AsOf = history.now) -> Bool {
 fn TrainFile.is_outdated(self, announced: Announcement, day: Day, as_of: AsOf) -> Bool {
   claim result == @has_changed_since(announced, day, as_of)
 
-  last_day = @last_day_of(announced, day)
-  then = AsOf { number: announced.stamp.number, day: last_day }
-  later = AsOf { number: as_of.number, day: last_day }
+  // All that came before the announcement counts, whatever date a wrong clock may have given it.
+  then = AsOf { number: announced.stamp.number }
+  booked = (@train_as_of(then) else panic("an announced train was in the timetable")).route
+  diverted = if announced.plan is :divert(route) { route.nights() } else { 0 }
+  last_day = min(day + max(booked.nights(), diverted), history.now.day)
+  later = AsOf { number: as_of.number, since: then.number, day: last_day }
 
-  // A train that was entered after the run had gone has no past to compare.
-  booked = (@train_as_of(then) else return false).route
   @train_as_of(later)?.route != booked
     or @has_other_work(booked, day, later, then)
     or @has_other_work(booked, day, then, later)
-}
-
-fn TrainFile.last_day_of(self, announced: Announcement, day: Day) -> Day {
-  booked = @train_as_of(AsOf { number: announced.stamp.number })
-    else panic("an announced train was in the timetable")
-  diverted = if announced.plan is :divert(route) { route.nights() } else { 0 }
-  min(day + max(booked.route.nights(), diverted), history.now.day)
 }
 
 fn TrainFile.train_as_of(self, as_of: AsOf) -> read Train? {

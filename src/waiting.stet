@@ -24,11 +24,10 @@ spec fn TrainFile.meets_closure(self, route: Route, day: Day, as_of: AsOf) -> Bo
   any closure in @closures { closure.stood(as_of) and is_in_way(closure, route, day) }
 }
 
-// Only the changes up to the day on which the booked journey or its diversion ends are counted.
+// A later change only counts up to the day on which the booked journey or its diversion ends.
 spec fn TrainFile.has_changed_since(self, announced: Announcement, day: Day, as_of: AsOf) -> Bool {
-  last_day = @journey_ends_on(announced, day)
-  then = AsOf { number: announced.stamp.number, day: last_day }
-  later = AsOf { number: as_of.number, day: last_day }
+  then = AsOf { number: announced.stamp.number }
+  later = AsOf { number: as_of.number, since: then.number, day: @journey_ends_on(announced, day) }
   @booked(then) is some(train)
     and (@booked(later)?.route != train.route
       or @had_other_work(train.route, day, then, later)
@@ -61,8 +60,8 @@ spec fn is_same_work(a: Version<Closure>, b: Version<Closure>) -> Bool {
 // same.
 pub proof fn a_change_reopens_the_run(file: TrainFile, day: Day, announced: Announcement) {
   require file.revision(day) == announced
-  require every version in file.versions { is_dated_by(version, day) }
-  require every closure in file.closures { is_dated_by(closure, day) }
+  require every version in file.versions { is_dated_by(version, announced, day) }
+  require every closure in file.closures { is_dated_by(closure, announced, day) }
   require any version in file.versions { was_there(version, announced) }
   require not file.is_waiting(day, history.now)
 
@@ -105,8 +104,10 @@ spec fn was_there<T>(version: Version<T>, announced: Announcement) -> Bool {
     and if version.ended is some(end) { announced.stamp.number < end.number }
 }
 
-spec fn is_dated_by<T>(version: Version<T>, day: Day) -> Bool {
-  version.entered.day <= day and if version.ended is some(end) { end.day <= day }
+// Whatever has happened to the version since the announcement was no later than `day`.
+spec fn is_dated_by<T>(version: Version<T>, announced: Announcement, day: Day) -> Bool {
+  (version.entered.number <= announced.stamp.number or version.entered.day <= day)
+    and if version.ended is some(end) { end.number <= announced.stamp.number or end.day <= day }
 }
 
 pub spec fn is_numbered_by<T>(version: Version<T>, number: Int) -> Bool {

@@ -13,7 +13,7 @@ pub spec fn is_same_at<T>(version: Version<T>, one: Int, other: Int) -> Bool {
 
 // Whether a run is waiting depends only on its train, and on the closures in its way.
 pub proof fn depends_only_on_its_own(file: TrainFile, day: Day, one: AsOf, other: AsOf) {
-  require one.day == other.day
+  require one.since == other.since and one.day == other.day
   require every version in file.versions { is_same_at(version, one.number, other.number) }
   require every closure in file.closures {
     if is_in_any_way(file, day, closure) { is_same_at(closure, one.number, other.number) }
@@ -23,8 +23,11 @@ pub proof fn depends_only_on_its_own(file: TrainFile, day: Day, one: AsOf, other
 
   if file.revision(day) is some(announced) {
     last_day = file.journey_ends_on(announced, day)
-    then = AsOf { number: announced.stamp.number, day: last_day }
-    (first, second) = (AsOf { ..one, day: last_day }, AsOf { ..other, day: last_day })
+    then = AsOf { number: announced.stamp.number }
+    (first, second) = (
+      AsOf { ..one, since: then.number, day: last_day },
+      AsOf { ..other, since: then.number, day: last_day },
+    )
     prove file.booked(first) == file.booked(second)
     if file.booked(then) is some(train) {
       prove every closure in file.closures {
