@@ -51,8 +51,20 @@ const max_span = 3_660
 
 // Returns the days that a client's ranges cover, apart from those in `except`.
 pub fn read(ranges: SentRanges, except: [Date] = []) -> Days {
+  claim if succeeds {
+    every day: Day {
+      result.has(day)
+        == (ranges.any(range => range.covers(day))
+          and not except.any(date => date.day_number() == day))
+    }
+  }
+
   var first = ranges[0].first, last = ranges[0].last
-  for range in ranges {
+  for at, range in ranges {
+    invariant every done in ranges[..at] {
+      first.day_number() <= done.first.day_number() and done.last.day_number() <= last.day_number()
+    }
+
     if range.last < range.first { fail invalid("has a range that ends before it begins") }
     (first, last) = (min(first, range.first), max(last, range.last))
   }
@@ -71,6 +83,10 @@ fn invalid(reason: error.Sentence) -> error.Error {
 }
 
 fn expand(ranges: [DateRange], first: Day, last: Day) -> List<Day> {
+  claim every day: Day {
+    result.has(day) == (first <= day <= last and ranges.any(range => range.covers(day)))
+  }
+
   var found = List<Day>()
   for day in first..=last {
     if ranges.any(range => range.covers(day)) { found.push(day) }
