@@ -122,7 +122,6 @@ fn State.closures_on(self, sections: Set<Section>, span: Span) -> List<Version<C
   var found = List<Version<Closure>>()
   numbers = @closure_numbers(sections, span).keys()
   for at, number in numbers {
-    invariant every version in found { @has_closure(version) }
     invariant every done in numbers[..at] {
       if @closures.row(done) is some(version) and span.overlaps(version.value.work) {
         any kept in found { identical(kept, version) }

@@ -104,12 +104,8 @@ fn unanswered_changes(file: TrainFile, day: Day) -> List<Change> {
   }
 
   plan = file.revision(day)?.plan
-  for at, version in file.closures {
+  for version in file.closures {
     invariant every change in changes { is_made_by(file, change.stamp, change.team) }
-    invariant every done in file.versions { has_changes_of(changes, done) }
-    invariant every done in file.closures[..at] {
-      if is_in_any_way(file, day, done) { has_changes_of(changes, done) }
-    }
 
     work = version.value.work
     if file.versions.any(train => work.blocks(train.value.route, day))

@@ -65,6 +65,8 @@ pub fn keys_to_search(sections: Set<Section>, span: Span) -> List<Key> {
 
   found = keys(sections, long_work, long_work)
     + keys(sections, period_of(span.from), period_of(span.until))
+
+  // Work that overlaps the span is under the period in which it first does, unless it's long.
   prove every work: Work {
     every section in sections {
       if span.overlaps(work) and work.sections.has(section) {
@@ -85,10 +87,6 @@ fn keys(sections: Set<Section>, first: Period, last: Period) -> List<Key> {
 
   var found = List<Key>()
   for period in first..last + 1 {
-    invariant every key: Key {
-      found.has(key) == (sections.has(key.0) and first <= key.1 < period)
-    }
-
     for section in sections {
       invariant every key: Key {
         found.has(key)

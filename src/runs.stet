@@ -12,7 +12,7 @@ import ./openings { is_to_blame }
 import ./paging { Listing, Paging }
 import ./plan_json { PlanReply }
 import ./railway
-import ./state { State, database, sees_every_closure }
+import ./state { State, database }
 import ./team { Team }
 import ./track { Ends }
 import ./train { Train }
@@ -42,6 +42,11 @@ fn Filter.runs(self, file: TrainFile, promise: Promise) -> List<Run> {
   file.runs(@from.day_number(), @to.day_number(), promise).filter(run => @matches(run))
 }
 
+fn Filter.matches(self, run: Run) -> Bool {
+  if @closure is some(name) and not run.closures.has(name) { return false }
+  @status.is_empty() or @status.has(run.situation.status)
+}
+
 spec fn Filter.lists(self, file: TrainFile, day: Day, promise: Promise) -> Bool {
   file.train.days.has(day)
     and file.is_affected(day)
@@ -64,11 +69,7 @@ pub proof fn no_stopped_run_is_hidden(
     found is some(file) and Filter {}.lists(file, day, promise)
   }
 
-  if state.train_file(name) returns some(file) {
-    prove file.train == train
-    prove state.has_all_closures(file, train.route)
-    sees_every_closure(state, file, train.route)
-  }
+  if state.train_file(name) returns some(file) { prove state.has_all_closures(file, train.route) }
 }
 
 // A run that's listed as settled is canceled, or its diversion avoids every closure that engineers
@@ -82,11 +83,6 @@ pub proof fn no_settled_run_meets_a_closure(state: State, name: Text, day: Day, 
       some(:restore) | none => false
     }
   }
-}
-
-fn Filter.matches(self, run: Run) -> Bool {
-  if @closure is some(name) and not run.closures.has(name) { return false }
-  @status.is_empty() or @status.has(run.situation.status)
 }
 
 data TrainGroups is Json { train: Text, groups: List<GroupReply> }

@@ -183,7 +183,6 @@ pub fn State.announce(
   @last_change = stamp.number
   @announcements.insert((name, stamp.number), announced)
   prove if before.is_numbered() { @is_numbered() }
-  prove @is_clear(name, announced)
   proof if before.is_numbered() and @train_file(name) returns some(file) {
     settles_its_runs(self, name, announced, file)
   }

@@ -11,20 +11,14 @@ proof fn settles_its_runs(state: State, name: Str, announced: Announcement, file
 
   prove file.announcements.has(announced)
   prove every other in file.announcements { other.stamp.number <= announced.stamp.number }
-  prove file.announcements.last() == announced
   prove every version in file.versions { is_numbered_by(version, announced.stamp.number) }
   prove every closure in file.closures { is_numbered_by(closure, announced.stamp.number) }
   prove every day in announced.days { not file.is_waiting(day, history.now) } by {
     prove file.last_announcement(day) == announced
-    if announced.plan is :restore {
-      prove file.avoids_closures(file.train.route, day)
-    } else {
-      train_file.only_a_change_reopens_the_run(file, day, announced)
-    }
   }
 }
 
-pub proof fn sees_every_closure(state: State, file: TrainFile, route: Route) {
+proof fn sees_every_closure(state: State, file: TrainFile, route: Route) {
   require state.has_all_closures(file, route)
   require every closure in file.closures { state.has_closure(closure) }
   claim every day in file.train.days {

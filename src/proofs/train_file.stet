@@ -39,16 +39,6 @@ pub proof fn depends_only_on_its_own(file: TrainFile, day: Day, one: AsOf, other
           file.had_same_work(closure, first) == file.had_same_work(closure, second)
         }
       }
-
-      prove file.had_other_work(train.route, day, then, first)
-        == file.had_other_work(train.route, day, then, second)
-      prove file.had_other_work(train.route, day, first, then)
-        == file.had_other_work(train.route, day, second, then)
     }
-
-    prove file.has_changed_since(announced, day, one)
-      == file.has_changed_since(announced, day, other)
-  } else {
-    prove file.booked(one) == file.booked(other)
   }
 }
