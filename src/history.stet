@@ -25,10 +25,13 @@ pub fn AsOf.has(self, change: Stamp) -> Bool {
 
 pub fn Version.stood(self, as_of: AsOf) -> Bool {
   claim if as_of == now { result == (@ended is none) }
-  claim if as_of.day == now.day {
-    result
-      == (@entered.number <= as_of.number and if @ended is some(end) { as_of.number < end.number })
-  }
+  claim result
+    == (is_counted(@entered, as_of) and if @ended is some(end) { not is_counted(end, as_of) })
 
   as_of.has(@entered) and not (@ended is some(end) and as_of.has(end))
+}
+
+spec fn is_counted(change: Stamp, as_of: AsOf) -> Bool {
+  if change.number > as_of.number { return false }
+  not (change.number > as_of.since and change.day > as_of.day)
 }
