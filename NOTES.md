@@ -37,6 +37,7 @@
 - A settled run reopens if a closure in its booked route's way is added, withdrawn, or given other
   times or sections, or if that route changes. A new `reason` isn't a change, and nor is one made
   after the journey's last day.
+- A change keeps the date that the server's clock gave it, even if the clock is later corrected.
 - A closure in a diversion's way reopens the run whenever it's entered.
 - If a change is undone before anything more is announced, the run is settled again.
 - A reopened run keeps its deadline. Confirming its old plan is a new announcement, which may be late.

@@ -75,22 +75,54 @@ is `open`, `overdue` or `settled`. A reply with `items` is a page: pass its `nex
 it's null. An error has a code in `error`, and a `message`. NOTES.md has the finer rules.
 
 ## What's proved, and what's tested
-These are proved, given the closures and announcements that were found for a train:
-- Each of its runs that would be on a closed section at any minute is listed, and only once. No other
-  run is, unless it's still announced as diverted or canceled.
-- A diversion that meets a closure is never accepted, and a run is only listed as settled if it's
-  canceled or its diversion meets none.
-- Each run is in one group, whose date ranges cover exactly its runs' dates and don't overlap.
-- An announcement marks just the runs with too little notice as late, each through one team. The rule
-  that picks the team blames engineers exactly when it's told that they opened the run after its
-  deadline.
+The numbers are those of the rules in NOTES.md. The proofs start from the stored rows, and take the
+store's word for how its tables and indexes work.
 
-These are only tested: finding a train's closures and each run's last announcement, reopening,
-finding the change that opened a run, accepting a good announcement, filters and pages, each date's
-weekday, and reading and writing times, dates and JSON. Tests compare the whole server with a plain
-model over random histories, and try it with races, crashes and disk failures. A script runs a year of
-2,000 trains and 2,000 closures through the built program, along with a train of 500 places and ten
-years.
+**Proved**
+- (1) A run is listed if any stored closure shuts one of its sections at any minute while it's
+  there. No other run is, unless it's still announced as diverted or canceled. For each train, both
+  lists have just the runs that match their filter, once each, with the right status.
+- (2) No diversion that meets a stored closure is accepted. A run is only listed as settled if it's
+  canceled, or its diversion meets none.
+- (3) Each listed run is in one group, and that group's `days` cover it once. They cover no other
+  date.
+- (4) Up to and including its date, an announced run only stays settled while its booked route, and
+  the closures in that route's way, are what they were when it was announced. It isn't reopened
+  unless its train has changed, or a closure in the way of one of its routes has.
+- An announcement is accepted exactly when its runs are all affected, they can all take the plan, it
+  hasn't already settled all of them, and any diversion joins the train's ends. It's saved with the
+  plan and the days that were asked for, less those that the plan had settled, and its runs are then
+  settled.
+- (5) Just the runs with too little notice are marked as late, each through one team, and the reply
+  names that team. It's the engineers only if a change of theirs, after the deadline, opened the run
+  and it has been open since. It's the planners only if they opened it, it was opened in time, or it
+  was settled. An overdue run's `late_by` follows the same rule.
+- (6, 7) No route changes or removes an announcement, rewrites an earlier version, or takes an
+  announced run out of its train's days. Only engineers change closures, only planners change trains
+  or announce, and only the admin changes the teams. These are also checked on every change.
 
-These are checked on every change: only engineers change closures, only planners change trains or
-announce, and no announcement or earlier version is rewritten.
+**Where the proofs stop**
+- That an announcement settles its runs, and that a run's last one is found, depend on changes being
+  numbered in order. It's proved that a new server starts so and that every route keeps it so.
+  Nothing checks rows that were put there in another way.
+- The proof of blame takes it that the run's last announcement settled it at the time. That's proved
+  when it's saved, but no proof carries it through the later history.
+- The claims are on the functions that the routes call. That a route passes them the right train,
+  filter and date, and sends their answer, is only tested.
+
+**Only tested**
+- Which trains are on which page of `/runs`, and which announcements are on which page of the
+  report.
+- The words in `dates`. A reader that shares no code with the server turns them back into dates, for
+  every weekly pattern, for random days, and for each reply in the comparison below.
+- A run's `opened_by`, `opened_on` and `announcement`, and a settled run's `deadline` and `late_by`.
+  A group's other fields, and which runs share a group. `run_count` and `most_days_late`.
+- Signing in, the railway's date, each date's weekday, and reading and writing routes, times and
+  JSON.
+- That an accepted announcement outlasts races, crashes and disk failures.
+
+One test compares the whole server with a plain model over random histories, drawn to the minute, in
+which trains and closures are entered, changed and removed, days pass and `NOTICE_WEEKS` changes.
+After each step it compares both lists of runs, with and without a filter, and the report. A script
+runs a year of 2,000 trains and 2,000 closures through the built program, along with a train of 500
+places and ten years.
