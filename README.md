@@ -89,10 +89,10 @@ store's word for how its tables and indexes work.
 - (4) Up to and including its date, an announced run only stays settled while its booked route, and
   the closures in that route's way, are what they were when it was announced. It isn't reopened
   unless its train has changed, or a closure in the way of one of its routes has.
-- An announcement is accepted exactly when its runs are all affected, they can all take the plan, it
-  hasn't already settled all of them, and any diversion joins the train's ends. It's saved with the
-  plan and the days that were asked for, less those that the plan had settled, and its runs are then
-  settled.
+- A planner's announcement on known track is accepted exactly when its runs are all affected, they
+  can all take the plan, it hasn't already settled all of them, and any diversion joins the train's
+  ends. It's saved with the plan and the days that were asked for, less those that the plan had
+  settled, and its runs are then settled.
 - (5) Just the runs with too little notice are marked as late, each through one team, and the reply
   names that team. It's the engineers only if a change of theirs, after the deadline, opened the run
   and it has been open since. It's the planners only if they opened it, it was opened in time, or it
