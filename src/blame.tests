@@ -72,6 +72,50 @@ test "a late change doesn't excuse planners who had already missed the deadline"
   })
 }
 
+test "planners who were late aren't excused by engineers taking the closure away and putting it back"
+    with scenarios {
+  (is_train_late, is_withdrawn) = (each(false, true), each(true, false))
+  with_network((pat, eve) => {
+    _ = eve.put("/closures/W1", weekend_work)
+    if not is_train_late { _ = pat.put("/trains/1S25", sleeper) }
+    move_clock(day * 13)
+    if is_train_late { _ = pat.put("/trains/1S25", sleeper) }
+    expect pat.get("/trains/1S25/runs").text_at("runs.0.late_by") == "planners"
+
+    _ = if is_withdrawn {
+      eve.delete("/closures/W1")
+    } else {
+      eve.put("/closures/W1", weekend_work.replace("2027", "2028"))
+    }
+
+    _ = eve.put("/closures/W1", weekend_work)
+    expect pat.get("/trains/1S25/runs").text_at("runs.0.late_by") == "planners"
+    expect lateness(cancel(pat, "06-05", "06-05")) == planners_late
+  })
+}
+
+test "engineers are blamed for bringing back a closure that had gone by the deadline"
+    with scenarios {
+  with_closure((pat, eve) => {
+    move_clock(day * 12)
+    _ = eve.delete("/closures/W1")
+    move_clock(day)
+    _ = eve.put("/closures/W1", weekend_work)
+    expect lateness(cancel(pat, "06-05", "06-05")) == engineers_late
+  })
+}
+
+test "planners aren't blamed for a late slip that they put right themselves" with scenarios {
+  with_closure((pat, eve) => {
+    _ = cancel(pat, "06-05", "06-05")
+    move_clock(day * 13)
+    _ = pat.put("/trains/1S25", sleeper.replace("23:00", "22:00"))
+    _ = pat.put("/trains/1S25", sleeper)
+    _ = eve.delete("/closures/W1")
+    expect lateness(restore(pat, "06-05", "06-05")) == engineers_late
+  })
+}
+
 test "planners are blamed for a late train, and for a late change of mind" with scenarios {
   with_network((pat, eve) => {
     move_clock(day * 13)
