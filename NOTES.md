@@ -2,7 +2,8 @@
 
 ## Open questions about the spec
 - **Who is blamed when both teams were late?** Whoever made the run late first. If planners let the
-  deadline pass, a later change to the closure doesn't move the blame to engineers.
+  deadline pass, a later change to the closure doesn't move the blame to engineers. Nor does
+  withdrawing it and then entering it, or another, again.
 - **How long do planners need?** The spec gives no lead time, so a closure that's entered on the
   deadline day itself leaves the planners responsible.
 - **What about the nights when the clocks change?** Trains and closures are both in the railway's
@@ -44,7 +45,8 @@
 - A run whose closures have all gone drops off the list, unless it was diverted or canceled. Then it's
   open until planners restore it or confirm the plan.
 - Planners are blamed for a train that they enter or change after the deadline, and for replacing a
-  settled run's plan after it.
+  settled run's plan after it. If they end such a wait themselves, by correcting the train, it isn't
+  held against them when engineers later open the run.
 - A run that has ever been announced can't be taken out of its train's days.
 - Runs in the past are listed too, and can still be announced.
 - A new `NOTICE_WEEKS` moves the deadlines of unsettled runs. Earlier announcements keep their verdicts.

@@ -95,8 +95,8 @@ store's word for how its tables and indexes work.
   settled, and its runs are then settled.
 - (5) Just the runs with too little notice are marked as late, each through one team, and the reply
   names that team. It's the engineers only if a change of theirs, after the deadline, opened the run
-  and it has been open since. It's the planners only if they opened it, it was opened in time, or it
-  was settled. An overdue run's `late_by` follows the same rule.
+  and it has been open since. It's the planners only if they opened it, it was opened in time, it was
+  settled, or they had already left it overdue. An overdue run's `late_by` follows the same rule.
 - (6, 7) No route changes or removes an announcement, rewrites an earlier version, or takes an
   announced run out of its train's days. Only engineers change closures, only planners change trains
   or announce, and only the admin changes the teams. These are also checked on every change.
@@ -111,6 +111,7 @@ store's word for how its tables and indexes work.
   filter and date, and sends their answer, is only tested.
 
 **Only tested**
+- That planners who were late keep the blame if engineers take the closure away and put it back.
 - Which trains are on which page of `/runs`, and which announcements are on which page of the
   report.
 - The words in `dates`. A reader that shares no code with the server turns them back into dates, for

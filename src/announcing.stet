@@ -75,8 +75,7 @@ pub fn announce(
 
   promise = Promise { weeks, today: stamp.day }
   late = news.filter(day => promise.is_past_deadline(day))
-  by_engineers =
-    late.filter(day => promise.blame(day, openings.opening_of(file, day)) == :engineers)
+  by_engineers = late.filter(day => openings.blame(file, day, promise) == :engineers)
   Announcement {
     plan,
     days: news,

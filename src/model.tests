@@ -35,7 +35,14 @@ data Told {
   is_outdated: Bool = false,
 }
 
-data ModelRun { told: Told? = none, opened: (Text, Int)? = none, was_announced: Bool = false }
+// `let_off` has each wait that engineers ended since the last announcement: its opening, and the
+// day on which it ended.
+data ModelRun {
+  told: Told? = none,
+  opened: (Text, Int)? = none,
+  let_off: List<((Text, Int), Int)> = [],
+  was_announced: Bool = false,
+}
 
 pub data Model {
   today: Int = 1,
@@ -100,8 +107,12 @@ pub fn Model.status(self, train: Str, date: Int) -> Text? {
 fn Model.blame(self, train: Str, date: Int) -> Text? {
   deadline = date - 7 * @weeks
   if @today <= deadline { return none }
-  is_excused = @run(train, date).opened is some(("engineers", opened)) and opened > deadline
-  if is_excused { "engineers" } else { "planners" }
+  run = @run(train, date)
+  is_excused = run.opened is some(("engineers", opened)) and opened > deadline
+  was_late = run.let_off.any(
+    (((by, began), ended)) => ended > deadline and (by == "planners" or began <= deadline)
+  )
+  if is_excused and not was_late { "engineers" } else { "planners" }
 }
 
 // All that the lists say about a run. `closed` has the booked hops that meet a closure, and then
@@ -165,6 +176,7 @@ pub fn Model.update(edit self, team: Str) {
       }
 
       if not is_open {
+        if team == "engineers" and run.opened is some(opened) { run.let_off.push((opened, @today)) }
         run.opened = none
       } else if run.opened is none {
         run.opened = (team, @today)

@@ -25,8 +25,13 @@ pub fn Promise.is_past_deadline(self, day: Day) -> Bool {
 // The team whose change left a run waiting for an announcement, and the day of that change.
 pub data Opening { team: Team, day: Day }
 
-// Returns who is to blame if the run on `day` is announced today, or none if that's in time. A run
-// has no opening if it was settled, and planners are changing their minds.
+// Whether engineers made this change after the deadline of the run on `day`.
+pub fn Opening.excuses_planners(self, day: Day, weeks: Weeks) -> Bool {
+  @team is :engineers and @day > deadline(day, weeks)
+}
+
+// Returns whose doing it is if the run on `day` is still waiting from this opening today, or none
+// if that's in time. A run has no opening if it was settled, and planners are changing their minds.
 pub fn Promise.blame(self, day: Day, opening: Opening?) -> Team? {
   claim (result is not none) == (day - @today < 7 * @weeks)
 
@@ -37,5 +42,5 @@ pub fn Promise.blame(self, day: Day, opening: Opening?) -> Team? {
   }
 
   if not @is_past_deadline(day) { return none }
-  if opening is some(it) and it.day > deadline(day, @weeks) { it.team } else { :planners }
+  if opening is some(it) and it.excuses_planners(day, @weeks) { :engineers } else { :planners }
 }

@@ -1,13 +1,31 @@
-// Finds the change that left a run waiting for an announcement, by going back through its history.
+// Finds the change that left a run waiting for an announcement, and so who is to blame if that's
+// late, by going back through its history.
 part proofs/openings
 
 import ./days { Day }
 import ./history { AsOf, Stamp, Version }
-import ./notice { Opening, Weeks }
+import ./notice { Opening, Promise, Weeks }
 import ./team { Team }
 import ./train_file { TrainFile, is_in_any_way, is_same_at }
 
 data Change { team: Team, stamp: Stamp }
+
+fn Change.opening(self) -> Opening { Opening { team: @team, day: @stamp.day } }
+
+fn Change.left_open(self, file: TrainFile, day: Day) -> Bool {
+  file.is_open(day, AsOf { number: @stamp.number })
+}
+
+// Returns who is to blame if the run is announced today, or none if that's in time.
+pub fn blame(file: TrainFile, day: Day, promise: Promise) -> Team? {
+  claim (result is not none) == (day - promise.today < 7 * promise.weeks)
+  claim if result is some(team) { is_to_blame(file, day, promise.weeks, team) }
+
+  team = try promise.blame(day, opening_of(file, day))
+  if team is :engineers and were_planners_late_first(file, day, promise.weeks) { return :planners }
+
+  team
+}
 
 // Returns the change since which the run has been open without a break, or none if it isn't open.
 pub fn opening_of(file: TrainFile, day: Day) -> Opening? {
@@ -16,47 +34,99 @@ pub fn opening_of(file: TrainFile, day: Day) -> Opening? {
     any stamp: Stamp {
       is_made_by(file, stamp, opening.team)
         and stamp.day == opening.day
-        and has_waited_since(file, day, stamp.number)
+        and has_waited(file, day, stamp.number, history.now.number)
     }
   }
 
   claim if was_settled_when_announced(file, day) and file.is_waiting(day, history.now) {
-    result is some(opening) and is_opening(file, day, opening)
+    result is some(opening) and is_opening(file, day, opening, history.now.number)
   }
 
   changes = unanswered_changes(file, day)
-  var first = changes.size
-  while first > 0 and file.is_open(day, AsOf { number: changes[first - 1].stamp.number }) {
-    invariant first == changes.size or has_waited_since(file, day, changes[first].stamp.number)
+  first = start_of_wait(file, day, changes, changes.size)
+  proof was_not_waiting_before(file, day, changes, first)
+  (try changes.get(first)).opening()
+}
+
+// Whether the run was already overdue through planners when engineers took its closures away.
+// Putting one back opens it again, but is no more of an excuse than editing it would have been.
+fn were_planners_late_first(file: TrainFile, day: Day, weeks: Weeks) -> Bool {
+  claim if result and was_settled_when_announced(file, day) { was_left_overdue(file, day, weeks) }
+
+  changes = unanswered_changes(file, day)
+  for end, change in changes {
+    if change.opening().excuses_planners(day, weeks) and not change.left_open(file, day) {
+      first = start_of_wait(file, day, changes, end)
+      if first < end and not changes[first].opening().excuses_planners(day, weeks) {
+        proof was_not_waiting_before(file, day, changes, first)
+        return true
+      }
+    }
+  }
+
+  false
+}
+
+// Returns the position of the change that began the wait which `changes[end]` ended, or which is
+// still going on if `end` is past the last. If there was no such wait, it returns `end`.
+fn start_of_wait(file: TrainFile, day: Day, changes: [Change], end: Int) -> Int {
+  proved require are_all_unanswered(file, day, changes) and 0 <= end <= changes.size
+  proved require if end < changes.size { not is_waiting_at(file, day, changes[end].stamp.number) }
+  claim 0 <= result <= end
+  claim if result < end {
+    has_waited(file, day, changes[result].stamp.number, just_before(changes, end))
+  }
+
+  claim if result > 0 {
+    not is_waiting_at(file, day, changes[result - 1].stamp.number)
+  }
+
+  var first = end
+  while first > 0 and changes[first - 1].left_open(file, day) {
+    invariant first == end
+      or has_waited(file, day, changes[first].stamp.number, just_before(changes, end))
 
     first -= 1
     proof waits_until_next(file, day, changes, first)
   }
 
-  proof was_not_waiting_before(file, day, changes, first)
-  change = try changes.get(first)
-  Opening { team: change.team, day: change.stamp.day }
+  first
 }
 
-// Whether a late announcement for the run would be this team's doing. It's the engineers' if they
-// opened the run after its deadline. It's the planners' if they opened it themselves, were given it
-// in time, or are replacing a plan that had settled it.
+// Whether a late announcement for the run could be this team's doing. It's only the engineers' if
+// they opened the run after its deadline. It's only the planners' if they opened it themselves,
+// were given it in time, had already left it overdue, or are replacing a plan that had settled it.
 pub spec fn is_to_blame(file: TrainFile, day: Day, weeks: Weeks, team: Team) -> Bool {
   if not was_settled_when_announced(file, day) { return true }
   if not file.is_waiting(day, history.now) { return team is :planners }
+  if team is :planners and was_left_overdue(file, day, weeks) { return true }
   any opening: Opening {
-    is_opening(file, day, opening)
+    is_opening(file, day, opening, history.now.number)
       and (team is :engineers) == (opening.team is :engineers and day - opening.day < 7 * weeks)
   }
 }
 
-// The team made a change on that day, just before which the run wasn't waiting, and since which it
-// has been without a break.
-spec fn is_opening(file: TrainFile, day: Day, opening: Opening) -> Bool {
+// Planners had opened the run, or been given it in time, and it was still waiting for them when
+// engineers made a change after its deadline that ended the wait.
+spec fn was_left_overdue(file: TrainFile, day: Day, weeks: Weeks) -> Bool {
+  any end: Stamp {
+    is_made_by(file, end, :engineers)
+      and day - end.day < 7 * weeks
+      and not is_waiting_at(file, day, end.number)
+      and any opening: Opening {
+        is_opening(file, day, opening, end.number - 1)
+          and (opening.team is :planners or day - opening.day >= 7 * weeks)
+      }
+  }
+}
+
+// The team made a change on that day, just before which the run wasn't waiting, and from which it
+// was without a break, up to and including change `last`.
+spec fn is_opening(file: TrainFile, day: Day, opening: Opening, last: Int) -> Bool {
   any stamp: Stamp {
     is_made_by(file, stamp, opening.team)
       and stamp.day == opening.day
-      and has_waited_since(file, day, stamp.number)
+      and has_waited(file, day, stamp.number, last)
       and (stamp.number == Int.min_value() or not is_waiting_at(file, day, stamp.number - 1))
   }
 }
@@ -72,9 +142,9 @@ spec fn is_waiting_at(file: TrainFile, day: Day, number: Int) -> Bool {
   file.is_waiting(day, AsOf { number })
 }
 
-spec fn has_waited_since(file: TrainFile, day: Day, number: Int) -> Bool {
-  is_unanswered(file, day, number) and every later: Int {
-    if number <= later { is_waiting_at(file, day, later) }
+spec fn has_waited(file: TrainFile, day: Day, first: Int, last: Int) -> Bool {
+  first <= last and is_unanswered(file, day, first) and every later: Int {
+    if first <= later <= last { is_waiting_at(file, day, later) }
   }
 }
 

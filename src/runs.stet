@@ -218,7 +218,7 @@ fn run_reply(file: TrainFile, run: Run, promise: Promise) -> RunReply {
   late_by = if run.situation.status is :settled and announced is some(it) {
     it.late_by(run.day)
   } else {
-    promise.blame(run.day, opening)
+    openings.blame(file, run.day, promise)
   }
 
   RunReply {

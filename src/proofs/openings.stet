@@ -95,12 +95,19 @@ proof fn was_not_waiting_before(file: TrainFile, day: Day, changes: [Change], fi
     not is_waiting_at(file, day, changes[first - 1].stamp.number)
   }
 
-  spec before = if first < changes.size { changes[first].stamp.number - 1 } else { Int.max_value() }
+  spec before = just_before(changes, first)
   claim if before >= Int.min_value() and was_settled_when_announced(file, day) {
     not is_waiting_at(file, day, before)
   }
 
   if before >= Int.min_value() { stays_until_next(file, day, changes, first, before) }
+}
+
+// The last point in the history that comes before `changes[at]`, which is now if there's none.
+spec fn just_before(changes: [Change], at: Int) -> Int {
+  require 0 <= at
+
+  if at < changes.size { changes[at].stamp.number - 1 } else { Int.max_value() }
 }
 
 spec fn has_number(changes: [Change], number: Int) -> Bool {
