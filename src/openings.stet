@@ -5,6 +5,7 @@ part proofs/openings
 import ./days { Day }
 import ./history { AsOf, Stamp, Version }
 import ./notice { Opening, Promise, Weeks }
+import ./periods { Span }
 import ./team { Team }
 import ./train_file { TrainFile, is_in_any_way, is_same_at }
 
@@ -173,11 +174,13 @@ fn unanswered_changes(file: TrainFile, day: Day) -> List<Change> {
     add_changes(edit changes, version, :planners)
   }
 
-  plan = file.revision(day)?.plan
+  (plan, under_way) = (file.revision(day)?.plan, Span.of_runs([day]))
   for version in file.closures {
     invariant every change in changes { is_made_by(file, change.stamp, change.team) }
 
+    // Most closures are on other days, and this saves trying each of the train's routes for those.
     work = version.value.work
+    if not under_way.overlaps(work) { continue }
     if file.versions.any(train => work.blocks(train.value.route, day))
         or (plan is some(:divert(route)) and work.blocks(route, day)) {
       add_changes(edit changes, version, :engineers)
