@@ -99,3 +99,28 @@ test "a run still reopens if its train or its closure was entered while the cloc
     expect statuses(engineer) == ["open", "open", "open"]
   })
 }
+
+test "a run reopens for a change that was made while the clock was far ahead, or after one"
+    with scenarios {
+  change = each("withdrawn", "retimed", "reworded, and withdrawn once the clock is right")
+  with_closure((pat, _) => {
+    _ = cancel(pat, "06-05", "06-07")
+    move_clock(day * 365)
+    changed = match change {
+      "withdrawn" => logged_in("eve").delete("/closures/W1")
+      "retimed" => logged_in("pat").put("/trains/1S25", sleeper.replace("23:00", "22:45"))
+      else => logged_in("eve")
+        .put("/closures/W1", weekend_work.replace(`"until"`, `"reason":"New rails","until"`))
+    }
+
+    expect changed.status() is 200 | 204
+    move_clock(day * -365)
+
+    eve = logged_in("eve")
+    if change.starts_with("reworded") { expect eve.delete("/closures/W1").status() == 204 }
+    expect statuses(eve) == ["open", "open", "open"]
+
+    expect cancel(logged_in("pat"), "06-05", "06-05").status() == 201
+    expect statuses(eve) == ["settled", "open", "open"]
+  })
+}
