@@ -57,11 +57,17 @@ spec fn is_same_work(a: Version<Closure>, b: Version<Closure>) -> Bool {
 // Passengers are never left with an announcement that was made for other work. Until a run's date
 // has passed, it's only settled if each closure that's in its way now was there, unchanged, when it
 // was announced, if none that was in its way then has changed or gone, and if its route is the
-// same.
-pub proof fn a_change_reopens_the_run(file: TrainFile, day: Day, announced: Announcement) {
+// same. That's so whatever dates the changes have. Afterwards, it's so if none is dated later.
+pub proof fn a_change_reopens_the_run(
+  file: TrainFile,
+  day: Day,
+  announced: Announcement,
+  today: Day,
+) {
   require file.revision(day) == announced
-  require every version in file.versions { is_dated_by(version, announced, day) }
-  require every closure in file.closures { is_dated_by(closure, announced, day) }
+  require today <= day
+    or ((every version in file.versions { is_dated_by(version, announced, day) })
+      and every closure in file.closures { is_dated_by(closure, announced, day) })
   require any version in file.versions { was_there(version, announced) }
   require not file.is_waiting(day, history.now)
 
