@@ -39,6 +39,7 @@
   times or sections, or if that route changes. A new `reason` isn't a change, and nor is one made
   after the journey's last day.
 - A change keeps the date that the server's clock gave it, even if the clock is later corrected.
+  The blame goes by that date. Whether a run reopens only does once its journey's last day is over.
 - A closure in a diversion's way reopens the run whenever it's entered.
 - If a change is undone before anything more is announced, the run is settled again.
 - A reopened run keeps its deadline. Confirming its old plan is a new announcement, which may be late.

@@ -3,8 +3,9 @@
 part of state
 
 // The file also has the closures in the way of `proposed`, a plan that's being considered.
-pub fn State.train_file(self, name: Str, proposed: Plan? = none) -> TrainFile? {
+pub fn State.train_file(self, name: Str, today: Day, proposed: Plan? = none) -> TrainFile? {
   claim every train: Train { (result?.train == train) == @has_train(name, train) }
+  claim if result is some(file) { file.today == today }
   claim if result is some(file) { @has_all_versions(file.versions, name) }
   claim if result is some(file) { @has_all_announcements(file.announcements, name) }
   claim if result is some(file) and @is_numbered() { are_in_order(file.announcements) }
@@ -30,7 +31,7 @@ pub fn State.train_file(self, name: Str, proposed: Plan? = none) -> TrainFile? {
   (versions, announcements) = (@versions_of(name), @announcements_of(name))
   sections = sections_used(versions, announcements, proposed)
   closures = @closures_on(sections, Span.of_runs(train.days))
-  TrainFile(train, versions, closures, announcements)
+  TrainFile(train, versions, closures, announcements, today)
 }
 
 fn State.versions_of(self, name: Str) -> List<Version<Train>> {

@@ -65,17 +65,19 @@ pub proof fn no_stopped_run_is_hidden(
 ) {
   require state.has_train(name, train) and train.days.has(day)
   require not state.avoids_closures(train.route, day)
-  claim if state.train_file(name) returns found {
+  claim if state.train_file(name, promise.today) returns found {
     found is some(file) and Filter {}.lists(file, day, promise)
   }
 
-  if state.train_file(name) returns some(file) { prove state.has_all_closures(file, train.route) }
+  if state.train_file(name, promise.today) returns some(file) {
+    prove state.has_all_closures(file, train.route)
+  }
 }
 
 // A run that's listed as settled is canceled, or its diversion avoids every closure that engineers
 // have entered.
 pub proof fn no_settled_run_meets_a_closure(state: State, name: Text, day: Day, promise: Promise) {
-  claim if state.train_file(name) is some(file)
+  claim if state.train_file(name, promise.today) is some(file)
       and Filter { status: [:settled] }.lists(file, day, promise) {
     match file.revision(day)?.plan {
       some(:divert(route)) => state.avoids_closures(route, day)
@@ -110,7 +112,8 @@ fn list_grouped(
   database.read(request, state => {
     trains = state.trains.all_by(it => it.current)
     paging.listing(trains.page(wanted.cursor, wanted.limit, (_, train) => {
-      file = state.train_file(train.name) else panic("this train is in the timetable")
+      file =
+        state.train_file(train.name, promise.today) else panic("this train is in the timetable")
       found = group_replies(file, filter, promise)
       if found.is_empty() { return none }
       TrainGroups { train: train.name, groups: found }
@@ -187,7 +190,7 @@ data RunsReply is Json { train: Text, runs: List<RunReply> }
 fn list_for_train(_: SignedIn<Text>, request: Request, name: Name, filter: Filter) -> RunsReply {
   promise = railway.current().promise_at(Clock.now())
   database.read(request, state => {
-    file = error.found(state.train_file(name))
+    file = error.found(state.train_file(name, promise.today))
     RunsReply { train: name, runs: run_replies(file, filter, promise) }
   })
 }

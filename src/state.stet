@@ -166,14 +166,16 @@ pub fn State.announce(
   settings: Railway,
 ) -> Announcement {
   claim if succeeds { @announcements.row((name, result.stamp.number)) == result }
-  claim if succeeds and (old self).train_file(name, plan) returns some(file) {
+  claim if succeeds and (old self).train_file(name, result.stamp.day, plan) returns some(file) {
     result == announcing.announce(file, plan, wanted, result.stamp, settings.notice_weeks)
   }
 
   claim if succeeds { (old self).is_clear(name, result) }
 
   // The runs that it names are settled.
-  claim if succeeds and (old self).is_numbered() and @train_file(name) returns some(file) {
+  claim if succeeds
+      and (old self).is_numbered()
+      and @train_file(name, result.stamp.day) returns some(file) {
     every day in result.days { not file.is_waiting(day, history.now) }
   }
 
@@ -183,7 +185,7 @@ pub fn State.announce(
   @last_change = stamp.number
   @announcements.insert((name, stamp.number), announced)
   prove if before.is_numbered() { @is_numbered() }
-  proof if before.is_numbered() and @train_file(name) returns some(file) {
+  proof if before.is_numbered() and @train_file(name, stamp.day) returns some(file) {
     settles_its_runs(self, name, announced, file)
   }
 
@@ -202,7 +204,7 @@ fn State.consider(
     result.plan == plan and result.stamp == stamp and @is_clear(name, result)
   }
 
-  file = @train_file(name, plan) else panic("the caller has found this train")
+  file = @train_file(name, stamp.day, plan) else panic("the caller has found this train")
   announced = announcing.announce(file, plan, wanted, stamp, weeks)
   proof if plan is :divert(route) { sees_every_closure(self, file, route) }
   proof sees_every_closure(self, file, file.train.route)

@@ -16,6 +16,7 @@ pub type TrainFile {
   pub readonly versions: List<Version<Train>>,     // All that it has had, including that one.
   pub readonly closures: List<Version<Closure>>,   // At least those that could be in its way.
   pub readonly announcements: List<Announcement>,  // From first to last.
+  pub readonly today: Day,
 }
   claim is_current(@train, @versions)
 
@@ -30,10 +31,11 @@ pub fn TrainFile.new(
   take versions: List<Version<Train>>,
   take closures: List<Version<Closure>>,
   take announcements: List<Announcement>,
+  today: Day,
 ) -> TrainFile {
   proved require is_current(train, versions)
 
-  TrainFile { train, versions, closures, announcements }
+  TrainFile { train, versions, closures, announcements, today }
 }
 
 // What the runs of a group have in common.
@@ -177,8 +179,11 @@ fn TrainFile.is_outdated(self, announced: Announcement, day: Day, as_of: AsOf) -
   then = AsOf { number: announced.stamp.number }
   booked = (@train_as_of(then) else panic("an announced train was in the timetable")).route
   diverted = if announced.plan is :divert(route) { route.nights() } else { 0 }
-  last_day = min(day + max(booked.nights(), diverted), history.now.day)
-  later = AsOf { number: as_of.number, since: then.number, day: last_day }
+  last_day = day + max(booked.nights(), diverted)
+
+  // So does all that came after it, until the journey is over.
+  cut_off = if last_day < @today { last_day } else { history.now.day }
+  later = AsOf { number: as_of.number, since: then.number, day: cut_off }
 
   @train_as_of(later)?.route != booked
     or @has_other_work(booked, day, later, then)

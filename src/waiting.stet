@@ -24,20 +24,21 @@ spec fn TrainFile.meets_closure(self, route: Route, day: Day, as_of: AsOf) -> Bo
   any closure in @closures { closure.stood(as_of) and is_in_way(closure, route, day) }
 }
 
-// A later change only counts up to the day on which the booked journey or its diversion ends.
 spec fn TrainFile.has_changed_since(self, announced: Announcement, day: Day, as_of: AsOf) -> Bool {
   then = AsOf { number: announced.stamp.number }
-  later = AsOf { number: as_of.number, since: then.number, day: @journey_ends_on(announced, day) }
+  later = AsOf { number: as_of.number, since: then.number, day: @last_counted_day(announced, day) }
   @booked(then) is some(train)
     and (@booked(later)?.route != train.route
       or @had_other_work(train.route, day, then, later)
       or @had_other_work(train.route, day, later, then))
 }
 
-spec fn TrainFile.journey_ends_on(self, announced: Announcement, day: Day) -> Day {
+// Once the booked journey and its diversion have ended, changes that are dated later don't count.
+spec fn TrainFile.last_counted_day(self, announced: Announcement, day: Day) -> Day {
   booked = @booked(AsOf { number: announced.stamp.number })?.route.last_leg().arrive else 0
   diverted = if announced.plan is :divert(route) { route.last_leg().arrive } else { 0 }
-  min(day + max(booked, diverted) / 1_440, history.now.day)
+  ends_on = day + max(booked, diverted) / 1_440
+  if ends_on < @today { ends_on } else { history.now.day }
 }
 
 spec fn TrainFile.had_other_work(self, route: Route, day: Day, one: AsOf, other: AsOf) -> Bool {
@@ -58,14 +59,9 @@ spec fn is_same_work(a: Version<Closure>, b: Version<Closure>) -> Bool {
 // has passed, it's only settled if each closure that's in its way now was there, unchanged, when it
 // was announced, if none that was in its way then has changed or gone, and if its route is the
 // same. That's so whatever dates the changes have. Afterwards, it's so if none is dated later.
-pub proof fn a_change_reopens_the_run(
-  file: TrainFile,
-  day: Day,
-  announced: Announcement,
-  today: Day,
-) {
+pub proof fn a_change_reopens_the_run(file: TrainFile, day: Day, announced: Announcement) {
   require file.revision(day) == announced
-  require today <= day
+  require file.today <= day
     or ((every version in file.versions { is_dated_by(version, announced, day) })
       and every closure in file.closures { is_dated_by(closure, announced, day) })
   require any version in file.versions { was_there(version, announced) }

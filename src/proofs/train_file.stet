@@ -22,7 +22,7 @@ pub proof fn depends_only_on_its_own(file: TrainFile, day: Day, one: AsOf, other
   claim file.is_waiting(day, one) == file.is_waiting(day, other)
 
   if file.revision(day) is some(announced) {
-    last_day = file.journey_ends_on(announced, day)
+    last_day = file.last_counted_day(announced, day)
     then = AsOf { number: announced.stamp.number }
     (first, second) = (
       AsOf { ..one, since: then.number, day: last_day },
