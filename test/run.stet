@@ -12,7 +12,7 @@ const train_count = 2_000
 const closure_count = 2_000
 
 // Starts the server, and waits until it says that it's ready.
-fn start() -> exec.Child {
+pub fn start() -> exec.Child {
   program = settings.program("PROGRAM") else panic("PROGRAM isn't set")
   options = exec.Start {
     output: :pipe,
@@ -28,7 +28,7 @@ fn start() -> exec.Child {
   server
 }
 
-fn send(api: web.Client, method: Str, path: Url, body: Str = "") -> json.Doc {
+pub fn send(api: web.Client, method: Str, path: Url, body: Str = "") -> json.Doc {
   request = web.Request {
     method,
     body: if body == "" { :empty } else { :bytes("application/json", body) },
@@ -37,11 +37,11 @@ fn send(api: web.Client, method: Str, path: Url, body: Str = "") -> json.Doc {
   json.parse(api.request(path, request).body)
 }
 
-fn person(name: Str) -> json.Writer {
+pub fn person(name: Str) -> json.Writer {
   json.object().put("name", name).put("password", "a long password")
 }
 
-fn log_in(url: Url, name: Str) -> web.Client {
+pub fn log_in(url: Url, name: Str) -> web.Client {
   var api = web.Client { site: web.site(url) }
   token = send(api, "POST", "/login", person(name).finish()).at("token").text()
   api.auth = web.bearer_from_secret(copy token, url)
@@ -53,11 +53,11 @@ fn place(line: Str, at: Int) -> Text {
   if at == 0 or at == place_count - 1 { "P{at}" } else { "{line}{at}" }
 }
 
-fn section(line: Str, at: Int) -> Text {
+pub fn section(line: Str, at: Int) -> Text {
   json.object().put("from", place(line, at)).put("to", place(line, at + 1)).finish()
 }
 
-fn route(line: Str, first: Int, size: Int, leaves: Int, minutes_apart: Int) -> Text {
+pub fn route(line: Str, first: Int, size: Int, leaves: Int, minutes_apart: Int) -> Text {
   stops = List.filled_by(size, at => {
     minute = leaves + at * minutes_apart
     json.object()
@@ -73,20 +73,20 @@ fn route(line: Str, first: Int, size: Int, leaves: Int, minutes_apart: Int) -> T
 }
 
 // Dates count from the start of 2010, so that every announcement here is late.
-fn date(offset: Int) -> Date {
+pub fn date(offset: Int) -> Date {
   Date { year: 2010, month: 1, day: 1 }.plus_days(offset) else panic("too far")
 }
 
-fn first_days(count: Int) -> Text {
+pub fn first_days(count: Int) -> Text {
   "\"days\":[\{\"first\":\"{date(0)}\",\"last\":\"{date(count - 1)}\"}]"
 }
 
-fn closure(first: Int, size: Int, from: Str, until: Str) -> Text {
+pub fn closure(first: Int, size: Int, from: Str, until: Str) -> Text {
   sections = List.filled_by(size, at => section("P", first + at)).join(",")
   "\{\"sections\":[{sections}],\"from\":\"{from}\",\"until\":\"{until}\"}"
 }
 
-fn count_runs(api: web.Client, closure_name: Str, status: Str) -> Int {
+pub fn count_runs(api: web.Client, closure_name: Str, status: Str) -> Int {
   var total = 0, cursor = ""
   loop {
     page = send(api, "GET", "/runs?closure={closure_name}&status={status}&cursor={cursor}")
@@ -98,7 +98,7 @@ fn count_runs(api: web.Client, closure_name: Str, status: Str) -> Int {
   }
 }
 
-fn timed<E>(what: Literal, step: fn() -> Bool fails E) fails E {
+pub fn timed<E>(what: Literal, step: fn() -> Bool fails E) fails E {
   began = Clock.monotonic()
   if not step() { panic("a step got the wrong answer") }
   Console.print("{what}: {Clock.monotonic() - began}")
