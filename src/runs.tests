@@ -1,3 +1,5 @@
+import json
+import random
 import server/scenarios { day, move_clock }
 import ./scene { closure_json, sleeper, with_network }
 
@@ -114,5 +116,36 @@ test "a closure is found whatever its length, and whichever period it's in" with
       .replace("2027-A2", until)
     expect eve.put("/closures/W1", work).status() == 201
     expect pat.get("/trains/1S25/runs").int_at("runs.size") == count
+  })
+}
+
+// What a request costs mustn't grow with the size of the timetable, however few trains match.
+test "a page goes through at most 200 trains, and the pages have each match once" (seed: u64)
+    with scenarios {
+  set_time_limit(120s)
+  with_network((pat, eve) => {
+    _ = eve.put("/closures/W1", closure_json("Bridge", "Castle", "06-06T00:30", "06-06T05:00"))
+    var rng = random.new(seed), affected = List<Int>()
+    (count, rarity) = (399 + rng.below(4), [2, 20, 1_000][rng.below(3)])
+    for at in 0..count {
+      is_affected = rng.below(if at % 200 is 0 | 199 { 2 } else { rarity }) == 0
+      if is_affected { affected.push(at) }
+      via = if is_affected { "Bridge" } else { "Dale" }
+      _ = pat.put("/trains/{at.zero_pad(3)}", sleeper.replace("Bridge", via))
+    }
+
+    for limit in [7, 50, 200] {
+      var listed = List<Int>(), cursor = "", pages = 0
+      loop {
+        page = json.parse(pat.get("/runs?limit={limit}&cursor={cursor}").body)
+        pages += 1
+        trains = page.at("items").items().filter_map(it => it.at("train").text().to_int())
+        expect trains.size <= limit and trains.all(at => at < 200 * pages)
+        listed.extend(trains)
+        cursor = copy (page.at("next").opt_text() else break)
+      }
+
+      expect listed == affected and count <= 200 * pages
+    }
   })
 }
