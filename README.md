@@ -72,7 +72,8 @@ A range without `weekdays` has all seven. A group's `days` can be sent back as t
 
 "All" is everyone with an account. Both lists of runs take `from`, `to`, `closure` and `status`, which
 is `open`, `overdue` or `settled`. A reply with `items` is a page: pass its `next` as `cursor` until
-it's null. An error has a code in `error`, and a `message`. NOTES.md has the finer rules.
+it's null. A page of `/runs` searches at most 200 trains, so it can be empty and still have a `next`.
+An error has a code in `error`, and a `message`. NOTES.md has the finer rules.
 
 ## What's proved, and what's tested
 The numbers are those of the rules in NOTES.md. The proofs start from the stored rows, and take the

@@ -101,6 +101,10 @@ data GroupReply is Json {
   announced: PlanReply?,
 }
 
+// The most trains that one page goes through, however few of them match. That's as many as the
+// largest page can have.
+const max_searched = 200
+
 // Each item is a train with all of its groups, so that no run can be on two pages.
 fn list_grouped(
   _: SignedIn<Text>,
@@ -110,14 +114,19 @@ fn list_grouped(
 ) -> Listing<TrainGroups> {
   promise = railway.current().promise_at(Clock.now())
   database.read(request, state => {
-    trains = state.trains.all_by(it => it.current)
-    paging.listing(trains.page(wanted.cursor, wanted.limit, (_, train) => {
+    searched =
+      state.trains.all_by(it => it.current).page(wanted.cursor, max_searched, (_, it) => it.name)
+    last = searched.items.last() else return Listing { items: [], next: none }
+    trains = state.trains.all_by(it => it.current).through(last)
+    page = trains.page(wanted.cursor, wanted.limit, (_, train) => {
       file =
         state.train_file(train.name, promise.today) else panic("this train is in the timetable")
       found = group_replies(file, filter, promise)
       if found.is_empty() { return none }
       TrainGroups { train: train.name, groups: found }
-    }))
+    })
+
+    Listing { items: page.items, next: page.next else searched.next }
   })
 }
 
