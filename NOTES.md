@@ -11,6 +11,22 @@
   closure that begins or ends in it should cover all of it.
 - **Is an edit to a train an announcement?** No, it corrects the timetable. It can take a run out of
   a closure's way, and that isn't reported as late.
+- **Should a train have a route for each timetable period?** It has one for all of its days, and its
+  announced days can't be dropped. So a new route also applies to runs that are over, which can turn
+  overdue through planners. Until that's decided, give a new timetable's trains new names.
+- **Should a missed deadline be reported if nothing is ever announced?** It isn't. Deleting a closure
+  once its work is done takes its overdue runs off the list, and they're in no report.
+- **Should a change reopen a run that arrived earlier that day?** It does, since changes go by date.
+  Planners have to confirm the plan, and that's reported as late through engineers.
+- **Should the `closure` filter find the runs that a closure reopened by going away?** It doesn't. It
+  has only those that the closure is now in the way of.
+- **Should a closure's `until` need a time?** A bare date means 00:00, so that day is open, although
+  a range's `last` includes its day.
+- **Who looks after the network?** Anyone with an account adds sections. `York` and `york` are two
+  places, as are names that differ by an invisible character, and a closure of one misses the other.
+- **How far may a diversion move a train?** To any time from 00:00 on the run's date to nine days on.
+- **How is an admin retired?** A new `ADMIN_NAME` adds one. The old one keeps their rights, and no
+  route lists or removes them.
 
 ## Rules that must always hold
 1. Every run that a closure touches is listed, even if it set out on an earlier day, and it's listed
@@ -19,7 +35,7 @@
 3. The date ranges of a group stand for exactly its runs: none is missing, added or repeated.
 4. When the closures of an announced run change before it has run, it's open again.
 5. Every late announcement is reported, and engineers are blamed only if their change opened the
-   run after its deadline.
+   run after its deadline. Once planners are late, no change by engineers moves the blame.
 6. An announcement that was accepted is never lost or rewritten.
 7. Only engineers change closures, and only planners change trains or announce journeys.
 
@@ -39,7 +55,8 @@
   times or sections, or if that route changes. A new `reason` isn't a change, and nor is one made
   after the journey's last day.
 - A change keeps the date that the server's clock gave it, even if the clock is later corrected.
-  The blame goes by that date. Whether a run reopens only does once its journey's last day is over.
+  The blame goes by that date. Until a journey's last day is over, a change reopens it whatever its
+  date. After that, one that's dated later no longer counts.
 - A closure in a diversion's way reopens the run whenever it's entered.
 - If a change is undone before anything more is announced, the run is settled again.
 - A reopened run keeps its deadline. Confirming its old plan is a new announcement, which may be late.

@@ -110,6 +110,8 @@ store's word for how its tables and indexes work.
   when it's saved, but no proof carries it through the later history.
 - The claims are on the functions that the routes call. That a route passes them the right train,
   filter and date, and sends their answer, is only tested.
+- Nothing is proved about time. An announcement that takes over a second to check gets 422, and has
+  to be sent for fewer days at once.
 
 **Only tested**
 - That planners who were late keep the blame if engineers take the closure away and put it back.
@@ -127,4 +129,5 @@ One test compares the whole server with a plain model over random histories, dra
 which trains and closures are entered, changed and removed, days pass and `NOTICE_WEEKS` changes.
 After each step it compares both lists of runs, with and without a filter, and the report. A script
 runs a year of 2,000 trains and 2,000 closures through the built program, along with a train of 500
-places and ten years.
+places and ten years. slow/busy_line.stet, which is run by hand, searches 3,000 trains that all pass
+the same 1,095 closures. Each page takes about 5 seconds, and the whole search about a minute.
