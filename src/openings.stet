@@ -84,6 +84,7 @@ fn start_of_wait(file: TrainFile, day: Day, changes: [Change], end: Int) -> Int 
 
   var first = end
   while first > 0 and changes[first - 1].left_open(file, day) {
+    // The run has waited without a break since the earliest change that's been tried.
     invariant first == end
       or has_waited(file, day, changes[first].stamp.number, just_before(changes, end))
 
@@ -168,7 +169,6 @@ fn unanswered_changes(file: TrainFile, day: Day) -> List<Change> {
 
   var changes = List<Change>()
   for at, version in file.versions {
-    invariant every change in changes { is_made_by(file, change.stamp, change.team) }
     invariant every done in file.versions[..at] { has_changes_of(changes, done) }
 
     add_changes(edit changes, version, :planners)

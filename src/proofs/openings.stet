@@ -69,6 +69,7 @@ proof fn stays_until_next(file: TrainFile, day: Day, changes: [Change], next: In
   if next > 0 {
     nothing_else_matters(file, day, changes[next - 1].stamp.number, number)
   } else if file.last_announcement(day) is some(last) {
+    // Nothing that could matter has happened since it was announced.
     nothing_else_matters(file, day, last.stamp.number, number)
   } else {
     prove every version in file.versions { could_matter(file, day, version.entered.number) }
