@@ -2,7 +2,7 @@
 import json
 import random
 import server/scenarios { TestClient, day, move_clock }
-import ./scene { cancel, closure_json, sleeper, with_closure }
+import ./scene { cancel, closure_json, logged_in, sleeper, with_closure }
 
 // Who is blamed for each of the sleeper's overdue runs, by date.
 fn overdue(client: TestClient) -> Map<Text, Text> {
@@ -14,7 +14,8 @@ fn overdue(client: TestClient) -> Map<Text, Text> {
 
 test "once planners are late, nothing that engineers do moves the blame to them" (seed: u64)
     with scenarios {
-  with_closure((pat, eve) => {
+  with_closure((planner, engineer) => {
+    var pat = copy planner, eve = copy engineer
     var rng = random.new(seed), planners_late = Set<Text>()
     move_clock(day * 11)  // The runs of 5 to 7 June are due in the next three days.
     for _ in 0..100 {
@@ -28,7 +29,10 @@ test "once planners are late, nothing that engineers do moves the blame to them"
           )
         }
         6..=11 => _ = eve.delete("/closures/{name}")
-        12 | 13 => move_clock(day)
+        12 | 13 => {
+          move_clock(day)
+          (pat, eve) = (logged_in("pat"), logged_in("eve"))  // A session only lasts 30 days.
+        }
         14 => {
           _ = cancel(pat, "06-0{date}", "06-0{date}")
           _ = planners_late.swap_remove("2027-06-0{date}")
