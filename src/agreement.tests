@@ -17,19 +17,22 @@ const network: List<(Text, Text)> = [
 
 fn pick<T: Copy + Owned>(edit rng: Rng, choices: [T]) -> T { choices[rng.below(choices.size)] }
 
-// These go from Avon to Castle at any time of day, and some double back or take several nights. A
-// leg may take no time at all.
+// Most of these go from Avon to Castle, at any time of day. Some double back or take several
+// nights, and a leg may take no time at all.
 fn any_journey(edit rng: Rng) -> Journey {
-  places = pick(edit rng, [
-    "Avon Bridge Castle",
-    "Avon Dale Castle",
-    "Avon Castle",
-    "Avon Bridge Dale Castle",
-    "Avon Dale Avon Bridge Castle",
-  ])
-    .words()
-    .list()
+  way = if rng.below(12) == 0 {
+    pick(edit rng, ["Bridge Dale Castle", "Avon Bridge Dale"])
+  } else {
+    pick(edit rng, [
+      "Avon Bridge Castle",
+      "Avon Dale Castle",
+      "Avon Castle",
+      "Avon Bridge Dale Castle",
+      "Avon Dale Avon Bridge Castle",
+    ])
+  }
 
+  places = way.words().list()
   var hops = List<Hop>(), minute = pick(edit rng, [0, 481, 1_380, 1_425, 1_439])
   for at in 1..places.size {
     arrives = minute + pick(edit rng, [0, 1, 15, 15, 59, 60, 200])
@@ -46,22 +49,49 @@ fn days_json(dates: [Int]) -> Text {
   "[{ranges.join(",")}]"
 }
 
+fn send_train(edit model: Model, pat: TestClient, train: Str, timetabled: Timetabled) {
+  later = timetabled.later
+    .map(((from, journey)) => "\{\"from\":\"{march(from)}\",\"route\":{route_json(journey)}}")
+    .join(",")
+  routes = "\"route\":{route_json(timetabled.journey)},\"later_routes\":[{later}]"
+  reply = pat.put("/trains/{train}", "\{\"days\":{days_json(timetabled.dates)},{routes}}")
+  is_accepted = model.set_train(train, timetabled)
+  expect if is_accepted { reply.status() is 200 | 201 } else { reply.status() == 409 }
+}
+
+// A train often keeps some of its journeys, on the same dates or on others.
 fn put_train(edit rng: Rng, edit model: Model, pat: TestClient, train: Str) {
   var dates = List<Int>()
   for date in 8..=17 {
     if date == 12 or rng.below(8) > 0 { dates.push(date) }
   }
 
-  journey = if rng.below(3) == 0 and model.trains.get(train) is some(it) {
-    copy it.journey
-  } else {
-    any_journey(edit rng)
+  var journeys: List<Journey> = [any_journey(edit rng), any_journey(edit rng)]
+  if model.trains.get(train) is some(it) {
+    journeys.push(it.journey)
+    for (_, journey) in it.later { journeys.push(journey) }
   }
 
-  reply =
-    pat.put("/trains/{train}", "\{\"days\":{days_json(dates)},\"route\":{route_json(journey)}}")
-  is_accepted = model.set_train(train, Timetabled { journey, dates })
-  expect if is_accepted { reply.status() is 200 | 201 } else { reply.status() == 409 }
+  var later = List<(Int, Journey)>()
+  for from in 7..=18 {
+    if rng.below(10) == 0 { later.push((from, pick(edit rng, journeys))) }
+  }
+
+  send_train(edit model, pat, train, Timetabled { journey: pick(edit rng, journeys), later, dates })
+}
+
+// Whatever the model says, neither list may change by a byte for the runs before the new route.
+fn add_later_route(edit rng: Rng, edit model: Model, pat: TestClient, train: Str) {
+  var timetabled = copy (model.trains.get(train) else return)
+  from = 8 + rng.below(11)
+  if timetabled.later.any(it => it.0 == from) { return }
+  timetabled.later.push((from, any_journey(edit rng)))
+  timetabled.later.sort_by(it => it.0)
+
+  paths = ["/runs", "/trains/{train}/runs"].map(path => "{path}?to={march(from - 1)}")
+  before = paths.map(path => pat.get(path).body)
+  send_train(edit model, pat, train, timetabled)
+  expect paths.map(path => pat.get(path).body) == before
 }
 
 fn remove_train(edit model: Model, pat: TestClient, train: Str) {
@@ -137,8 +167,9 @@ fn announce(edit rng: Rng, edit model: Model, pat: TestClient, train: Str) {
   reply =
     pat.post("/trains/{train}/announcements", "\{\"days\":{days_json(dates)},\"action\":{action}}")
   expected = model.announce(train, dates, answer)
+  refusal = if model.has_wrong_ends(train, dates, answer) { 422 } else { 409 }
   expect reply.status()
-    == if not model.trains.has(train) { 404 } else if expected is none { 409 } else { 201 }
+    == if not model.trains.has(train) { 404 } else if expected is none { refusal } else { 201 }
   if expected is some(notice) {
     model.notices.push(Notice { ..notice, number: reply.int_at("number") })
     comparison.expect_notice(json.parse(reply.body).root(), model.notices[model.notices.size - 1])
@@ -188,13 +219,14 @@ test "the server agrees with a plain model" (seed: u64) with scenarios {
         put_train(edit rng, edit model, pat, train)
       }
 
-      match rng.below(18) {
+      match rng.below(19) {
         0 => put_train(edit rng, edit model, pat, train)
         1 => remove_train(edit model, pat, train)
         2 => withdraw(edit rng, edit model, eve)
         3..=6 => put_closure(edit rng, edit model, edit past, eve)
         7..=10 => pass_a_day(edit rng, edit model, edit hour)
         11 => restart(edit model, pick(edit rng, [0, 1, 1, 2]))
+        12 => add_later_route(edit rng, edit model, pat, train)
         else => announce(edit rng, edit model, pat, train)
       }
 

@@ -9,7 +9,8 @@ pub fn clock(minute: Int) -> Text { "{(minute / 60).zero_pad(2)}:{(minute % 60).
 pub fn route_json(journey: Journey) -> Text {
   stops = List.filled_by(journey.hops.size + 1, at => {
     (before, after) = (journey.hops.get(at - 1), journey.hops.get(at))
-    var stop = json.object().put("place", if before is some(hop) { hop.to } else { "Avon" })
+    place = if before is some(hop) { hop.to } else { journey.hops[0].from }
+    var stop = json.object().put("place", place)
     if before is some(hop) { stop = stop.put("arrive", clock(hop.arrives)) }
     if after is some(hop) { stop = stop.put("depart", clock(hop.leaves)) }
     stop.finish()
@@ -137,6 +138,7 @@ fn expect_group(group: Node, runs: [Listed]) {
     Set.of(group.at("closed").items().map(it => "{it.at("from").text()}-{it.at("to").text()}"))
   for run in runs {
     expect group.at("status").text() == run.status
+    expect run.booked == runs[0].booked
     expect closed == Set.of(run.closed.map(hop => "{hop.from}-{hop.to}"))
     if run.notice is some(notice) {
       expect_plan(group.at("announced"), notice.answer)

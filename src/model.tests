@@ -8,7 +8,9 @@ pub const trains: List<Text> = ["T0", "T1"]
 pub data Hop { from: Text, to: Text, leaves: Int, arrives: Int }
 
 pub data Journey { hops: List<Hop> }
-pub data Timetabled { journey: Journey, dates: List<Int> }
+
+// `later` pairs each later journey with the date from which it's booked.
+pub data Timetabled { journey: Journey, later: List<(Int, Journey)>, dates: List<Int> }
 
 // Each section is named by its two places. Minutes count from the start of day 0.
 pub data Works { sections: List<(Text, Text)>, from: Int, until: Int }
@@ -64,6 +66,18 @@ fn Hop.meets(self, date: Int, works: Works) -> Bool {
 
 fn Journey.last_minute(self) -> Int { @hops[@hops.size - 1].arrives }
 
+fn Journey.ends(self) -> (Text, Text) { (@hops[0].from, @hops[@hops.size - 1].to) }
+
+fn Model.booked(self, train: Str, date: Int) -> Journey? {
+  timetabled = try @trains.get(train)
+  var booked = copy timetabled.journey
+  for (from, journey) in timetabled.later {
+    if from <= date { booked = journey }
+  }
+
+  booked
+}
+
 fn Model.in_the_way(self, journey: Journey, date: Int) -> Map<Text, Works> {
   var found = copy @works
   found.retain((_, works) => journey.hops.any(hop => hop.meets(date, works)))
@@ -75,6 +89,10 @@ fn Model.run(self, train: Str, date: Int) -> ModelRun { @runs.get((train, date))
 // The hops of every booked journey and diversion.
 pub fn Model.hops(self) -> List<Hop> {
   var hops = @trains.values().flat_map(it => it.journey.hops)
+  for _, timetabled in @trains {
+    for (_, journey) in timetabled.later { hops.extend(journey.hops) }
+  }
+
   for _, run in @runs {
     if run.told?.answer is some(:divert(journey)) { hops.extend(journey.hops) }
   }
@@ -83,9 +101,9 @@ pub fn Model.hops(self) -> List<Hop> {
 }
 
 pub fn Model.closures_of(self, train: Str, date: Int) -> List<Text> {
-  timetabled = @trains.get(train) else return []
-  if not timetabled.dates.has(date) { return [] }
-  var names = Set.of(@in_the_way(timetabled.journey, date).keys())
+  booked = @booked(train, date) else return []
+  if not @trains[train].dates.has(date) { return [] }
+  var names = Set.of(@in_the_way(booked, date).keys())
   if @run(train, date).told?.answer is some(:divert(journey)) {
     names.extend(@in_the_way(journey, date).keys())
   }
@@ -119,6 +137,7 @@ fn Model.blame(self, train: Str, date: Int) -> Text? {
 // the diverted ones.
 pub data Listed {
   date: Int,
+  booked: Journey,
   deadline: Int,
   status: Text,
   closures: List<Text>,
@@ -131,11 +150,13 @@ pub data Listed {
 pub fn Model.listed(self, train: Str, date: Int) -> Listed? {
   (status, run) = (try @status(train, date), @run(train, date))
   notice = run.told.map(told => copy @notices[told.notice])
-  var hops = copy (try @trains.get(train)).journey.hops
+  booked = try @booked(train, date)
+  var hops = copy booked.hops
   if notice?.answer is some(:divert(journey)) { hops.extend(journey.hops) }
 
   var listed = Listed {
     date,
+    booked,
     deadline: date - 7 * @weeks,
     status,
     closures: @closures_of(train, date),
@@ -168,7 +189,7 @@ pub fn Model.update(edit self, team: Str) {
         }
 
         if @today <= date + last_minute / 1_440 {
-          told.is_outdated = @trains.get(train)?.journey != told.booked
+          told.is_outdated = @booked(train, date) != told.booked
             or @in_the_way(told.booked, date) != told.works
         }
 
@@ -209,11 +230,16 @@ pub fn Model.remove_train(edit self, train: Str) -> Int {
   204
 }
 
+pub fn Model.has_wrong_ends(self, train: Str, dates: [Int], answer: Answer) -> Bool {
+  answer is :divert(journey) and dates.any(date => @booked(train, date)?.ends() != journey.ends())
+}
+
 // Returns none if the announcement should be refused. Otherwise the caller numbers it, and adds it
 // to `notices`.
 pub fn Model.announce(edit self, train: Str, dates: [Int], answer: Answer) -> Notice? {
-  booked = copy (try @trains.get(train)).journey
+  if @has_wrong_ends(train, dates, answer) { return none }
   for date in dates {
+    booked = try @booked(train, date)
     if @status(train, date) is none { return none }
     if answer is :divert(journey) and not @in_the_way(journey, date).is_empty() { return none }
     if answer is :restore and not @in_the_way(booked, date).is_empty() { return none }
@@ -226,6 +252,7 @@ pub fn Model.announce(edit self, train: Str, dates: [Int], answer: Answer) -> No
 
   late = news.filter_map(date => (date, try @blame(train, date)))
   for date in news {
+    booked = try @booked(train, date)
     told = Told { answer, notice: @notices.size, booked, works: @in_the_way(booked, date) }
     @runs[(train, date)] = ModelRun {
       told: if answer is :restore { none } else { told },
