@@ -11,9 +11,6 @@
   closure that begins or ends in it should cover all of it.
 - **Is an edit to a train an announcement?** No, it corrects the timetable. It can take a run out of
   a closure's way, and that isn't reported as late.
-- **Should a train have a route for each timetable period?** It has one for all of its days, and its
-  announced days can't be dropped. So a new route also applies to runs that are over, which can turn
-  overdue through planners. Until that's decided, give a new timetable's trains new names.
 - **Should a missed deadline be reported if nothing is ever announced?** It isn't. Deleting a closure
   once its work is done takes its overdue runs off the list, and they're in no report.
 - **Should a change reopen a run that arrived earlier that day?** It does, since changes go by date.
@@ -38,6 +35,8 @@
    run after its deadline. Once planners are late, no change by engineers moves the blame.
 6. An announcement that was accepted is never lost or rewritten.
 7. Only engineers change closures, and only planners change trains or announce journeys.
+8. A run is listed, settled and reopened by its own booked route alone. Adding a later route changes
+   nothing for a run dated before it.
 
 ## Other rules
 - The deadline day itself is still in time.
@@ -48,7 +47,12 @@
   A leg that takes no time counts as taking a minute.
 - Routes and closures can only name sections that were added, spelled exactly. A section is never
   removed.
-- A diversion starts and ends where the train does. It can't leave before the run's date.
+- `unknown_section` counts a train's sections through `route`, and then through each later route.
+- A later route's `from` needn't be one of the train's days, and may be in the past.
+- Runs whose booked routes differ, if only by a minute, never share a group. Those with the same
+  route can, even if they're in different timetables.
+- A diversion starts and ends where the booked route does, on each date that it names. It can't leave
+  before the run's date.
 - An announcement is refused whole if any of its runs isn't affected or would meet a closure. Runs
   that the same plan has already settled are left out, and if that's all of them it gets 409.
 - A settled run reopens if a closure in its booked route's way is added, withdrawn, or given other

@@ -55,10 +55,16 @@ call $pat GET /late-announcements
 A route's hours go on counting after midnight, so the run of 7 June reaches York at 00:20 on the 8th.
 A range without `weekdays` has all seven. A group's `days` can be sent back as they are.
 
+For a new timetable, send the train again with `later_routes`, which is up to 20 of
+`{"from": "2027-09-06", "route": [...]}`, with rising dates. A run's *booked route*, for its whole
+journey, is the last one whose `from` is on or before its date, or else `route`. Leaving the field
+out means that there are none. Changing a route that's already there is a correction, which also
+applies to past runs.
+
 ## Routes
 | Route | Who | What it does |
 |-|-|-|
-| `GET /runs` | All | Each train's affected runs, grouped by status, closed track and announced plan |
+| `GET /runs` | All | Each train's affected runs, grouped by status, booked route, closed track and announced plan |
 | `GET /trains/:name/runs` | All | One train's, run by run, with its deadline and who opened it |
 | `POST /trains/:name/announcements` | Planners | `divert`, `cancel` or `restore` some runs |
 | `GET /trains/:name/announcements` | All | All that was announced for a train |

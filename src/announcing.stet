@@ -35,7 +35,7 @@ pub fn announce(
   }
 
   claim if succeeds and result.plan is :restore {
-    every day in result.days { file.avoids_closures(file.train.route, day) }
+    every day in result.days { file.avoids_closures(file.train.route_on(day), day) }
   }
 
   // Each run with too little notice is put down to one team, and no other run is.
@@ -58,7 +58,8 @@ pub fn announce(
     every day in result.late_by_planners { is_to_blame(file, day, weeks, :planners) }
   }
 
-  if plan is :divert(route) and not route.has_same_ends(file.train.route) {
+  if plan is :divert(route)
+      and wanted.any(day => not route.has_same_ends(file.train.route_on(day))) {
     fail Refusal.wrong_ends
   }
 
@@ -90,16 +91,15 @@ pub fn announce(
 pub spec fn is_acceptable(file: TrainFile, plan: Plan, wanted: Days) -> Bool {
   (every day in wanted {
     file.train.days.has(day) and file.is_affected(day) and can_take(file, plan, day)
-  })
-    and (any day in wanted { is_news(file, plan, day) })
-    and if plan is :divert(route) { ends_of(route) == ends_of(file.train.route) }
+  }) and (any day in wanted { is_news(file, plan, day) })
 }
 
 spec fn can_take(file: TrainFile, plan: Plan, day: Day) -> Bool {
   match plan {
-    :divert(route) => file.avoids_closures(route, day)
+    :divert(route) =>
+      file.avoids_closures(route, day) and ends_of(route) == ends_of(file.train.route_on(day))
     :cancel => true
-    :restore => file.avoids_closures(file.train.route, day)
+    :restore => file.avoids_closures(file.train.route_on(day), day)
   }
 }
 

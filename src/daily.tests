@@ -7,9 +7,10 @@ import ./scene { closure_json, hire, with_server }
 
 // From A by B to C, in the first 40 minutes of this hour.
 pub fn route_at(hour: Int) -> Text {
-  (`[{"place":"A","depart":"HH:00"},{"place":"B","arrive":"HH:20","depart":"HH:20"},`
-    + `{"place":"C","arrive":"HH:40"}]`)
-    .replace("HH", hour.zero_pad(2))
+  (
+    `[{"place":"A","depart":"HH:00"},{"place":"B","arrive":"HH:20","depart":"HH:20"},`
+      + `{"place":"C","arrive":"HH:40"}]`
+  ).replace("HH", hour.zero_pad(2))
 }
 
 // Train T, which leaves A at 10:00 every day from 1 December 2026 to 10 December 2027.

@@ -14,7 +14,9 @@ pub fn State.train_file(self, name: Str, today: Day, proposed: Plan? = none) -> 
   }
 
   claim if result is some(file) {
-    every version in file.versions { @has_all_closures(file, version.value.route) }
+    every version in file.versions {
+      every day: Day { @has_all_closures(file, version.value.route_on(day)) }
+    }
   }
 
   claim if result is some(file) {
@@ -76,7 +78,10 @@ fn sections_used(
   announcements: [Announcement],
   proposed: Plan?,
 ) -> Set<Section> {
-  claim every version in versions { has_sections(result, version.value.route) }
+  claim every version in versions {
+    every day: Day { has_sections(result, version.value.route_on(day)) }
+  }
+
   claim every announced in announcements {
     if announced.plan is :divert(route) { has_sections(result, route) }
   }
@@ -85,7 +90,7 @@ fn sections_used(
 
   var sections = Set<Section>()
   if proposed is some(plan) { sections.extend(plan.new_sections()) }
-  for version in versions { sections.extend(version.value.route.sections()) }
+  for version in versions { sections.extend(version.value.sections()) }
   for announced in announcements { sections.extend(announced.plan.new_sections()) }
   sections
 }

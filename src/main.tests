@@ -71,6 +71,10 @@ fn set_up_people(name: Str) -> Customer {
     ),
   )
 
+  by_dale = `[{"place":"Avon","depart":"22:00"},{"place":"Dale","arrive":"23:00"}]`
+  later = "\"later_routes\":[\{\"from\":\"2027-06-06\",\"route\":{by_dale}}]"
+  _ = pat.put("/trains/{name}-summer", "{sleeper.trim_suffix("}")},{later}}")
+
   spare = hire("{name}-spare", :planners)
   _ = spare.post(
     "/password",

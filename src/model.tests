@@ -189,8 +189,8 @@ pub fn Model.update(edit self, team: Str) {
         }
 
         if @today <= date + last_minute / 1_440 {
-          told.is_outdated = @booked(train, date) != told.booked
-            or @in_the_way(told.booked, date) != told.works
+          told.is_outdated =
+            @booked(train, date) != told.booked or @in_the_way(told.booked, date) != told.works
         }
 
         is_open = is_open or told.is_outdated

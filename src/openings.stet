@@ -181,7 +181,7 @@ fn unanswered_changes(file: TrainFile, day: Day) -> List<Change> {
     // Most closures are on other days, and this saves trying each of the train's routes for those.
     work = version.value.work
     if not under_way.overlaps(work) { continue }
-    if file.versions.any(train => work.blocks(train.value.route, day))
+    if file.versions.any(train => work.blocks(train.value.route_on(day), day))
         or (plan is some(:divert(route)) and work.blocks(route, day)) {
       add_changes(edit changes, version, :engineers)
     }

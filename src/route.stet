@@ -65,25 +65,26 @@ pub data Stop is Json { place: Place, arrive: ClockTime? = none, depart: ClockTi
 
 pub type Stops = List<Stop> where 2 <= it.size <= 500, "must have 2 to 500 places"
 
-// Fails with 400 unless the stops make a journey that goes forward in time.
-pub fn Route.from_stops(stops: Stops) -> Route {
-  if stops[0].arrive is not none { fail invalid(0, "the first place has no arrival") }
+// Fails with 400 unless the stops make a journey that goes forward in time. `field` is where they
+// are in the request.
+pub fn Route.from_stops(stops: Stops, field: Str = "route") -> Route {
+  if stops[0].arrive is not none { fail invalid(field, 0, "the first place has no arrival") }
   if stops[stops.size - 1].depart is not none {
-    fail invalid(stops.size - 1, "the last place has no departure")
+    fail invalid(field, stops.size - 1, "the last place has no departure")
   }
 
   var legs = List<Leg>()
   for at in 1..stops.size {
     (from, to) = (stops[at - 1], stops[at])
-    depart = (from.depart else from.arrive else fail invalid(at - 1, "needs a time")).minutes
-    arrive = (to.arrive else to.depart else fail invalid(at, "needs a time")).minutes
+    depart = (from.depart else from.arrive else fail invalid(field, at - 1, "needs a time")).minutes
+    arrive = (to.arrive else to.depart else fail invalid(field, at, "needs a time")).minutes
     section = Section.between(from.place, to.place)
-      else fail invalid(at, "must differ from the place before it")
+      else fail invalid(field, at, "must differ from the place before it")
     if legs.last() is some(previous) and depart < previous.arrive {
-      fail invalid(at - 1, goes_back)
+      fail invalid(field, at - 1, goes_back)
     }
 
-    if arrive < depart { fail invalid(at, goes_back) }
+    if arrive < depart { fail invalid(field, at, goes_back) }
     legs.push(Leg { section, is_ascending: from.place == section.low, depart, arrive })
   }
 
@@ -92,8 +93,8 @@ pub fn Route.from_stops(stops: Stops) -> Route {
 
 const goes_back: error.Sentence = "goes back in time; write 00:40 on the next day as 24:40"
 
-fn invalid(at: Int, reason: error.Sentence) -> error.Error {
-  error.with_field(error.bad_request(reason), "route[{at}]")
+fn invalid(field: Str, at: Int, reason: error.Sentence) -> error.Error {
+  error.with_field(error.bad_request(reason), "{field}[{at}]")
 }
 
 pub fn Route.stops(self) -> List<Stop> {

@@ -64,13 +64,13 @@ pub proof fn no_stopped_run_is_hidden(
   promise: Promise,
 ) {
   require state.has_train(name, train) and train.days.has(day)
-  require not state.avoids_closures(train.route, day)
+  require not state.avoids_closures(train.route_on(day), day)
   claim if state.train_file(name, promise.today) returns found {
     found is some(file) and Filter {}.lists(file, day, promise)
   }
 
   if state.train_file(name, promise.today) returns some(file) {
-    prove state.has_all_closures(file, train.route)
+    prove state.has_all_closures(file, train.route_on(day))
   }
 }
 
@@ -149,6 +149,15 @@ fn group_replies(file: TrainFile, filter: Filter, promise: Promise) -> List<Grou
     }
   }
 
+  // Runs whose booked routes differ never share a group.
+  claim every group in result {
+    every one: Day, other: Day {
+      if group.covers(one) and group.covers(other) {
+        file.train.route_on(one) == file.train.route_on(other)
+      }
+    }
+  }
+
   runs = filter.runs(file, promise)
   groups.group_runs(runs).map(group => group_reply(file, group, runs, promise))
 }
@@ -168,14 +177,14 @@ fn group_reply(file: TrainFile, group: Group, runs: [Run], promise: Promise) -> 
     run_count: members.size,
     first_deadline: deadline_of(file, members[0], promise),
     closures,
-    closed: closed_legs(file, group.situation),
+    closed: closed_legs(group.situation),
     announced: group.situation.announced.map(plan => plan_json.reply(plan)),
   }
 }
 
 // The legs on which a group's runs meet a closure, as booked and then as diverted.
-fn closed_legs(file: TrainFile, situation: Situation) -> List<Ends> {
-  var closed = situation.closed_legs.map(at => file.train.route.legs[at].ends())
+fn closed_legs(situation: Situation) -> List<Ends> {
+  var closed = situation.closed_legs.map(at => situation.booked.legs[at].ends())
   if situation.announced is some(:divert(route)) {
     for at in situation.closed_diverted_legs { closed.push_unique(route.legs[at].ends()) }
   }

@@ -56,9 +56,9 @@ pub const sleeper: Text = `{"days":[{"first":"2027-06-01","last":"2027-06-30"}],
 
 // A closure of one section. The times are in 2027, as in "06-06T00:30".
 pub fn closure_json(a: Str, b: Str, from: Str, until: Str) -> Text {
-  `{"sections":[{"from":"A","to":"B"}],"from":"2027-FROM","until":"2027-UNTIL"}`
-    .replace(`"A"`, json.quote(a))
-    .replace(`"B"`, json.quote(b))
+  `{"sections":[{"from":ONE,"to":OTHER}],"from":"2027-FROM","until":"2027-UNTIL"}`
+    .replace("ONE", json.quote(a))
+    .replace("OTHER", json.quote(b))
     .replace("FROM", from)
     .replace("UNTIL", until)
 }

@@ -207,7 +207,13 @@ fn State.consider(
   file = @train_file(name, stamp.day, plan) else panic("the caller has found this train")
   announced = announcing.announce(file, plan, wanted, stamp, weeks)
   proof if plan is :divert(route) { sees_every_closure(self, file, route) }
-  proof sees_every_closure(self, file, file.train.route)
+  prove every day in file.train.days {
+    file.avoids_closures(file.train.route_on(day), day)
+      == @avoids_closures(file.train.route_on(day), day)
+  } by {
+    sees_every_closure(self, file, file.train.route_on(day))
+  }
+
   announced
 }
 
@@ -218,7 +224,7 @@ pub spec fn State.is_clear(self, name: Str, announced: Announcement) -> Bool {
       :divert(route) => @avoids_closures(route, day)
       :cancel => true
       :restore => every train: Train {
-        if @has_train(name, train) { @avoids_closures(train.route, day) }
+        if @has_train(name, train) { @avoids_closures(train.route_on(day), day) }
       }
     }
   }

@@ -5,9 +5,9 @@ import ./route { Leg, Route }
 
 const section = Section { low: "Avon", high: "Bridge" }
 
-const a_train = Train {
-  days: [5],
-  route: Route { legs: [Leg { section, is_ascending: true, depart: 0, arrive: 9 }] },
+fn a_train(running_days: Days = [5]) -> Train {
+  route = Route { legs: [Leg { section, is_ascending: true, depart: 0, arrive: 9 }] }
+  Train { days: running_days, route: Frozen.of(route) }
 }
 
 const a_closure = Closure {
@@ -36,7 +36,7 @@ fn broken_rule(user_id: Str, make_edit: fn(edit State)) -> Text {
   before.teams.insert("pat", :planners)
   before.teams.insert("eve", :engineers)
   before.sections.insert(section, Moment.epoch())
-  before.set_train("T", a_train, stamp(1))
+  before.set_train("T", a_train(), stamp(1))
   before.set_closure("W", a_closure, stamp(2))
   announce(edit before, 3, 5)
   before.last_change = 3
@@ -49,8 +49,8 @@ fn broken_rule(user_id: Str, make_edit: fn(edit State)) -> Text {
 }
 
 test "each team makes only its own kind of change" {
-  expect broken_rule("pat", it => it.set_train("U", a_train, stamp(4))) == ""
-  expect broken_rule("eve", it => it.set_train("U", a_train, stamp(4)))
+  expect broken_rule("pat", it => it.set_train("U", a_train(), stamp(4))) == ""
+  expect broken_rule("eve", it => it.set_train("U", a_train(), stamp(4)))
     == "only planners change trains"
   expect broken_rule("eve", it => it.set_closure("W", none, stamp(4))) == ""
   expect broken_rule("pat", it => it.set_closure("W", none, stamp(4)))
@@ -76,7 +76,7 @@ test "the past isn't rewritten" {
 
 test "a change can't be given a place in the past, or in the future" {
   (number, in_order) = (each(0, 5), "a change is numbered after all the earlier ones")
-  expect broken_rule("pat", it => it.set_train("U", a_train, stamp(number))) == in_order
+  expect broken_rule("pat", it => it.set_train("U", a_train(), stamp(number))) == in_order
   expect broken_rule("eve", it => it.set_closure("W", none, stamp(number))) == in_order
   expect broken_rule("pat", it => announce(edit it, number, 5)) == in_order
   expect broken_rule("pat", it => it.last_change = 2) == in_order
@@ -85,8 +85,6 @@ test "a change can't be given a place in the past, or in the future" {
 test "an announced run can't be taken out of the timetable" {
   stays = "an announced run stays in the timetable"
   expect broken_rule("pat", it => it.set_train("T", none, stamp(4))) == stays
-  expect broken_rule("pat", it => it.set_train("T", Train { ..a_train, days: [6] }, stamp(4)))
-    == stays
-  expect broken_rule("pat", it => it.set_train("T", Train { ..a_train, days: [5, 6] }, stamp(4)))
-    == ""
+  expect broken_rule("pat", it => it.set_train("T", a_train([6]), stamp(4))) == stays
+  expect broken_rule("pat", it => it.set_train("T", a_train([5, 6]), stamp(4))) == ""
 }

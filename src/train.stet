@@ -1,7 +1,35 @@
 // A train in the timetable. A run is one train on one of its days.
-import ./days { Days }
+import ./days { Day, Days }
 import ./route { Route, minutes_per_day }
+import ./track { Section }
 
 // Each run is dated by the day on which it's booked to leave its first place.
-pub data Train { days: Days, route: Route }
+pub data Train { days: Days, route: Frozen<Route>, later_routes: LaterRoutes = [] }
   where days.size > 0 and route.first_leg().depart < minutes_per_day
+
+// A new timetable's route, for the runs that are dated `from` or later.
+pub data LaterRoute { from: Day, route: Frozen<Route> }
+  where route.first_leg().depart < minutes_per_day
+
+pub type LaterRoutes = List<LaterRoute> where every i in 1..it.size { it[i - 1].from < it[i].from }
+
+// The booked route of the run on `day`, for its whole journey.
+pub fn Train.route_on(self, day: Day) -> read Frozen<Route> {
+  claim if every later in @later_routes { day < later.from } { result == @route }
+  claim every later in @later_routes {
+    if later.from <= day and not any other in @later_routes { later.from < other.from <= day } {
+      result == later.route
+    }
+  }
+
+  (@later_routes.last_where(it => it.from <= day) else return @route).route
+}
+
+// The sections of each of its routes, in order.
+pub fn Train.sections(self) -> List<Section> {
+  claim every day: Day {
+    every leg in @route_on(day).legs { result.has(leg.section) }
+  }
+
+  @route.sections() + @later_routes.flat_map(it => it.route.sections())
+}

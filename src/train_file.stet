@@ -44,6 +44,7 @@ pub data Situation {
   announced: Plan?,  // The diversion or the cancellation that passengers were last told of.
   closed_legs: List<Int>,  // The positions of the booked legs that meet a closure.
   closed_diverted_legs: List<Int>,  // The same, for the announced diversion.
+  booked: Frozen<Route>,  // This is last because it's the slowest to compare.
 }
 
 pub data Run { day: Day, closures: List<Name>, situation: Situation }
@@ -68,13 +69,14 @@ pub fn TrainFile.runs(self, first: Day, last: Day, promise: Promise) -> List<Run
 
 pub spec fn TrainFile.is_described_by(self, run: Run, promise: Promise) -> Bool {
   run.situation.status == @status_of(run.day, promise)
+    and run.situation.booked == @train.route_on(run.day)
     and run.situation.announced == @revision(run.day)?.plan
     and every name: Name { run.closures.has(name) == @is_touched_by(name, run.day) }
 }
 
 // This closure is now in the way of the run's booked route, or of its diversion.
 pub spec fn TrainFile.is_touched_by(self, name: Name, day: Day) -> Bool {
-  @is_closed_by(name, @train.route, day)
+  @is_closed_by(name, @train.route_on(day), day)
     or (@revision(day)?.plan is some(:divert(route)) and @is_closed_by(name, route, day))
 }
 
@@ -107,9 +109,9 @@ pub spec fn are_in_order(runs: [Run]) -> Bool {
 
 // A run stays affected after its closures have gone, until it's announced to run as booked again.
 pub fn TrainFile.is_affected(self, day: Day) -> Bool {
-  claim result == (not @avoids_closures(@train.route, day) or @revision(day) is not none)
+  claim result == (not @avoids_closures(@train.route_on(day), day) or @revision(day) is not none)
 
-  @is_blocked(@train.route, day) or @revision(day) is not none
+  @is_blocked(@train.route_on(day), day) or @revision(day) is not none
 }
 
 // No leg of the route is on a closed section at any minute.
@@ -136,7 +138,7 @@ pub fn TrainFile.is_workable(self, plan: Plan, day: Day) -> Bool {
   match plan {
     :divert(route) => not @is_blocked(route, day)
     :cancel => true
-    :restore => not @is_blocked(@train.route, day)
+    :restore => not @is_blocked(@train.route_on(day), day)
   }
 }
 
@@ -162,7 +164,7 @@ pub fn TrainFile.is_open(self, day: Day, as_of: AsOf = history.now) -> Bool {
 
   announced = @revision(day) else {
     train = @train_as_of(as_of) else return false
-    return days.has(train.days, day) and @is_blocked(train.route, day, as_of)
+    return days.has(train.days, day) and @is_blocked(train.route_on(day), day, as_of)
   }
 
   (announced.plan is :divert(route) and @is_blocked(route, day, as_of))
@@ -177,7 +179,7 @@ fn TrainFile.is_outdated(self, announced: Announcement, day: Day, as_of: AsOf) -
 
   // All that came before the announcement counts, whatever date a wrong clock may have given it.
   then = AsOf { number: announced.stamp.number }
-  booked = (@train_as_of(then) else panic("an announced train was in the timetable")).route
+  booked = (@train_as_of(then) else panic("an announced train was in the timetable")).route_on(day)
   diverted = if announced.plan is :divert(route) { route.nights() } else { 0 }
   last_day = day + max(booked.nights(), diverted)
 
@@ -185,7 +187,7 @@ fn TrainFile.is_outdated(self, announced: Announcement, day: Day, as_of: AsOf) -
   cut_off = if last_day < @today { last_day } else { history.now.day }
   later = AsOf { number: as_of.number, since: then.number, day: cut_off }
 
-  @train_as_of(later)?.route != booked
+  @train_as_of(later)?.route_on(day) != booked
     or @has_other_work(booked, day, later, then)
     or @has_other_work(booked, day, then, later)
 }
@@ -217,9 +219,9 @@ fn TrainFile.run(self, day: Day, promise: Promise) -> Run {
     @is_safely_settled(result)
   }
 
-  announced = @revision(day)?.plan
+  (booked, announced) = (@train.route_on(day), @revision(day)?.plan)
   var names = Set<Name>()
-  closed_legs = @closed_legs(@train.route, day, edit names)
+  closed_legs = @closed_legs(booked, day, edit names)
   closed_diverted_legs: List<Int> = if announced is some(:divert(route)) {
     @closed_legs(route, day, edit names)
   } else {
@@ -234,7 +236,7 @@ fn TrainFile.run(self, day: Day, promise: Promise) -> Run {
     :open
   }
 
-  situation = Situation { status, announced, closed_legs, closed_diverted_legs }
+  situation = Situation { status, announced, closed_legs, closed_diverted_legs, booked }
   Run { day, closures: names.keys().sorted(), situation }
 }
 

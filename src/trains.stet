@@ -12,7 +12,7 @@ import ./railway
 import ./route { Route, Stop, Stops, minutes_per_day }
 import ./sections
 import ./state { State, database }
-import ./train { Train }
+import ./train { LaterRoute, LaterRoutes, Train }
 
 pub fn add_routes(edit router: http.Router<Text>) {
   router.read("GET /trains", list)
@@ -21,11 +21,28 @@ pub fn add_routes(edit router: http.Router<Text>) {
   router.write("DELETE /trains/:name", remove)
 }
 
-data TrainReply is Json { train: Text, dates: Text, days: List<DateRange>, route: List<Stop> }
+data TrainReply is Json {
+  train: Text,
+  dates: Text,
+  days: List<DateRange>,
+  route: List<Stop>,
+  later_routes: List<LaterRouteReply>,
+}
+
+data LaterRouteReply is Json { from: Date, route: List<Stop> }
 
 fn reply(name: Str, train: Train) -> TrainReply {
   ranges = days.group(train.days)
-  TrainReply { train: name, dates: days.describe(ranges), days: ranges, route: train.route.stops() }
+  TrainReply {
+    train: name,
+    dates: days.describe(ranges),
+    days: ranges,
+    route: train.route.stops(),
+    later_routes: train.later_routes.map(it => LaterRouteReply {
+      from: Date.from_day_number(it.from),
+      route: it.route.stops(),
+    }),
+  }
 }
 
 fn list(_: SignedIn<Text>, request: Request, wanted: Paging) -> Listing<TrainReply> {
@@ -39,22 +56,48 @@ fn show(_: SignedIn<Text>, request: Request, name: Name) -> TrainReply {
   database.read(request, state => reply(name, error.found(state.train(name))))
 }
 
-data SentTrain is Json { days: SentRanges, except: List<Date> = [], route: Stops }
+data SentLaterRoute is Json { from: Date, route: Stops }
+type SentLaterRoutes = List<SentLaterRoute> where it.size <= 20, "must have at most 20 routes"
+
+data SentTrain is Json {
+  days: SentRanges,
+  except: List<Date> = [],
+  route: Stops,
+  later_routes: SentLaterRoutes = [],
+}
 
 fn SentTrain.read(self) -> Train {
-  route = Route.from_stops(@route)
-  if route.first_leg().depart >= minutes_per_day {
-    fail error.with_field(error.bad_request("must leave before 24:00"), "route[0]")
+  route = read_booked(@route, "route")
+  var later = List<LaterRoute>()
+  for at, sent in @later_routes {
+    later.push(LaterRoute {
+      from: sent.from.day_number(),
+      route: read_booked(sent.route, "later_routes[{at}].route"),
+    })
   }
 
-  Train { days: days.read(@days, @except), route }
+  later_routes = error.check_field(
+    "later_routes",
+    LaterRoutes.of(later),
+    "each must be from a later date than the one before",
+  )
+  Train { days: days.read(@days, @except), route, later_routes }
+}
+
+fn read_booked(stops: Stops, field: Str) -> Frozen<Route> {
+  route = Route.from_stops(stops, field)
+  if route.first_leg().depart >= minutes_per_day {
+    fail error.with_field(error.bad_request("must leave before 24:00"), "{field}[0]")
+  }
+
+  Frozen.of(route)
 }
 
 fn put(caller: SignedIn<Text>, request: Request, name: Name, sent: SentTrain) -> Response {
   (train, settings) = (sent.read(), railway.current())
   database.write(request, caller, (state, tx) => {
     access.require_team(state, tx, :planners)
-    sections.require_known(state, train.route.sections())
+    sections.require_known(state, train.sections())
     require_announced_runs(state, name, train.days)
     before = state.train(name)
     if before != train { state.set_train(name, train, state.new_stamp(tx, settings)) }

@@ -8,7 +8,7 @@ pub spec fn TrainFile.is_waiting(self, day: Day, as_of: AsOf) -> Bool {
   } else {
     @booked(as_of) is some(train)
       and train.days.has(day)
-      and @meets_closure(train.route, day, as_of)
+      and @meets_closure(train.route_on(day), day, as_of)
   }
 }
 
@@ -28,14 +28,14 @@ spec fn TrainFile.has_changed_since(self, announced: Announcement, day: Day, as_
   then = AsOf { number: announced.stamp.number }
   later = AsOf { number: as_of.number, since: then.number, day: @last_counted_day(announced, day) }
   @booked(then) is some(train)
-    and (@booked(later)?.route != train.route
-      or @had_other_work(train.route, day, then, later)
-      or @had_other_work(train.route, day, later, then))
+    and (@booked(later)?.route_on(day) != train.route_on(day)
+      or @had_other_work(train.route_on(day), day, then, later)
+      or @had_other_work(train.route_on(day), day, later, then))
 }
 
 // Once the booked journey and its diversion have ended, changes that are dated later don't count.
 spec fn TrainFile.last_counted_day(self, announced: Announcement, day: Day) -> Day {
-  booked = @booked(AsOf { number: announced.stamp.number })?.route.last_leg().arrive else 0
+  booked = @booked(AsOf { number: announced.stamp.number })?.route_on(day).last_leg().arrive else 0
   diverted = if announced.plan is :divert(route) { route.last_leg().arrive } else { 0 }
   ends_on = day + max(booked, diverted) / 1_440
   if ends_on < @today { ends_on } else { history.now.day }
@@ -68,11 +68,11 @@ pub proof fn a_change_reopens_the_run(file: TrainFile, day: Day, announced: Anno
   require not file.is_waiting(day, history.now)
 
   claim any version in file.versions {
-    was_there(version, announced) and version.value.route == file.train.route
+    was_there(version, announced) and version.value.route_on(day) == file.train.route_on(day)
   }
 
   claim every closure in file.closures {
-    if is_in_way(closure, file.train.route, day) and closure.ended is none {
+    if is_in_way(closure, file.train.route_on(day), day) and closure.ended is none {
       any earlier in file.closures {
         was_there(earlier, announced) and is_same_work(earlier, closure)
       }
@@ -80,7 +80,7 @@ pub proof fn a_change_reopens_the_run(file: TrainFile, day: Day, announced: Anno
   }
 
   claim every closure in file.closures {
-    if is_in_way(closure, file.train.route, day) and was_there(closure, announced) {
+    if is_in_way(closure, file.train.route_on(day), day) and was_there(closure, announced) {
       any later in file.closures { later.ended is none and is_same_work(later, closure) }
     }
   }
@@ -93,7 +93,7 @@ pub proof fn only_a_change_reopens_the_run(file: TrainFile, day: Day, announced:
   require if announced.plan is :divert(route) { file.avoids_closures(route, day) }
   require every version in file.versions { is_numbered_by(version, announced.stamp.number) }
   require every closure in file.closures {
-    if any version in file.versions { is_in_way(closure, version.value.route, day) } {
+    if any version in file.versions { is_in_way(closure, version.value.route_on(day), day) } {
       is_numbered_by(closure, announced.stamp.number)
     }
   }

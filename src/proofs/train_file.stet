@@ -2,7 +2,7 @@
 part of train_file
 
 pub spec fn is_in_any_way(file: TrainFile, day: Day, closure: Version<Closure>) -> Bool {
-  (any version in file.versions { is_in_way(closure, version.value.route, day) })
+  (any version in file.versions { is_in_way(closure, version.value.route_on(day), day) })
     or (file.revision(day)?.plan is some(:divert(route)) and is_in_way(closure, route, day))
 }
 
@@ -31,11 +31,13 @@ pub proof fn depends_only_on_its_own(file: TrainFile, day: Day, one: AsOf, other
     prove file.booked(first) == file.booked(second)
     if file.booked(then) is some(train) {
       prove every closure in file.closures {
-        if is_in_way(closure, train.route, day) { closure.stood(first) == closure.stood(second) }
+        if is_in_way(closure, train.route_on(day), day) {
+          closure.stood(first) == closure.stood(second)
+        }
       }
 
       prove every closure in file.closures {
-        if is_in_way(closure, train.route, day) {
+        if is_in_way(closure, train.route_on(day), day) {
           file.had_same_work(closure, first) == file.had_same_work(closure, second)
         }
       }
