@@ -1,6 +1,7 @@
 import json
 import random
 import server/scenarios { day, move_clock }
+import ./daily { announce, runs_of_t, with_daily_train }
 import ./scene { closure_json, sleeper, with_network }
 
 test "a closure after midnight affects the run that set out the day before, once" with scenarios {
@@ -51,6 +52,26 @@ test "runs are filtered by date, status and closure" with scenarios {
     ] {
       expect pat.get("/trains/1S25/runs?{query}").int_at("runs.size") == count
     }
+  })
+}
+
+test "a withdrawn closure finds the runs that it reopened, until they're announced again"
+    with scenarios {
+  with_daily_train((pat, eve) => {
+    _ = announce(pat, "cancel", "04-10", "04-11")
+    _ = eve.delete("/closures/W1")
+    expect runs_of_t(pat, "closure=W1") == ["2027-04-10 open", "2027-04-11 open"]
+    listed = pat.get("/trains/T/runs?closure=W1")
+    expect listed.json_at("runs.0.closures") == "[]" and listed.json_at("runs.1.closures") == "[]"
+
+    grouped = pat.get("/runs?closure=W1")
+    expect grouped.text_at("items.0.groups.0.dates") == "Sat/Sun, 10 Apr 2027 to 11 Apr 2027"
+    expect grouped.text_at("items.0.groups.0.status") == "open"
+    expect grouped.json_at("items.0.groups.0.closures") == "[]"
+
+    _ = (announce(pat, "restore", "04-10", "04-10"), announce(pat, "cancel", "04-11", "04-11"))
+    expect runs_of_t(pat, "closure=W1") == []
+    expect pat.get("/runs?closure=W1").int_at("items.size") == 0
   })
 }
 
