@@ -232,6 +232,7 @@ test "the server agrees with a plain model" (seed: u64) with scenarios {
 
       comparison.expect_runs(model, eve, Filter {}, 50)
       comparison.expect_runs(model, eve, any_filter(edit rng), 1)
+      comparison.expect_runs(model, eve, Filter { closure: "W{rng.below(3)}" }, 50)
       comparison.expect_report(model, eve, pick<Text>(edit rng, ["", "engineers", "planners"]))
     }
 

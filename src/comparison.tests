@@ -43,7 +43,8 @@ fn Filter.runs(self, model: Model, train: Str) -> List<Listed> {
   var runs = List<Listed>()
   for date in (@from else 1)..=(@to else 31) {
     run = model.listed(train, date) else continue
-    if @closure is some(name) and not run.closures.has(name) { continue }
+    names = run.closures + if run.status == "settled" { [] } else { run.told_for }
+    if @closure is some(name) and not names.has(name) { continue }
     if @statuses.is_empty() or @statuses.has(run.status) { runs.push(run) }
   }
 

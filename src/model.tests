@@ -134,13 +134,14 @@ fn Model.blame(self, train: Str, date: Int) -> Text? {
 }
 
 // All that the lists say about a run. `closed` has the booked hops that meet a closure, and then
-// the diverted ones.
+// the diverted ones. `told_for` has the closures that its diversion or cancellation was made for.
 pub data Listed {
   date: Int,
   booked: Journey,
   deadline: Int,
   status: Text,
   closures: List<Text>,
+  told_for: List<Text>,
   closed: List<Hop>,
   notice: Notice?,
   opened: (Text, Int)?,
@@ -160,6 +161,7 @@ pub fn Model.listed(self, train: Str, date: Int) -> Listed? {
     deadline: date - 7 * @weeks,
     status,
     closures: @closures_of(train, date),
+    told_for: run.told?.works.keys() else [],
     closed: hops.filter(hop => @works.any((_, works) => hop.meets(date, works))),
     notice,
     opened: run.opened,

@@ -52,7 +52,10 @@ spec fn Filter.lists(self, file: TrainFile, day: Day, promise: Promise) -> Bool 
     and file.is_affected(day)
     and @from.day_number() <= day <= @to.day_number()
     and (@status.size == 0 or @status.has(file.status_of(day, promise)))
-    and if @closure is some(name) { file.is_touched_by(name, day) }
+    and if @closure is some(name) {
+      file.is_touched_by(name, day)
+        or (file.is_waiting(day, history.now) and file.was_in_way_when_announced(name, day))
+    }
 }
 
 // With no filter, a run is listed if any closure that engineers have entered is in its way.

@@ -101,6 +101,18 @@ pub proof fn only_a_change_reopens_the_run(file: TrainFile, day: Day, announced:
   claim not file.is_waiting(day, history.now)
 }
 
+// The run is announced as diverted or canceled, and when that was done, this closure was in the way
+// of the route that was booked for it then.
+pub spec fn TrainFile.was_in_way_when_announced(self, name: Name, day: Day) -> Bool {
+  @revision(day) is some(announced)
+    and @versions.last_where(it => was_there(it, announced)) is some(train)
+    and any closure in @closures {
+      closure.name == name
+        and was_there(closure, announced)
+        and is_in_way(closure, train.value.route_on(day), day)
+    }
+}
+
 spec fn was_there<T>(version: Version<T>, announced: Announcement) -> Bool {
   version.entered.number <= announced.stamp.number
     and if version.ended is some(end) { announced.stamp.number < end.number }
