@@ -77,9 +77,14 @@ applies to past runs.
 | `POST /login`, `/logout`, `/password` | All | The last takes `old_password` and `new_password` |
 
 "All" is everyone with an account. Both lists of runs take `from`, `to`, `closure` and `status`, which
-is `open`, `overdue` or `settled`. A reply with `items` is a page: pass its `next` as `cursor` until
-it's null. A page of `/runs` searches at most 200 trains, so it can be empty and still have a `next`.
-An error has a code in `error`, and a `message`. NOTES.md has the finer rules.
+is `open`, `overdue` or `settled`. `closure=W1` finds the runs that W1 is in the way of. It also finds
+an open or overdue run that's still announced as diverted or canceled, if W1 was in the way of the
+route that was booked when that was announced. So it finds the runs to restore after W1 is withdrawn,
+though a run's `closures` has only those that are in its way now.
+
+A reply with `items` is a page: pass its `next` as `cursor` until it's null. A page of `/runs`
+searches at most 200 trains, so it can be empty and still have a `next`. An error has a code in
+`error`, and a `message`. NOTES.md has the finer rules.
 
 ## What's proved, and what's tested
 The numbers are those of the rules in NOTES.md. The proofs start from the stored rows, and take the

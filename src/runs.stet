@@ -39,12 +39,14 @@ fn Filter.runs(self, file: TrainFile, promise: Promise) -> List<Run> {
   claim are_in_order(result)
   claim every run in result { file.is_described_by(run, promise) }
 
-  file.runs(@from.day_number(), @to.day_number(), promise).filter(run => @matches(run))
+  file.runs(@from.day_number(), @to.day_number(), promise).filter(run => @matches(file, run))
 }
 
-fn Filter.matches(self, run: Run) -> Bool {
-  if @closure is some(name) and not run.closures.has(name) { return false }
-  @status.is_empty() or @status.has(run.situation.status)
+fn Filter.matches(self, file: TrainFile, run: Run) -> Bool {
+  status = run.situation.status
+  if not @status.is_empty() and not @status.has(status) { return false }
+  name = @closure else return true
+  run.closures.has(name) or (status is not :settled and file.was_announced_for(name, run.day))
 }
 
 spec fn Filter.lists(self, file: TrainFile, day: Day, promise: Promise) -> Bool {

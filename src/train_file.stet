@@ -158,6 +158,16 @@ pub fn TrainFile.revision(self, day: Day) -> read Announcement? {
   if latest.plan is :restore { none } else { latest }
 }
 
+// Whether the run's diversion or cancellation was made with this closure in its booked route's way.
+pub fn TrainFile.was_announced_for(self, name: Name, day: Day) -> Bool {
+  claim result == @was_in_way_when_announced(name, day)
+
+  announced = @revision(day) else return false
+  then = AsOf { number: announced.stamp.number }
+  booked = @route_when_announced(then, day)
+  @closures.any(it => it.name == name and it.stood(then) and it.value.work.blocks(booked, day))
+}
+
 // Whether a run is waiting for an announcement, or was at some point since its last one.
 pub fn TrainFile.is_open(self, day: Day, as_of: AsOf = history.now) -> Bool {
   claim result == @is_waiting(day, as_of)
@@ -179,7 +189,7 @@ fn TrainFile.is_outdated(self, announced: Announcement, day: Day, as_of: AsOf) -
 
   // All that came before the announcement counts, whatever date a wrong clock may have given it.
   then = AsOf { number: announced.stamp.number }
-  booked = (@train_as_of(then) else panic("an announced train was in the timetable")).route_on(day)
+  booked = @route_when_announced(then, day)
   diverted = if announced.plan is :divert(route) { route.nights() } else { 0 }
   last_day = day + max(booked.nights(), diverted)
 
@@ -190,6 +200,10 @@ fn TrainFile.is_outdated(self, announced: Announcement, day: Day, as_of: AsOf) -
   @train_as_of(later)?.route_on(day) != booked
     or @has_other_work(booked, day, later, then)
     or @has_other_work(booked, day, then, later)
+}
+
+fn TrainFile.route_when_announced(self, then: AsOf, day: Day) -> read Frozen<Route> {
+  (@train_as_of(then) else panic("an announced train was in the timetable")).route_on(day)
 }
 
 fn TrainFile.train_as_of(self, as_of: AsOf) -> read Train? {
