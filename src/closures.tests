@@ -1,4 +1,5 @@
 import server/scenarios
+import ./daily { runs_of_t, with_daily_train }
 import ./scene { closure_json, with_network }
 
 test "an engineer enters, changes and withdraws a closure" with scenarios {
@@ -25,5 +26,21 @@ test "a closure needs known track, and whole minutes in the railway's own time" 
     }
 
     expect eve.get("/closures").int_at("items.size") == 0
+  })
+}
+
+fn work_json(from: Str, until: Str) -> Text {
+  "\{\"sections\":[\{\"from\":\"A\",\"to\":\"B\"}],\"from\":\"{from}\",\"until\":\"{until}\"}"
+}
+
+test "a closure's end needs a time of day, but its start doesn't" with scenarios {
+  with_daily_train((_, eve) => {
+    refused = eve.put("/closures/W4", work_json("2027-06-05", "2027-06-06"))
+    expect refused.status() == 400 and refused.text_at("field") == "until"
+    expect eve.get("/closures/W4").status() == 404
+
+    expect eve.put("/closures/W4", work_json("2027-06-05", "2027-06-07T00:00")).status() == 201
+    expect eve.get("/closures/W4").text_at("from") == "2027-06-05T00:00:00"
+    expect runs_of_t(eve, "closure=W4") == ["2027-06-05 open", "2027-06-06 open"]
   })
 }
