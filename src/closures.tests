@@ -44,3 +44,22 @@ test "a closure's end needs a time of day, but its start doesn't" with scenarios
     expect runs_of_t(eve, "closure=W4") == ["2027-06-05 open", "2027-06-06 open"]
   })
 }
+
+// These are all the ways in which ISO 8601 writes 6 June.
+test "however a closure's last day is written, it only ends at a time that engineers gave"
+    with scenarios {
+  (date, time) = if each(true, false) {
+    (each("2027-06-06", "2027-W22-7", "2027-157"), each("", "T12", "t12:00:00", " 12:00", "T24:00"))
+  } else {
+    (each("20270606", "2027W227", "2027157"), each("", "T12", "T1200"))
+  }
+
+  with_daily_train((_, eve) => {
+    reply = eve.put("/closures/W4", work_json("2027-06-05", "{date}{time}"))
+    if time == "" {
+      expect reply.status() == 400 and reply.text_at("field") == "until"
+    } else {
+      expect runs_of_t(eve, "closure=W4") == ["2027-06-05 open", "2027-06-06 open"]
+    }
+  })
+}
