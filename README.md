@@ -54,6 +54,7 @@ call $pat GET /late-announcements
 ```
 A route's hours go on counting after midnight, so the run of 7 June reaches York at 00:20 on the 8th.
 A range without `weekdays` has all seven. A group's `days` can be sent back as they are.
+A closure's `until` needs a time of day, or it gets 400. A `from` without one means 00:00.
 
 For a new timetable, send the train again with `later_routes`, which is up to 20 of
 `{"from": "2027-09-06", "route": [...]}`, with rising dates. A run's *booked route*, for its whole

@@ -52,10 +52,26 @@ fn show(_: SignedIn<Text>, request: Request, name: Name) -> ClosureReply {
 type SentSections = List<Ends> where 1 <= it.size <= 500, "must have 1 to 500 sections"
 type Reason = Text where it.size <= 2_000
 
+// A LocalTime reads a bare date as 00:00, which would leave a closure's last day open.
+data EndTime { local: LocalTime }
+
+EndTime is Shown {
+  fn text(self) -> Text { "{@local}" }
+}
+
+EndTime is FromText {
+  misfit = "must be a date and a time of day with no offset, as in 2027-06-07T00:00"
+
+  fn read(text: Str) -> EndTime? {
+    has_time = text.bytes.any(b => b is 'T' | 't' | ' ')  // No form of date has any of these.
+    if has_time { EndTime { local: try LocalTime.read(text) } } else { none }
+  }
+}
+
 data SentClosure is Json {
   sections: SentSections,
   from: LocalTime,
-  until: LocalTime,
+  until: EndTime,
   reason: Reason = "",
 }
 
@@ -71,7 +87,8 @@ fn SentClosure.named_sections(self) -> List<Section> {
 
 fn SentClosure.read(self) -> Closure {
   from = error.check_field("from", wall_minute(@from), "must be a whole minute, from 1970 on")
-  until = error.check_field("until", wall_minute(@until), "must be a whole minute, from 1970 on")
+  until =
+    error.check_field("until", wall_minute(@until.local), "must be a whole minute, from 1970 on")
   if until <= from {
     fail error.with_field(error.bad_request("must be after `from`"), "until")
   }
