@@ -1,4 +1,5 @@
 import json
+import random { Rng }
 import server/scenarios { Reply, TestClient, anonymous, power_loss, start }
 import ./scene { logged_in, with_server }
 
@@ -32,5 +33,51 @@ test "a second spelling of a place is refused" with scenarios {
     expect add_between(admin, "Selby", "selby").status() == 409
     expect add_between(admin, "Selby", "King's Cross").status() == 201
     expect admin.get("/sections").int_at("items.size") == 2
+  })
+}
+
+// Each of these is a place of its own, since only A to Z and four marks are passed over.
+const places: List<Text> = ["ayr", "ayr2", "ayr_", "a\tyr", "a’yr", "ayré", "ayrÉ", "zed", ""]
+
+// Writes a place with random capitals, spaces, hyphens, periods and apostrophes.
+fn misspell(edit rng: Rng, place: Str) -> Text {
+  var name = ""
+  for letter in place.chars {
+    name.add(if rng.below(8) == 0 { "{letter}".upper_ascii() } else { "{letter}" })
+    if rng.below(8) == 0 { name.add([" ", "-", ".", "'"][rng.below(4)]) }
+  }
+
+  if name.is_blank() { ["-", ". '"][rng.below(2)] } else { name.trim() }
+}
+
+test "each place keeps the spelling that it was first given, and no other section is refused" (
+  seed: u64,
+) with scenarios {
+  with_server(() => {
+    admin = logged_in("admin")
+    var rng = random.new(seed), spellings = Map<Text, Text>(), added = Set<(Text, Text)>()
+    for _ in 0..80 {
+      (one, other) = (places[rng.below(places.size)], places[rng.below(places.size)])
+      (from, to) = (misspell(edit rng, one), misspell(edit rng, other))
+      if from == to { continue }
+
+      var resembled = List<Text>()
+      if spellings.get(one) is some(known) and known != from { resembled.push(known) }
+      if spellings.get(other) is some(known) and known != to { resembled.push(known) }
+      if one == other { resembled.extend([from, to]) }
+
+      reply = add_between(admin, from, to)
+      if resembled.is_empty() {
+        expect reply.status()
+          == if added.add((min(one, other), max(one, other))) { 201 } else { 200 }
+        spellings[one] = from
+        spellings[other] = to
+      } else {
+        expect reply.status() == 409 and reply.text_at("error") == "similar_place"
+        expect resembled.any(name => reply.text_at("message").contains("like \"{name}\""))
+      }
+    }
+
+    expect admin.get("/sections").int_at("items.size") == added.size
   })
 }
