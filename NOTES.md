@@ -15,8 +15,7 @@
   once its work is done takes its overdue runs off the list, and they're in no report.
 - **Should a change reopen a run that arrived earlier that day?** It does, since changes go by date.
   Planners have to confirm the plan, and that's reported as late through engineers.
-- **Who looks after the network?** Anyone with an account adds sections. `York` and `york` are two
-  places, as are names that differ by an invisible character, and a closure of one misses the other.
+- **Who looks after the network?** Anyone with an account adds sections.
 - **How far may a diversion move a train?** To any time from 00:00 on the run's date to nine days on.
 - **How is an admin retired?** A new `ADMIN_NAME` adds one. The old one keeps their rights, and no
   route lists or removes them.

@@ -87,6 +87,12 @@ A reply with `items` is a page: pass its `next` as `cursor` until it's null. A p
 searches at most 200 trains, so it can be empty and still have a `next`. An error has a code in
 `error`, and a `message`. NOTES.md has the finer rules.
 
+`POST /sections` gets 409 `similar_place` if a new place looks like a known one, or like the section's
+other end. Two names look alike if they're equal once A to Z are in lower case, and spaces, hyphens,
+periods and apostrophes (`'`) are dropped. **No other likeness is caught,** such as a typing slip, an
+accent, a curly apostrophe or an invisible character. Such a name is another place, and a closure of
+one misses the other. So are look-alike places that were stored before this check, which stay usable.
+
 ## What's proved, and what's tested
 The numbers are those of the rules in NOTES.md. The proofs start from the stored rows, and take the
 store's word for how its tables and indexes work.

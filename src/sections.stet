@@ -1,10 +1,11 @@
 // The routes for the network's sections. Trains and closures can only name these, so a misspelled
 // place, or a journey that skips one, can't slip past a closure.
 import error
+import json
 import server/http { Request, Response, SignedIn }
 import server/verbs { Verbs }
 import ./paging { Listing, Paging }
-import ./state { State, database }
+import ./state { SimilarPlace, State, database }
 import ./track { Ends, Section }
 
 pub fn add_routes(edit router: http.Router<Text>) {
@@ -24,9 +25,15 @@ fn add(caller: SignedIn<Text>, request: Request, ends: Ends) -> Response {
   section = error.check_field("to", Section.between(ends.from, ends.to), "must differ from `from`")
   database.write(request, caller, (state, tx) => {
     if state.sections.has(section) { return http.json_of(200, section.ends()) }
-    state.sections.insert(section, tx.now)
+    state.add_section(section, tx.now) catch similar { return refuse(similar) }
     http.json_of(201, section.ends())
   })
+}
+
+// This is the server's usual error, but an `error.Error` can't have a place's name in its message.
+fn refuse(similar: SimilarPlace) -> Response {
+  message = "\"{similar.new}\" looks like \"{similar.other}\", and a place has only one spelling"
+  http.json(409, json.object().put("error", "similar_place").put("message", message).finish())
 }
 
 // Fails with 422 unless all of these are in the network.

@@ -1,5 +1,6 @@
 import json
 import random { Rng }
+import tasks
 import server/scenarios { Reply, TestClient, anonymous, power_loss, start }
 import ./scene { logged_in, with_server }
 
@@ -20,6 +21,17 @@ test "a section is kept once, whichever end is named first" with scenarios {
 
 fn add_between(client: TestClient, from: Str, to: Str) -> Reply {
   client.post("/sections", json.object().put("from", from).put("to", to).finish())
+}
+
+test "when three people add a new place at once, only one spelling gets in" with scenarios {
+  with_server(() => {
+    (admin, names) = (logged_in("admin"), ["York", "york", "YORK"])
+    codes = simulate(
+      only: [],
+      () => tasks.map_index(3, at => add_between(admin, "Selby", names[at]).status()),
+    )
+    expect codes.sorted() == [201, 409, 409]
+  })
 }
 
 test "a second spelling of a place is refused" with scenarios {

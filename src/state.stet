@@ -1,5 +1,5 @@
 // The stored data, and the rules that every change to it has to follow.
-part finding, proofs/state
+part finding, network, proofs/state
 
 import server/saved_state { Tx }
 import server/store
@@ -13,7 +13,7 @@ import ./periods { Key, Span, shuts_any }
 import ./railway { Railway }
 import ./route { Route }
 import ./team { Team }
-import ./track { Section }
+import ./track { Place, Section, look_of }
 import ./train { Train }
 import ./train_file { TrainFile, is_in_way, is_numbered_by }
 
@@ -23,7 +23,8 @@ pub type State {
   pub teams: store.Table<Text, Team> = store.Table(),  // by member id
 
   // Each section of the network, with the time when it was added.
-  pub sections: store.Table<Section, Moment> = store.Table(),
+  pub readonly sections: store.Table<Section, Moment, store.InMemory, SectionIndexes> =
+    store.Table(),
 
   // Every version there has been, by the number of the change that entered it.
   pub readonly trains: store.Table<Int, Version<Train>, store.InMemory, TrainIndexes> =

@@ -88,3 +88,16 @@ test "an announced run can't be taken out of the timetable" {
   expect broken_rule("pat", it => it.set_train("T", a_train([6]), stamp(4))) == stays
   expect broken_rule("pat", it => it.set_train("T", a_train([5, 6]), stamp(4))) == ""
 }
+
+test "places that looked alike before that was refused can all still be used" {
+  var state = State {}
+  state.sections.insert(Section { low: "York", high: "york" }, Moment.epoch())
+  state.sections.insert(Section { low: "Selby", high: "YORK" }, Moment.epoch())
+  state.add_section(Section { low: "Leeds", high: "york" }, Moment.epoch())
+  state.add_section(Section { low: "YORK", high: "York" }, Moment.epoch())
+  expect state.sections.size() == 4
+  expect state.add_section(
+    Section { low: "Leeds", high: "York." },
+    Moment.epoch(),
+  ) fails SimilarPlace { new: "York.", other: "york" }  // It names the one in the first section.
+}

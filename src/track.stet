@@ -5,6 +5,13 @@ pub type Place = Text
   where 1 <= it.size <= 80 and it.trim().size == it.size,
     "must have 1 to 80 bytes, and no space at either end"
 
+// Two names look alike if this is the same for both.
+pub fn look_of(place: Place) -> Text {
+  place.lower_ascii().replace(" ", "").replace("-", "").replace(".", "").replace("'", "")
+}
+
+expect look_of("St. Anne's-on-the-Sea") == "stannesonthesea"
+
 // The track between two neighboring places, in both directions. Its ends are in order, so that each
 // section has only one value.
 pub data Section { low: Place, high: Place } where low < high
