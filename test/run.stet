@@ -120,6 +120,32 @@ fn enter_railway(pat: web.Client, eve: web.Client) {
   }
 }
 
+// The most later routes, as long as will fit in a request. They differ only in their last minute,
+// so they're as slow as they can be to tell apart.
+fn time_most_timetables(pat: web.Client) {
+  journeys = List.filled_by(21, at => route("P", 0, 350, 0, 4).replace("23:16", "23:{16 + at}"))
+  later = List.filled_by(20, at => "\{\"from\":\"{date(174 * (at + 1))}\",{journeys[at + 1]}}")
+  train = "\{{first_days(3_660)},{journeys[0]},\"later_routes\":[{later.join(",")}]}"
+  timed(
+    "enter a train with the most timetables",
+    () => send(pat, "PUT", "/trains/Most", train).at("later_routes").items().count() == 20,
+  )
+  timed("cancel its runs", () => {
+    reply = send(
+      pat,
+      "POST",
+      "/trains/Most/announcements",
+      "\{{first_days(3_660)},\"action\":\"cancel\"}",
+    )
+    reply.at("late").item(0).at("run_count").int() == 3_660
+  })
+
+  timed("group its runs", () => {
+    first = send(pat, "GET", "/runs?limit=1")
+    first.at("items").item(0).at("groups").items().count() == 21
+  })
+}
+
 fn main() {
   url = settings.url("URL") else panic("URL isn't set")
   var server = start()
@@ -157,8 +183,13 @@ fn main() {
     late.size == 2 and late.sum() == 3_660
   })
 
+  time_most_timetables(pat)
+
   _ = exec.stop(server, :kill, 0s)
   server = start()
-  timed("find the diversion after a kill", () => count_runs(pat, "all", "settled") == 3_660)
+  timed(
+    "find both announcements after a kill",
+    () => count_runs(pat, "all", "settled") == 2 * 3_660,
+  )
   if exec.stop(server, :term, 10s) is not :exited(0) { panic("the server didn't stop cleanly") }
 }
