@@ -40,7 +40,7 @@ fn State.similar_place(self, place: Place, other_end: Place) -> SimilarPlace? {
       and (it.other == other_end or @has_place(it.other))
   }
 
-  if @sections.count_by(it => it.place, place) > 0 { return none }
+  if @is_known(place) { return none }
 
   look = look_of(place)
   for row in @sections.all_with_key(it => it.look, look) {
@@ -52,6 +52,13 @@ fn State.similar_place(self, place: Place, other_end: Place) -> SimilarPlace? {
   }
 
   if look_of(other_end) == look { SimilarPlace { new: place, other: other_end } } else { none }
+}
+
+fn State.is_known(self, place: Place) -> Bool {
+  claim result == @has_place(place)
+
+  for _ in @sections.all_with_key(it => it.place, place) { return true }
+  false
 }
 
 // The place is new to the network, and looks like a known one or like its section's other end.

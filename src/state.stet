@@ -119,6 +119,7 @@ pub spec fn State.has_train(self, name: Str, train: Train) -> Bool {
 // Replaces a train, or removes it if `train` is none.
 pub fn State.set_train(edit self, name: Name, train: Train?, stamp: Stamp) {
   claim every other: Train { @has_train(name, other) == (train == other) }
+  claim @train(name)?.days == train?.days
   claim every number, version in @trains.contents() {
     version.name == name or (old @trains).row(number) == version
   }
