@@ -3,7 +3,7 @@ import ./announcement { Announcement, Plan }
 import ./days { Day, Days }
 import ./history { Stamp }
 import ./notice { Promise, Weeks }
-import ./openings { is_to_blame }
+import ./openings { has_sound_history, is_to_blame }
 import ./route { Route }
 import ./track { Place }
 import ./train_file { TrainFile }
@@ -51,11 +51,15 @@ pub fn announce(
   }
 
   claim if succeeds {
-    every day in result.late_by_engineers { is_to_blame(file, day, weeks, :engineers) }
+    every day in result.late_by_engineers {
+      if has_sound_history(file, day) { is_to_blame(file, day, weeks, :engineers) }
+    }
   }
 
   claim if succeeds {
-    every day in result.late_by_planners { is_to_blame(file, day, weeks, :planners) }
+    every day in result.late_by_planners {
+      if has_sound_history(file, day) { is_to_blame(file, day, weeks, :planners) }
+    }
   }
 
   if plan is :divert(route)

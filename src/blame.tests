@@ -1,5 +1,6 @@
 // The sleeper's run of 5 June is due on 13 March, which is 12 days after the clock starts.
 import server/scenarios { Reply, day, kill, move_clock, start }
+import ./daily { announce, april_work, with_daily_train }
 import ./scene {
   cancel, closure_json, divert, restore, sleeper, weekend_work, with_closure, with_network,
 }
@@ -91,6 +92,24 @@ test "planners who were late aren't excused by engineers taking the closure away
     _ = eve.put("/closures/W1", weekend_work)
     expect pat.get("/trains/1S25/runs").text_at("runs.0.late_by") == "planners"
     expect lateness(cancel(pat, "06-05", "06-05")) == planners_late
+  })
+}
+
+test "planners keep the blame if engineers enter a closure again the day after the deadline"
+    with scenarios {
+  with_daily_train((pat, eve) => {
+    move_clock(day * 10)  // It's 17 January.
+    expect eve.delete("/closures/W1").status() == 204
+    expect eve.put("/closures/W1", april_work).status() == 201
+    listed = pat.get("/trains/T/runs")
+    expect listed.text_at("runs.0.status") == "overdue"
+      and listed.text_at("runs.0.late_by") == "planners"
+
+    _ = announce(pat, "cancel", "04-10", "04-10")
+    report = eve.get("/late-announcements")
+    expect report.int_at("items.0.late.size") == 1
+    expect report.text_at("items.0.late.0.caused_by") == "planners"
+    expect report.int_at("items.0.late.0.most_days_late") == 1
   })
 }
 

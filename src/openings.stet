@@ -20,7 +20,9 @@ fn Change.left_open(self, file: TrainFile, day: Day) -> Bool {
 // Returns who is to blame if the run is announced today, or none if that's in time.
 pub fn blame(file: TrainFile, day: Day, promise: Promise) -> Team? {
   claim (result is not none) == (day - promise.today < 7 * promise.weeks)
-  claim if result is some(team) { is_to_blame(file, day, promise.weeks, team) }
+  claim if result is some(team) and has_sound_history(file, day) {
+    is_to_blame(file, day, promise.weeks, team)
+  }
 
   team = try promise.blame(day, opening_of(file, day))
   if team is :engineers and were_planners_late_first(file, day, promise.weeks) { return :planners }
@@ -53,18 +55,26 @@ pub fn opening_of(file: TrainFile, day: Day) -> Opening? {
 // Putting one back opens it again, but is no more of an excuse than editing it would have been.
 fn were_planners_late_first(file: TrainFile, day: Day, weeks: Weeks) -> Bool {
   claim if result and was_settled_when_announced(file, day) { was_left_overdue(file, day, weeks) }
+  claim if not result and has_sound_history(file, day) { not was_left_overdue(file, day, weeks) }
 
   changes = unanswered_changes(file, day)
   for end, change in changes {
+    invariant if has_sound_history(file, day) {
+      every done in changes[..end] { not lets_off(file, day, weeks, done) }
+    }
+
     if change.opening().excuses_planners(day, weeks) and not change.left_open(file, day) {
       first = start_of_wait(file, day, changes, end)
       if first < end and not changes[first].opening().excuses_planners(day, weeks) {
         proof was_not_waiting_before(file, day, changes, first)
         return true
       }
+
+      proof is_not_let_off(file, day, weeks, changes, first, end)
     }
   }
 
+  proof is_left_overdue_by_a_change(file, day, weeks, changes)
   false
 }
 
@@ -95,16 +105,25 @@ fn start_of_wait(file: TrainFile, day: Day, changes: [Change], end: Int) -> Int 
   first
 }
 
-// Whether a late announcement for the run could be this team's doing. It's only the engineers' if
-// they opened the run after its deadline. It's only the planners' if they opened it themselves,
-// were given it in time, had already left it overdue, or are replacing a plan that had settled it.
+// Whether a late announcement for the run would be this team's doing. It's the engineers' if they
+// opened the run after its deadline, unless planners had already left it overdue. Otherwise it's
+// the planners', who opened it themselves, were given it in time, or are replacing a plan that had
+// settled it.
 pub spec fn is_to_blame(file: TrainFile, day: Day, weeks: Weeks, team: Team) -> Bool {
-  if not was_settled_when_announced(file, day) { return true }
-  if not file.is_waiting(day, history.now) { return team is :planners }
-  if team is :planners and was_left_overdue(file, day, weeks) { return true }
+  (team is :engineers)
+    == (was_opened_late(file, day, weeks) and not was_left_overdue(file, day, weeks))
+}
+
+pub proof fn just_one_team_is_to_blame(file: TrainFile, day: Day, weeks: Weeks) {
+  claim is_to_blame(file, day, weeks, :engineers) != is_to_blame(file, day, weeks, :planners)
+}
+
+// The run is waiting, and has been since engineers made a change after its deadline.
+spec fn was_opened_late(file: TrainFile, day: Day, weeks: Weeks) -> Bool {
   any opening: Opening {
     is_opening(file, day, opening, history.now.number)
-      and (team is :engineers) == (opening.team is :engineers and day - opening.day < 7 * weeks)
+      and opening.team is :engineers
+      and day - opening.day < 7 * weeks
   }
 }
 
@@ -112,13 +131,14 @@ pub spec fn is_to_blame(file: TrainFile, day: Day, weeks: Weeks, team: Team) -> 
 // engineers made a change after its deadline that ended the wait.
 spec fn was_left_overdue(file: TrainFile, day: Day, weeks: Weeks) -> Bool {
   any end: Stamp {
-    is_made_by(file, end, :engineers)
-      and day - end.day < 7 * weeks
-      and not is_waiting_at(file, day, end.number)
-      and any opening: Opening {
-        is_opening(file, day, opening, end.number - 1)
-          and (opening.team is :planners or day - opening.day >= 7 * weeks)
-      }
+    is_made_by(file, end, :engineers) and ends_overdue_wait(file, day, weeks, end)
+  }
+}
+
+spec fn ends_overdue_wait(file: TrainFile, day: Day, weeks: Weeks, end: Stamp) -> Bool {
+  day - end.day < 7 * weeks and not is_waiting_at(file, day, end.number) and any opening: Opening {
+    is_opening(file, day, opening, end.number - 1)
+      and (opening.team is :planners or day - opening.day >= 7 * weeks)
   }
 }
 
@@ -133,8 +153,24 @@ spec fn is_opening(file: TrainFile, day: Day, opening: Opening, last: Int) -> Bo
   }
 }
 
+// What the proof of blame takes for granted about a run.
+pub spec fn has_sound_history(file: TrainFile, day: Day) -> Bool {
+  was_settled_when_announced(file, day) and has_distinct_changes(file)
+}
+
+// No two changes share a number.
+pub spec fn has_distinct_changes(file: TrainFile) -> Bool {
+  every one: Stamp, other: Stamp, team: Team, other_team: Team {
+    if is_made_by(file, one, team)
+        and is_made_by(file, other, other_team)
+        and one.number == other.number {
+      one == other and team == other_team
+    }
+  }
+}
+
 // The run's last announcement, if it has had one, left it with nothing to wait for at the time.
-pub spec fn was_settled_when_announced(file: TrainFile, day: Day) -> Bool {
+spec fn was_settled_when_announced(file: TrainFile, day: Day) -> Bool {
   if file.last_announcement(day) is some(last) { not is_waiting_at(file, day, last.stamp.number) }
 }
 

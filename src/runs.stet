@@ -8,7 +8,7 @@ import ./days { DateRange, Day, are_apart }
 import ./groups { Group }
 import ./history { Name }
 import ./notice { Promise, Status }
-import ./openings { is_to_blame }
+import ./openings { has_sound_history, is_to_blame }
 import ./paging { Listing, Paging }
 import ./plan_json { PlanReply }
 import ./railway
@@ -240,7 +240,9 @@ fn run_reply(file: TrainFile, run: Run, promise: Promise) -> RunReply {
   claim if run.situation.status is not :settled {
     result.deadline.day_number() == run.day - 7 * promise.weeks
       and (result.late_by is not none) == (result.deadline.day_number() < promise.today)
-      and if result.late_by is some(team) { is_to_blame(file, run.day, promise.weeks, team) }
+      and if result.late_by is some(team) and has_sound_history(file, run.day) {
+        is_to_blame(file, run.day, promise.weeks, team)
+      }
   }
 
   (announced, opening) = (file.revision(run.day), openings.opening_of(file, run.day))

@@ -33,3 +33,14 @@ pub fn Train.sections(self) -> List<Section> {
 
   @route.sections() + @later_routes.flat_map(it => it.route.sections())
 }
+
+// Adding, changing or dropping routes that begin after a run's date leaves its own as it was.
+pub proof fn later_routes_leave_earlier_runs(was: Train, now: Train, day: Day) {
+  require was.route == now.route
+  require every later in was.later_routes { day < later.from or now.later_routes.has(later) }
+  require every later in now.later_routes { day < later.from or was.later_routes.has(later) }
+  claim was.route_on(day) == now.route_on(day)
+
+  prove was.later_routes.last_where(it => it.from <= day)
+    == now.later_routes.last_where(it => it.from <= day)
+}

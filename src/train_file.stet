@@ -5,7 +5,7 @@ part waiting, proofs/train_file
 import ./announcement { Announcement, Plan }
 import ./closure { Closure }
 import ./days { Day }
-import ./history { AsOf, Name, Version }
+import ./history { AsOf, Name, Stamp, Version }
 import ./notice { Promise, Status }
 import ./periods { Span }
 import ./route { Route }

@@ -101,6 +101,33 @@ pub proof fn only_a_change_reopens_the_run(file: TrainFile, day: Day, announced:
   claim not file.is_waiting(day, history.now)
 }
 
+// If the latest change is today's edit of the train, from `was`, and it leaves this run's own route
+// as it was, then it neither opens nor settles the run, whatever it does to the other routes.
+pub proof fn only_its_own_route_matters(
+  file: TrainFile,
+  day: Day,
+  was: Version<Train>,
+  edited: Stamp,
+) {
+  require 0 < edited.number and edited.day == file.today
+  require file.versions.has(was) and was.entered.number < edited.number and was.ended == edited
+  require every version in file.versions {
+    if version.ended is none {
+      version.entered == edited
+    } else {
+      version == was or is_numbered_by(version, edited.number - 1)
+    }
+  }
+
+  require every closure in file.closures { is_numbered_by(closure, edited.number - 1) }
+  require if file.revision(day) is some(announced) { announced.stamp.number < edited.number }
+  require was.value.route_on(day) == file.train.route_on(day)
+  require was.value.days.has(day) == file.train.days.has(day)
+
+  claim file.is_waiting(day, history.now)
+    == file.is_waiting(day, AsOf { number: edited.number - 1 })
+}
+
 // The run is announced as diverted or canceled, and when that was done, this closure was in the way
 // of the route that was booked for it then.
 pub spec fn TrainFile.was_in_way_when_announced(self, name: Name, day: Day) -> Bool {

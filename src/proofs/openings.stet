@@ -104,6 +104,69 @@ proof fn was_not_waiting_before(file: TrainFile, day: Day, changes: [Change], fi
   if before >= Int.min_value() { stays_until_next(file, day, changes, first, before) }
 }
 
+// Engineers made this change, and it ended a wait that was overdue through planners.
+spec fn lets_off(file: TrainFile, day: Day, weeks: Weeks, change: Change) -> Bool {
+  change.team is :engineers and ends_overdue_wait(file, day, weeks, change.stamp)
+}
+
+// A wait has only one opening, so if that excuses planners, no other can put the blame on them.
+proof fn is_not_let_off(
+  file: TrainFile,
+  day: Day,
+  weeks: Weeks,
+  changes: [Change],
+  first: Int,
+  end: Int,
+) {
+  require are_all_unanswered(file, day, changes) and 0 <= first <= end < changes.size
+  require if first < end {
+    has_waited(file, day, changes[first].stamp.number, just_before(changes, end))
+      and changes[first].opening().excuses_planners(day, weeks)
+  }
+
+  require if first > 0 {
+    not is_waiting_at(file, day, changes[first - 1].stamp.number)
+  }
+
+  claim if has_sound_history(file, day) and lets_off(file, day, weeks, changes[end]) {
+    end > 0 and changes[end - 1] == changes[end]
+  }
+
+  if has_sound_history(file, day) and lets_off(file, day, weeks, changes[end]) {
+    if first < end {
+      was_not_waiting_before(file, day, changes, first)
+      prove is_opening(file, day, changes[first].opening(), just_before(changes, end))
+      has_one_opening(file, day, changes[first].opening(), just_before(changes, end))
+    } else if end == 0 or changes[end - 1].stamp.number < changes[end].stamp.number {
+      stays_until_next(file, day, changes, end, just_before(changes, end))
+    }
+  }
+}
+
+proof fn has_one_opening(file: TrainFile, day: Day, opening: Opening, last: Int) {
+  require last <= Int.max_value()
+  require has_distinct_changes(file) and is_opening(file, day, opening, last)
+  claim every other: Opening {
+    if is_opening(file, day, other, last) { other == opening }
+  }
+}
+
+// A change that ends a wait is one that could matter, so it's in the list.
+proof fn is_left_overdue_by_a_change(file: TrainFile, day: Day, weeks: Weeks, changes: [Change]) {
+  require are_all_unanswered(file, day, changes)
+  claim if has_distinct_changes(file) and was_left_overdue(file, day, weeks) {
+    any change in changes { lets_off(file, day, weeks, change) }
+  }
+
+  prove every end: Stamp {
+    if ends_overdue_wait(file, day, weeks, end) { has_number(changes, end.number) }
+  } by {
+    if ends_overdue_wait(file, day, weeks, end) and not could_matter(file, day, end.number) {
+      nothing_else_matters(file, day, end.number - 1, end.number)
+    }
+  }
+}
+
 // The last point in the history that comes before `changes[at]`, which is now if there's none.
 spec fn just_before(changes: [Change], at: Int) -> Int {
   require 0 <= at
