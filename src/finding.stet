@@ -9,6 +9,7 @@ pub fn State.train_file(self, name: Str, today: Day, proposed: Plan? = none) -> 
   claim if result is some(file) { @has_all_versions(file.versions, name) }
   claim if result is some(file) { @has_all_announcements(file.announcements, name) }
   claim if result is some(file) and @is_numbered() { are_in_order(file.announcements) }
+  claim if result is some(file) and @has_distinct_changes() { openings.has_distinct_changes(file) }
   claim if result is some(file) {
     every version in file.closures { @has_closure(version) }
   }

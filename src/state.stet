@@ -9,6 +9,7 @@ import ./closure { Closure }
 import ./days { Day, Days }
 import ./history { Name, Stamp, Version }
 import ./notice { Weeks }
+import ./openings
 import ./periods { Key, Span, shuts_any }
 import ./railway { Railway }
 import ./route { Route }
@@ -120,6 +121,10 @@ pub spec fn State.has_train(self, name: Str, train: Train) -> Bool {
 pub fn State.set_train(edit self, name: Name, train: Train?, stamp: Stamp) {
   claim every other: Train { @has_train(name, other) == (train == other) }
   claim @train(name)?.days == train?.days
+  claim every other: Stamp {
+    if @has_change(other, :planners) { other == stamp or (old self).has_change(other, :planners) }
+  }
+
   claim every number, version in @trains.contents() {
     version.name == name or (old @trains).row(number) == version
   }
@@ -248,7 +253,25 @@ pub spec fn State.is_numbered(self) -> Bool {
     }
 }
 
-pub proof fn new_state_is_numbered() { claim State {}.is_numbered() }
+// No two changes to trains or closures share a number.
+pub spec fn State.has_distinct_changes(self) -> Bool {
+  every one: Stamp, other: Stamp, team: Team, other_team: Team {
+    if @has_change(one, team) and @has_change(other, other_team) and one.number == other.number {
+      one == other and team == other_team
+    }
+  }
+}
+
+spec fn State.has_change(self, stamp: Stamp, team: Team) -> Bool {
+  match team {
+    :planners => any _, it in @trains.contents() { it.entered == stamp or it.ended == stamp }
+    :engineers => any _, it in @closures.contents() { it.entered == stamp or it.ended == stamp }
+  }
+}
+
+pub proof fn new_state_is_numbered() {
+  claim State {}.is_numbered() and State {}.has_distinct_changes()
+}
 
 // Whether `running_days` has each day of a train's that passengers have been told something about.
 pub fn State.are_announced_runs_in(self, name: Str, running_days: Days) -> Bool {
@@ -354,6 +377,9 @@ pub State is saved_state.Stored {
 
     if not tx.skips_proof {
       proved require if before.is_numbered() { after.is_numbered() }
+      proved require if before.is_numbered() and before.has_distinct_changes() {
+        after.has_distinct_changes()
+      }
     }
   }
 }
