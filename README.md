@@ -52,15 +52,18 @@ call $pat POST /trains/1S25/announcements '{
 
 call $pat GET /late-announcements
 ```
-A route's hours go on counting after midnight, so the run of 7 June reaches York at 00:20 on the 8th.
-A range without `weekdays` has all seven. A group's `days` can be sent back as they are.
-A closure's `until` needs a time of day, or it gets 400. A `from` without one means 00:00.
+A route's hours go on counting after midnight, so the run of 7 June reaches York at 00:20 on the
+8th. A range without `weekdays` has all seven. A group's `days` can be sent back as they are. A
+closure's `until` needs a time of day, or it gets 400. A `from` without one means 00:00.
 
 For a new timetable, send the train again with `later_routes`, which is up to 20 of
 `{"from": "2027-09-06", "route": [...]}`, with rising dates. A run's *booked route*, for its whole
 journey, is the last one whose `from` is on or before its date, or else `route`. Leaving the field
 out means that there are none. Changing a route that's already there is a correction, which also
 applies to past runs.
+
+**Engineers should leave a finished closure in place.** Withdrawing it takes its unannounced runs
+off the list, even overdue ones, and they're then in no report.
 
 ## Routes
 | Route | Who | What it does |
@@ -77,53 +80,60 @@ applies to past runs.
 | `GET`, `POST /people`, `DELETE /people/:id` | Admin | Manages accounts |
 | `POST /login`, `/logout`, `/password` | All | The last takes `old_password` and `new_password` |
 
-"All" is everyone with an account. Both lists of runs take `from`, `to`, `closure` and `status`, which
-is `open`, `overdue` or `settled`. `closure=W1` finds the runs that W1 is in the way of. It also finds
-an open or overdue run that's still announced as diverted or canceled, if W1 was in the way of the
-route that was booked when that was announced. So it finds the runs to restore after W1 is withdrawn,
-though a run's `closures` has only those that are in its way now.
+"All" is everyone with an account. Both lists of runs take `from`, `to`, `closure` and `status`,
+which is `open`, `overdue` or `settled`. `closure=W1` finds the runs that W1 is in the way of. It
+also finds an open or overdue run that's still announced as diverted or canceled, if W1 was in the
+way of the route that was booked when that was announced. So it finds the runs to restore after W1
+is withdrawn, though a run's `closures` has only those that are in its way now.
 
 A reply with `items` is a page: pass its `next` as `cursor` until it's null. A page of `/runs`
 searches at most 200 trains, so it can be empty and still have a `next`. An error has a code in
 `error`, and a `message`. NOTES.md has the finer rules.
 
-`POST /sections` gets 409 `similar_place` if a new place looks like a known one, or like the section's
-other end. Two names look alike if they're equal once A to Z are in lower case, and spaces, hyphens,
-periods and apostrophes (`'`) are dropped. **No other likeness is caught,** such as a typing slip, an
-accent, a curly apostrophe or an invisible character. Such a name is another place, and a closure of
-one misses the other. So are look-alike places that were stored before this check, which stay usable.
+`POST /sections` gets 409 `similar_place` if a new place looks like a known one, or like the
+section's other end. Two names look alike if they're equal once A to Z are in lower case, and
+spaces, hyphens, periods and apostrophes (`'`) are dropped. **No other likeness is caught,** such as
+a typing slip, an accent, a curly apostrophe or an invisible character. Such a name is another
+place, and a closure of one misses the other. Look-alike places that are already stored stay
+usable, and are still different places.
 
 ## What's proved, and what's tested
 The numbers are those of the rules in NOTES.md. The proofs start from the stored rows, and take the
 store's word for how its tables and indexes work.
 
 **Proved**
-- (1) A run is listed if any stored closure shuts one of its sections at any minute while it's
-  there. No other run is, unless it's still announced as diverted or canceled. For each train, both
-  lists have just the runs that match their filter, once each, with the right status.
+- (1) A run is listed if any stored closure shuts a section of its booked route at any minute while
+  it's there. No other run is, unless it's still announced as diverted or canceled. For each train,
+  both lists have just the runs that match their filter, once each, with the right status. That
+  includes those that `closure` finds by an earlier announcement.
 - (2) No diversion that meets a stored closure is accepted. A run is only listed as settled if it's
   canceled, or its diversion meets none.
 - (3) Each listed run is in one group, and that group's `days` cover it once. They cover no other
-  date.
+  date. All the runs of a group have the same booked route.
 - (4) Up to and including its date, an announced run only stays settled while its booked route, and
   the closures in that route's way, are what they were when it was announced. It isn't reopened
   unless its train has changed, or a closure in the way of one of its routes has.
 - A planner's announcement on known track is accepted exactly when its runs are all affected, they
-  can all take the plan, it hasn't already settled all of them, and any diversion joins the train's
-  ends. It's saved with the plan and the days that were asked for, less those that the plan had
-  settled, and its runs are then settled.
+  can all take the plan, it hasn't already settled all of them, and any diversion joins the ends
+  of each run's booked route. It's saved with the plan and the days that were asked for, less those
+  that the plan had settled, and its runs are then settled.
 - (5) Just the runs with too little notice are marked as late, each through one team, and the reply
-  names that team. It's the engineers only if a change of theirs, after the deadline, opened the run
-  and it has been open since. It's the planners only if they opened it, it was opened in time, it was
-  settled, or they had already left it overdue. An overdue run's `late_by` follows the same rule.
+  names that team. It's the engineers if a change of theirs, after the deadline, opened the run and
+  it has been open since, unless planners had left it overdue until engineers ended an earlier wait.
+  In every other case it's the planners. An overdue run's `late_by` follows the same rule.
 - (6, 7) No route changes or removes an announcement, rewrites an earlier version, or takes an
   announced run out of its train's days. Only engineers change closures, only planners change trains
   or announce, and only the admin changes the teams. These are also checked on every change.
+- (8) A run's booked route is the last one that begins on or before its date, so routes that begin
+  after it make no difference. An edit that leaves a run and its own route in the timetable neither
+  opens nor settles it when it's made.
+- A new section is refused as `similar_place` exactly when one of its ends is new, and looks like a
+  known place or like the other end. Whether two names look alike is only tested.
 
 **Where the proofs stop**
-- That an announcement settles its runs, and that a run's last one is found, depend on changes being
-  numbered in order. It's proved that a new server starts so and that every route keeps it so.
-  Nothing checks rows that were put there in another way.
+- That an announcement settles its runs, that a run's last one is found, and who is blamed, depend
+  on changes being numbered in order, each with its own number. It's proved that a new server starts
+  so and that every route keeps it so. Nothing checks rows that were put there in another way.
 - The proof of blame takes it that the run's last announcement settled it at the time. That's proved
   when it's saved, but no proof carries it through the later history.
 - The claims are on the functions that the routes call. That a route passes them the right train,
@@ -132,20 +142,25 @@ store's word for how its tables and indexes work.
   to be sent for fewer days at once.
 
 **Only tested**
-- That planners who were late keep the blame if engineers take the closure away and put it back.
+- That a later route changes nothing else that's listed for earlier runs, such as who is blamed.
+- The checks on `later_routes`, and that a closure's `until` needs a time.
 - Which trains are on which page of `/runs`, and which announcements are on which page of the
   report.
 - The words in `dates`. A reader that shares no code with the server turns them back into dates, for
   every weekly pattern, for random days, and for each reply in the comparison below.
 - A run's `opened_by`, `opened_on` and `announcement`, and a settled run's `deadline` and `late_by`.
-  A group's other fields, and which runs share a group. `run_count` and `most_days_late`.
+  A group's other fields, and that runs which are alike do share a group. `run_count` and
+  `most_days_late`.
 - Signing in, the railway's date, each date's weekday, and reading and writing routes, times and
   JSON.
 - That an accepted announcement outlasts races, crashes and disk failures.
 
+`stet check` compares the stored types with those in saved/, so that old data still opens.
+
 One test compares the whole server with a plain model over random histories, drawn to the minute, in
-which trains and closures are entered, changed and removed, days pass and `NOTICE_WEEKS` changes.
-After each step it compares both lists of runs, with and without a filter, and the report. A script
-runs a year of 2,000 trains and 2,000 closures through the built program, along with a train of 500
-places and ten years. slow/busy_line.stet, which is run by hand, searches 3,000 trains that all pass
-the same 1,095 closures. Each page takes about 5 seconds, and the whole search about a minute.
+which trains, later routes and closures are entered, changed and removed, days pass and
+`NOTICE_WEEKS` changes. After each step it compares both lists of runs, with and without a filter,
+and the report. A script runs a year of 2,000 trains and 2,000 closures through the built program,
+along with a train of 500 places and ten years, and one with 20 later routes. slow/busy_line.stet,
+which is run by hand, searches 3,000 trains that all pass the same 1,095 closures. Each page takes
+about 5 seconds, and the whole search about a minute.
