@@ -135,19 +135,9 @@ proof fn is_not_let_off(
   if has_sound_history(file, day) and lets_off(file, day, weeks, changes[end]) {
     if first < end {
       was_not_waiting_before(file, day, changes, first)
-      prove is_opening(file, day, changes[first].opening(), just_before(changes, end))
-      has_one_opening(file, day, changes[first].opening(), just_before(changes, end))
     } else if end == 0 or changes[end - 1].stamp.number < changes[end].stamp.number {
       stays_until_next(file, day, changes, end, just_before(changes, end))
     }
-  }
-}
-
-proof fn has_one_opening(file: TrainFile, day: Day, opening: Opening, last: Int) {
-  require last <= Int.max_value()
-  require has_distinct_changes(file) and is_opening(file, day, opening, last)
-  claim every other: Opening {
-    if is_opening(file, day, other, last) { other == opening }
   }
 }
 
