@@ -1,23 +1,25 @@
 # Notes
 
 ## Open questions about the spec
-- **Should a train be allowed a larger request?** Its routes have to fit in 256 KiB together, which
-  is about 6,000 places with short names. So 21 routes of 500 places get 413.
+None.
 
 ## Rules that must always hold
 1. Every run that a closure touches is listed, even if it set out on an earlier day, and it's listed
    exactly once, however many closures touch it.
-2. A diversion settles a run only while it avoids every known closure.
+2. A diversion settles a run only while it avoids every known closure. A run in parts is settled
+   only while every train part does.
 3. The date ranges of a group stand for exactly its runs: none is missing, added or repeated.
 4. When the closures of an announced run change before it has run, it's open again.
 5. Every late announcement is reported, and engineers are blamed only if their change opened the
    run after its deadline. Once planners are late, no change by engineers moves the blame. Each late
    run has exactly one team that can be blamed for it.
 6. An announcement that was accepted is never lost or rewritten. Data that's already stored opens in
-   a new release, and every announcement in it keeps its verdict.
+   a new release, and its runs, plans and verdicts are as before.
 7. Only engineers change closures, and only planners change trains or announce journeys.
 8. A run is listed, settled and reopened by its own booked route alone. Adding a later route changes
    nothing for a run dated before it.
+9. A plan's parts and its gaps together cover the booked journey from end to end, in order, with no
+   stretch twice.
 
 ## Other rules
 - The deadline day itself is still in time. Planners get no lead time, so a closure that's entered
@@ -39,11 +41,19 @@
 - Routes and closures can only name sections that were added, spelled exactly. Anyone with an
   account adds sections, and none is ever removed.
 - `unknown_section` counts a train's sections through `route`, and then through each later route.
+  For a plan in parts it counts through the train parts, and `unknown_place` through the bus parts.
 - A later route's `from` needn't be one of the train's days, and may be any date in the past.
 - Runs whose booked routes differ, if only by a minute, never share a group. Those with the same
   route can, even if they're in different timetables.
 - A diversion starts and ends where the booked route does, on each date that it names. Its times can
   be anywhere from 00:00 on the run's date to nine days on.
+- Every rule about a diverted run holds for a run in parts, whose train parts are its diversion. A
+  bus never meets a closure. The whole booked route still counts, even where no train now runs, and
+  the journey's last day takes in every part, buses too.
+- Parts are fitted to the booked route by their places, and not by their times. Where it visits a
+  place more than once, they take the earliest visits that fit. So a gap can end where it began.
+- Two plans in parts are the same only if their parts are, in `by`, places and times. None is the
+  same as a diversion.
 - An announcement is refused whole if any of its runs isn't affected or would meet a closure. Runs
   that the same plan has already settled are left out, and if that's all of them it gets 409.
 - A settled run reopens if a closure in its booked route's way is added, withdrawn, or given other
@@ -71,3 +81,4 @@
   them.
 - Dates start in 1970. A train's days span at most 3,660, a route has at most 500 places and ends
   before 240:00, a closure has at most 500 sections, and a request's body is at most 256 KiB.
+  So a train's routes have to fit in that together, and so do a plan's parts.
