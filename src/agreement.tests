@@ -173,6 +173,8 @@ fn announce(edit rng: Rng, edit model: Model, pat: TestClient, train: Str) {
   if expected is some(notice) {
     model.notices.push(Notice { ..notice, number: reply.int_at("number") })
     comparison.expect_notice(json.parse(reply.body).root(), model.notices[model.notices.size - 1])
+  } else if reply.status() == 409 {
+    comparison.expect_conflict(json.parse(reply.body).root(), model, train, dates, answer)
   }
 }
 

@@ -138,8 +138,9 @@ fn announce(
   })
 }
 
-// The server's usual error, with the date of the first run that it's about.
-data RefusalReply is Json { error: Text, message: Text, date: Date? }
+// The server's usual error, with the date of the first run that it's about, and the closures that
+// block that run.
+data RefusalReply is Json { error: Text, message: Text, date: Date?, closures: List<Name>? }
 
 fn refuse(refusal: Refusal) -> Response {
   match refusal {
@@ -147,13 +148,20 @@ fn refuse(refusal: Refusal) -> Response {
       refusal_reply(422, "wrong_ends", "a diversion has to start and end where the train does")
     :not_affected(day) =>
       refusal_reply(409, "not_affected", "the train has no affected run on this date", day)
-    :blocked(day) => refusal_reply(409, "blocked", "the journey would meet a closure", day)
+    :blocked(day, closures) =>
+      refusal_reply(409, "blocked", "the journey would meet a closure", day, closures)
     :already_announced =>
       refusal_reply(409, "already_announced", "this plan has already settled all of these runs")
   }
 }
 
-fn refusal_reply(status: u16, code: Str, message: Str, day: Day? = none) -> Response {
+fn refusal_reply(
+  status: u16,
+  code: Str,
+  message: Str,
+  day: Day? = none,
+  closures: List<Name>? = none,
+) -> Response {
   date = day.map(it => Date.from_day_number(it))
-  http.json(status, json.encode(RefusalReply { error: code, message, date }))
+  http.json(status, json.encode(RefusalReply { error: code, message, date, closures }))
 }

@@ -26,6 +26,22 @@ test "a diversion is refused whole if one of its runs would meet any closure" wi
   })
 }
 
+test "a blocked plan is told each closure that it would meet on that date, and no other"
+    with scenarios {
+  with_closure((pat, eve) => {
+    both = closure_json("Avon", "Dale", "06-06T22:00", "06-07T05:00")
+      .replace("}]", `},{"from":"Dale","to":"Castle"}]`)
+    _ = eve.put("/closures/W3", both)
+    _ = eve.put("/closures/W2", closure_json("Dale", "Castle", "06-07T01:00", "06-07T05:00"))
+    _ = eve.put("/closures/W4", closure_json("Dale", "Castle", "06-08T01:00", "06-08T05:00"))
+
+    refused = divert(pat, "06-05", "06-07")
+    expect refused.text_at("date") == "2027-06-06" and refused.json_at("closures") == `["W2","W3"]`
+    expect restore(pat, "06-06", "06-06").json_at("closures") == `["W1"]`
+    expect not cancel(pat, "06-04", "06-04").contains("closures")
+  })
+}
+
 test "a diversion has to join the train's own ends by known track" with scenarios {
   with_closure((pat, _) => {
     body = `{"days":[{"first":"2027-06-05","last":"2027-06-05"}],"action":"divert","route":[`

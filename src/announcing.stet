@@ -1,14 +1,15 @@
 // Decides whether a planner's announcement is accepted.
 import ./announcement { Announcement, Plan }
 import ./days { Day, Days }
-import ./history { Stamp }
+import ./history { Name, Stamp }
 import ./notice { Promise, Weeks }
 import ./openings { has_sound_history, is_to_blame }
 import ./route { Route }
 import ./track { Place }
 import ./train_file { TrainFile }
 
-pub type Refusal = wrong_ends | not_affected(Day) | blocked(Day) | already_announced
+// `blocked` has the names of the closures that the plan would meet on that day.
+pub type Refusal = wrong_ends | not_affected(Day) | blocked(Day, List<Name>) | already_announced
 
 // Returns the announcement to save. It leaves out the runs that this plan has already settled,
 // since it tells their passengers nothing new. If any run can't take the plan, none does.
@@ -72,7 +73,7 @@ pub fn announce(
       fail Refusal.not_affected(day)
     }
 
-    if not file.is_workable(plan, day) { fail Refusal.blocked(day) }
+    if not file.is_workable(plan, day) { fail Refusal.blocked(day, file.closures_met(plan, day)) }
   }
 
   news = wanted.filter(day => file.is_open(day) or file.revision(day)?.plan != plan)

@@ -165,6 +165,21 @@ pub fn expect_notice(item: Node, notice: Notice) {
   expect late.sorted() == notice.late
 }
 
+// A 409 is about the first run that can't be given the answer, if there is one.
+pub fn expect_conflict(reply: Node, model: Model, train: Str, dates: [Int], answer: Answer) {
+  for date in dates {
+    (is_affected, met) =
+      (model.status(train, date) is not none, model.closures_met(train, date, answer))
+    if is_affected and met.is_empty() { continue }
+    expect reply.at("date").text() == march(date)
+    expect reply.at("error").text() == if is_affected { "blocked" } else { "not_affected" }
+    if is_affected { expect reply.at("closures").decode<List<Text>>() == met }
+    return
+  }
+
+  expect reply.at("error").text() == "already_announced"
+}
+
 fn expect_notices(items: [Text], notices: [Notice]) {
   expect items.size == notices.size
   for at, notice in notices { expect_notice(json.parse(items[at]).root(), notice) }

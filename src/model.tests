@@ -236,15 +236,24 @@ pub fn Model.has_wrong_ends(self, train: Str, dates: [Int], answer: Answer) -> B
   answer is :divert(journey) and dates.any(date => @booked(train, date)?.ends() != journey.ends())
 }
 
+// The closures that the run would meet if it were given this answer.
+pub fn Model.closures_met(self, train: Str, date: Int, answer: Answer) -> List<Text> {
+  journey = match answer {
+    :divert(diverted) => diverted
+    :cancel => return []
+    :restore => @booked(train, date) else return []
+  }
+
+  @in_the_way(journey, date).keys().sorted()
+}
+
 // Returns none if the announcement should be refused. Otherwise the caller numbers it, and adds it
 // to `notices`.
 pub fn Model.announce(edit self, train: Str, dates: [Int], answer: Answer) -> Notice? {
   if @has_wrong_ends(train, dates, answer) { return none }
   for date in dates {
-    booked = try @booked(train, date)
     if @status(train, date) is none { return none }
-    if answer is :divert(journey) and not @in_the_way(journey, date).is_empty() { return none }
-    if answer is :restore and not @in_the_way(booked, date).is_empty() { return none }
+    if not @closures_met(train, date, answer).is_empty() { return none }
   }
 
   news = dates.filter(

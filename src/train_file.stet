@@ -142,6 +142,18 @@ pub fn TrainFile.is_workable(self, plan: Plan, day: Day) -> Bool {
   }
 }
 
+// Returns the names of the closures that the run would meet under this plan, in order.
+pub fn TrainFile.closures_met(self, plan: Plan, day: Day) -> List<Name> {
+  var names = Set<Name>()
+  match plan {
+    :divert(route) => _ = @closed_legs(route, day, edit names)
+    :cancel => {}
+    :restore => _ = @closed_legs(@train.route_on(day), day, edit names)
+  }
+
+  names.keys().sorted()
+}
+
 pub fn TrainFile.last_announcement(self, day: Day) -> read Announcement? {
   claim result == @announcements.last_where(it => it.days.has(day))
 
