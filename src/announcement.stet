@@ -32,7 +32,23 @@ pub fn Announcement.late_by(self, day: Day) -> Team? {
   Team.all.first_where(team => days.has(@late_days(team), day))
 }
 
+// The routes that trains take in place of the booked one, in order of travel.
+pub fn Plan.train_routes(self) -> List<Frozen<Route>> {
+  match self {
+    :divert(route) => [route]
+    :cancel | :restore => []
+  }
+}
+
 // The sections that a plan uses in place of the booked ones.
 pub fn Plan.new_sections(self) -> List<Section> {
-  if self is :divert(route) { route.sections() } else { [] }
+  @train_routes().flat_map(route => route.sections())
+}
+
+// How many midnights pass before the plan's own journey is over, if it has one.
+pub fn Plan.nights(self) -> Int {
+  match self {
+    :divert(route) => route.nights()
+    :cancel | :restore => 0
+  }
 }

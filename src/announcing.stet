@@ -31,8 +31,10 @@ pub fn announce(
     }
   }
 
-  claim if succeeds and result.plan is :divert(route) {
-    every day in result.days { file.avoids_closures(route, day) }
+  claim if succeeds {
+    every day in result.days {
+      every route in result.plan.train_routes() { file.avoids_closures(route, day) }
+    }
   }
 
   claim if succeeds and result.plan is :restore {

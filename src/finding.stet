@@ -22,12 +22,12 @@ pub fn State.train_file(self, name: Str, today: Day, proposed: Plan? = none) -> 
 
   claim if result is some(file) {
     every announced in file.announcements {
-      if announced.plan is :divert(route) { @has_all_closures(file, route) }
+      every route in announced.plan.train_routes() { @has_all_closures(file, route) }
     }
   }
 
-  claim if result is some(file) and proposed is some(:divert(route)) {
-    @has_all_closures(file, route)
+  claim if result is some(file) and proposed is some(plan) {
+    every route in plan.train_routes() { @has_all_closures(file, route) }
   }
 
   train = try @train(name)
@@ -84,10 +84,12 @@ fn sections_used(
   }
 
   claim every announced in announcements {
-    if announced.plan is :divert(route) { has_sections(result, route) }
+    every route in announced.plan.train_routes() { has_sections(result, route) }
   }
 
-  claim if proposed is some(:divert(route)) { has_sections(result, route) }
+  claim if proposed is some(plan) {
+    every route in plan.train_routes() { has_sections(result, route) }
+  }
 
   var sections = Set<Section>()
   if proposed is some(plan) { sections.extend(plan.new_sections()) }

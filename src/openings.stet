@@ -210,7 +210,7 @@ fn unanswered_changes(file: TrainFile, day: Day) -> List<Change> {
     add_changes(edit changes, version, :planners)
   }
 
-  (plan, under_way) = (file.revision(day)?.plan, Span.of_runs([day]))
+  (diversions, under_way) = (file.diversions(day), Span.of_runs([day]))
   for version in file.closures {
     invariant every change in changes { is_made_by(file, change.stamp, change.team) }
 
@@ -218,7 +218,7 @@ fn unanswered_changes(file: TrainFile, day: Day) -> List<Change> {
     work = version.value.work
     if not under_way.overlaps(work) { continue }
     if file.versions.any(train => work.blocks(train.value.route_on(day), day))
-        or (plan is some(:divert(route)) and work.blocks(route, day)) {
+        or diversions.any(route => work.blocks(route, day)) {
       add_changes(edit changes, version, :engineers)
     }
   }

@@ -190,8 +190,8 @@ fn group_reply(file: TrainFile, group: Group, runs: [Run], promise: Promise) -> 
 // The legs on which a group's runs meet a closure, as booked and then as diverted.
 fn closed_legs(situation: Situation) -> List<Ends> {
   var closed = situation.closed_legs.map(at => situation.booked.legs[at].ends())
-  if situation.announced is some(:divert(route)) {
-    for at in situation.closed_diverted_legs { closed.push_unique(route.legs[at].ends()) }
+  for index, route in situation.announced?.train_routes() else [] {
+    for at in situation.closed_diverted_legs[index] { closed.push_unique(route.legs[at].ends()) }
   }
 
   closed

@@ -213,7 +213,14 @@ fn State.consider(
 
   file = @train_file(name, stamp.day, plan) else panic("the caller has found this train")
   announced = announcing.announce(file, plan, wanted, stamp, weeks)
-  proof if plan is :divert(route) { sees_every_closure(self, file, route) }
+  prove every route in plan.train_routes() {
+    every day in file.train.days {
+      file.avoids_closures(route, day) == @avoids_closures(route, day)
+    }
+  } by {
+    sees_every_closure(self, file, route)
+  }
+
   prove every day in file.train.days {
     file.avoids_closures(file.train.route_on(day), day)
       == @avoids_closures(file.train.route_on(day), day)

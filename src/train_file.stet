@@ -43,7 +43,7 @@ pub data Situation {
   status: Status,
   announced: Plan?,  // The diversion or the cancellation that passengers were last told of.
   closed_legs: List<Int>,  // The positions of the booked legs that meet a closure.
-  closed_diverted_legs: List<Int>,  // The same, for the announced diversion.
+  closed_diverted_legs: List<List<Int>>,  // The same, for each of that plan's train routes.
   booked: Frozen<Route>,  // This is last because it's the slowest to compare.
 }
 
@@ -77,7 +77,7 @@ pub spec fn TrainFile.is_described_by(self, run: Run, promise: Promise) -> Bool 
 // This closure is now in the way of the run's booked route, or of its diversion.
 pub spec fn TrainFile.is_touched_by(self, name: Name, day: Day) -> Bool {
   @is_closed_by(name, @train.route_on(day), day)
-    or (@revision(day)?.plan is some(:divert(route)) and @is_closed_by(name, route, day))
+    or any route in @diversions(day) { @is_closed_by(name, route, day) }
 }
 
 spec fn TrainFile.is_closed_by(self, name: Name, route: Route, day: Day) -> Bool {
@@ -135,23 +135,18 @@ fn TrainFile.is_blocked(self, route: Route, day: Day, as_of: AsOf = history.now)
 }
 
 pub fn TrainFile.is_workable(self, plan: Plan, day: Day) -> Bool {
-  match plan {
-    :divert(route) => not @is_blocked(route, day)
-    :cancel => true
-    :restore => not @is_blocked(@train.route_on(day), day)
-  }
+  not @routes_under(plan, day).any(route => @is_blocked(route, day))
 }
 
 // Returns the names of the closures that the run would meet under this plan, in order.
 pub fn TrainFile.closures_met(self, plan: Plan, day: Day) -> List<Name> {
   var names = Set<Name>()
-  match plan {
-    :divert(route) => _ = @closed_legs(route, day, edit names)
-    :cancel => {}
-    :restore => _ = @closed_legs(@train.route_on(day), day, edit names)
-  }
-
+  _ = @closed_legs_of_each(@routes_under(plan, day), day, edit names)
   names.keys().sorted()
+}
+
+fn TrainFile.routes_under(self, plan: Plan, day: Day) -> List<Frozen<Route>> {
+  if plan is :restore { [@train.route_on(day)] } else { plan.train_routes() }
 }
 
 pub fn TrainFile.last_announcement(self, day: Day) -> read Announcement? {
@@ -168,6 +163,11 @@ pub fn TrainFile.revision(self, day: Day) -> read Announcement? {
 
   latest = try @last_announcement(day)
   if latest.plan is :restore { none } else { latest }
+}
+
+// The routes that passengers have been told that the run's trains will take instead.
+pub fn TrainFile.diversions(self, day: Day) -> List<Frozen<Route>> {
+  @revision(day)?.plan.train_routes() else []
 }
 
 // Whether the run's diversion or cancellation was made with this closure in its booked route's way.
@@ -189,7 +189,7 @@ pub fn TrainFile.is_open(self, day: Day, as_of: AsOf = history.now) -> Bool {
     return days.has(train.days, day) and @is_blocked(train.route_on(day), day, as_of)
   }
 
-  (announced.plan is :divert(route) and @is_blocked(route, day, as_of))
+  announced.plan.train_routes().any(route => @is_blocked(route, day, as_of))
     or @is_outdated(announced, day, as_of)
 }
 
@@ -202,8 +202,7 @@ fn TrainFile.is_outdated(self, announced: Announcement, day: Day, as_of: AsOf) -
   // All that came before the announcement counts, whatever date a wrong clock may have given it.
   then = AsOf { number: announced.stamp.number }
   booked = @route_when_announced(then, day)
-  diverted = if announced.plan is :divert(route) { route.nights() } else { 0 }
-  last_day = day + max(booked.nights(), diverted)
+  last_day = day + max(booked.nights(), announced.plan.nights())
 
   // So does all that came after it, until the journey is over.
   cut_off = if last_day < @today { last_day } else { history.now.day }
@@ -248,11 +247,7 @@ fn TrainFile.run(self, day: Day, promise: Promise) -> Run {
   (booked, announced) = (@train.route_on(day), @revision(day)?.plan)
   var names = Set<Name>()
   closed_legs = @closed_legs(booked, day, edit names)
-  closed_diverted_legs: List<Int> = if announced is some(:divert(route)) {
-    @closed_legs(route, day, edit names)
-  } else {
-    []
-  }
+  closed_diverted_legs = @closed_legs_of_each(announced?.train_routes() else [], day, edit names)
 
   status: Status = if not @is_open(day) {
     :settled
@@ -264,6 +259,22 @@ fn TrainFile.run(self, day: Day, promise: Promise) -> Run {
 
   situation = Situation { status, announced, closed_legs, closed_diverted_legs, booked }
   Run { day, closures: names.keys().sorted(), situation }
+}
+
+fn TrainFile.closed_legs_of_each(
+  self,
+  routes: [Frozen<Route>],
+  day: Day,
+  edit names: Set<Name>,
+) -> List<List<Int>> {
+  claim every name: Name {
+    names.has(name)
+      == ((old names).has(name) or any route in routes { @is_closed_by(name, route, day) })
+  }
+
+  var closed = List<List<Int>>()
+  for route in routes { closed.push(@closed_legs(route, day, edit names)) }
+  closed
 }
 
 // Returns the positions of the legs that meet a closure, and adds those closures to `names`.

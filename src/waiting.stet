@@ -3,7 +3,7 @@ part of train_file
 
 pub spec fn TrainFile.is_waiting(self, day: Day, as_of: AsOf) -> Bool {
   if @revision(day) is some(announced) {
-    (announced.plan is :divert(route) and @meets_closure(route, day, as_of))
+    (any route in announced.plan.train_routes() { @meets_closure(route, day, as_of) })
       or @has_changed_since(announced, day, as_of)
   } else {
     @booked(as_of) is some(train)
@@ -90,7 +90,7 @@ pub proof fn a_change_reopens_the_run(file: TrainFile, day: Day, announced: Anno
 // way of one of its routes is changed.
 pub proof fn only_a_change_reopens_the_run(file: TrainFile, day: Day, announced: Announcement) {
   require file.revision(day) == announced
-  require if announced.plan is :divert(route) { file.avoids_closures(route, day) }
+  require every route in announced.plan.train_routes() { file.avoids_closures(route, day) }
   require every version in file.versions { is_numbered_by(version, announced.stamp.number) }
   require every closure in file.closures {
     if any version in file.versions { is_in_way(closure, version.value.route_on(day), day) } {

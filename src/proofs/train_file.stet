@@ -3,7 +3,7 @@ part of train_file
 
 pub spec fn is_in_any_way(file: TrainFile, day: Day, closure: Version<Closure>) -> Bool {
   (any version in file.versions { is_in_way(closure, version.value.route_on(day), day) })
-    or (file.revision(day)?.plan is some(:divert(route)) and is_in_way(closure, route, day))
+    or any route in file.diversions(day) { is_in_way(closure, route, day) }
 }
 
 pub spec fn is_same_at<T>(version: Version<T>, one: Int, other: Int) -> Bool {
