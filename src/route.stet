@@ -32,6 +32,13 @@ pub fn Route.first_leg(self) -> read Leg { @legs[0] }
 pub fn Route.last_leg(self) -> read Leg { @legs[@legs.size - 1] }
 pub fn Route.sections(self) -> List<Section> { @legs.map(leg => leg.section) }
 
+// The place that's reached after this many legs.
+pub fn Route.place(self, at: Int) -> read Place {
+  require 0 <= at <= @legs.size
+
+  if at == 0 { @first_leg().from() } else { @legs[at - 1].to() }
+}
+
 // How many midnights pass before the journey is over.
 pub fn Route.nights(self) -> Int { @last_leg().arrive / minutes_per_day }
 
