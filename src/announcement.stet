@@ -2,12 +2,14 @@
 import ./days { Day, Days }
 import ./history { Stamp }
 import ./notice { Weeks }
+import ./parts { Parts }
 import ./route { Route }
 import ./team { Team }
-import ./track { Section }
+import ./track { Place, Section }
 
-// `restore` takes back a diversion or a cancellation, so that the train runs as booked.
-pub type Plan = divert(Frozen<Route>) | cancel | restore
+// `restore` takes back any other plan, so that the train runs as booked. A run in parts counts as
+// diverted, with its train parts as the diversion.
+pub type Plan = divert(Frozen<Route>) | cancel | restore | run_in_parts(Parts)
 
 // Lateness is judged once, by the promise that held when the announcement was made.
 pub data Announcement {
@@ -36,6 +38,7 @@ pub fn Announcement.late_by(self, day: Day) -> Team? {
 pub fn Plan.train_routes(self) -> List<Frozen<Route>> {
   match self {
     :divert(route) => [route]
+    :run_in_parts(all_parts) => all_parts.filter(it => it.by is :train).map(it => it.route)
     :cancel | :restore => []
   }
 }
@@ -45,10 +48,17 @@ pub fn Plan.new_sections(self) -> List<Section> {
   @train_routes().flat_map(route => route.sections())
 }
 
+// Each place on each of a plan's bus routes.
+pub fn Plan.bus_places(self) -> List<Place> {
+  :run_in_parts(all_parts) = self else return []
+  all_parts.filter(it => it.by is :bus).flat_map(it => it.route.places())
+}
+
 // How many midnights pass before the plan's own journey is over, if it has one.
 pub fn Plan.nights(self) -> Int {
   match self {
     :divert(route) => route.nights()
+    :run_in_parts(all_parts) => all_parts[all_parts.size - 1].route.nights()
     :cancel | :restore => 0
   }
 }

@@ -11,7 +11,7 @@ import ./days { DateRange, Day, SentRanges }
 import ./history { Name }
 import ./notice
 import ./paging { Listing, Paging }
-import ./plan_json { Action, PlanReply }
+import ./plan_json { Action, PlanReply, SentParts }
 import ./railway
 import ./route { Stops }
 import ./sections
@@ -116,7 +116,12 @@ fn list_late(
   })
 }
 
-data SentAnnouncement is Json { days: SentRanges, action: Action, route: Stops? = none }
+data SentAnnouncement is Json {
+  days: SentRanges,
+  action: Action,
+  route: Stops? = none,
+  parts: SentParts? = none,
+}
 
 fn announce(
   caller: SignedIn<Text>,
@@ -124,12 +129,13 @@ fn announce(
   name: Name,
   sent: SentAnnouncement,
 ) -> Response {
-  (wanted, plan) = (days.read(sent.days), plan_json.read(sent.action, sent.route))
+  (wanted, plan) = (days.read(sent.days), plan_json.read(sent.action, sent.route, sent.parts))
   settings = railway.current()
   database.write(request, caller, (state, tx) => {
     access.require_team(state, tx, :planners)
     _ = error.found(state.train(name))
     sections.require_known(state, plan.new_sections())
+    sections.require_known_places(state, plan.bus_places())
     announced = state.announce(name, plan, wanted, tx, settings) catch refusal {
       return refuse(refusal)
     }
@@ -144,8 +150,11 @@ data RefusalReply is Json { error: Text, message: Text, date: Date?, closures: L
 
 fn refuse(refusal: Refusal) -> Response {
   match refusal {
-    :wrong_ends =>
-      refusal_reply(422, "wrong_ends", "a diversion has to start and end where the train does")
+    :wrong_ends => refusal_reply(
+      422,
+      "wrong_ends",
+      "a diversion has to start and end where the train does, and parts have to follow its route",
+    )
     :not_affected(day) =>
       refusal_reply(409, "not_affected", "the train has no affected run on this date", day)
     :blocked(day, closures) =>

@@ -4,6 +4,7 @@ import ./days { Day, Days }
 import ./history { Name, Stamp }
 import ./notice { Promise, Weeks }
 import ./openings { has_sound_history, is_to_blame }
+import ./parts { Stretch, is_fit }
 import ./route { Route }
 import ./track { Place }
 import ./train_file { TrainFile }
@@ -65,10 +66,7 @@ pub fn announce(
     }
   }
 
-  if plan is :divert(route)
-      and wanted.any(day => not route.has_same_ends(file.train.route_on(day))) {
-    fail Refusal.wrong_ends
-  }
+  if wanted.any(day => not fits(plan, file.train.route_on(day))) { fail Refusal.wrong_ends }
 
   for day in wanted {
     if not days.has(file.train.days, day) or not file.is_affected(day) {
@@ -94,6 +92,14 @@ pub fn announce(
   }
 }
 
+fn fits(plan: Plan, booked: Route) -> Bool {
+  match plan {
+    :divert(route) => route.has_same_ends(booked)
+    :run_in_parts(all_parts) => parts.fit(all_parts, booked) is not none
+    :cancel | :restore => true
+  }
+}
+
 // Each of the runs is affected and can take the plan, and one of them hasn't been settled by it.
 pub spec fn is_acceptable(file: TrainFile, plan: Plan, wanted: Days) -> Bool {
   (every day in wanted {
@@ -105,6 +111,9 @@ spec fn can_take(file: TrainFile, plan: Plan, day: Day) -> Bool {
   match plan {
     :divert(route) =>
       file.avoids_closures(route, day) and ends_of(route) == ends_of(file.train.route_on(day))
+    :run_in_parts(all_parts) => (every part in all_parts {
+      part.by is :bus or file.avoids_closures(part.route, day)
+    }) and any stretches: List<Stretch> { is_fit(stretches, all_parts, file.train.route_on(day)) }
     :cancel => true
     :restore => file.avoids_closures(file.train.route_on(day), day)
   }

@@ -4,9 +4,10 @@ import server/access_test { Customer }
 import server/request_search
 import server/scenarios { Reply, TestClient }
 import ./scene {
-  add_network, cancel, closure_json, divert, hire, logged_in, sleeper, statuses, weekend_work,
-  with_closure, with_server,
+  add_network, cancel, closure_json, divert, hire, logged_in, restore, sleeper, statuses,
+  weekend_work, with_closure, with_server,
 }
+import ./split { bus, in_parts }
 
 test "a diversion that races with a closure on it never leaves the run settled" with scenarios {
   with_closure((pat, eve) => {
@@ -60,9 +61,13 @@ fn set_up_people(name: Str) -> Customer {
   _ = eve.put("/closures/{name}", weekend_work)
   _ = eve.put("/closures/{name}-may", closure_json("Avon", "Bridge", "05-01T00:00", "05-02T00:00"))
   _ = (cancel(pat, "06-05", "06-06"), divert(pat, "06-06", "06-07"))
+  _ = eve.put("/closures/brief", closure_json("Avon", "Bridge", "06-20T22:00", "06-21T00:00"))
+  _ = (cancel(pat, "06-20", "06-20"), eve.delete("/closures/brief"), restore(pat, "06-20", "06-20"))
 
   mondays = `"days":[{"first":"2027-06-07","last":"2027-06-07","weekdays":["mon"]}]`
   _ = pat.post("/trains/{name}/announcements", "\{{mondays},\"action\":\"cancel\"}")
+  by_bus = in_parts([split.train("Avon 23:00, Bridge 23:40"), bus("Bridge 23:50, Castle 25:30")])
+  _ = pat.post("/trains/{name}/announcements", "\{{mondays},{by_bus[1..]}")
   _ = pat.put(
     "/trains/{name}-sundays",
     sleeper.replace(

@@ -54,7 +54,7 @@ fn State.similar_place(self, place: Place, other_end: Place) -> SimilarPlace? {
   if look_of(other_end) == look { SimilarPlace { new: place, other: other_end } } else { none }
 }
 
-fn State.is_known(self, place: Place) -> Bool {
+pub fn State.is_known(self, place: Place) -> Bool {
   claim result == @has_place(place)
 
   for _ in @sections.all_with_key(it => it.place, place) { return true }

@@ -2,25 +2,54 @@
 import error
 import json { Json }
 import ./announcement { Plan }
+import ./parts { Part, Parts, Vehicle }
 import ./route { Route, Stop, Stops }
 
-pub type Action = divert | cancel | restore
+pub type Action = divert | cancel | restore | run_in_parts
 
-pub data PlanReply is Json { action: Action, route: List<Stop>? = none }
+pub data PartReply is Json { by: Vehicle, route: List<Stop> }
+
+pub data PlanReply is Json {
+  action: Action,
+  route: List<Stop>? = none,
+  parts: List<PartReply>? = none,
+}
 
 pub fn reply(plan: Plan) -> PlanReply {
   match plan {
     :divert(route) => PlanReply { action: :divert, route: route.stops() }
+    :run_in_parts(all_parts) => PlanReply {
+      action: :run_in_parts,
+      parts: all_parts.map(it => PartReply { by: it.by, route: it.route.stops() }),
+    }
     :cancel => PlanReply { action: :cancel }
     :restore => PlanReply { action: :restore }
   }
 }
 
-pub fn read(action: Action, route: Stops?) -> Plan {
-  match (action, route) {
-    (:divert, some(stops)) => :divert(Frozen.of(Route.from_stops(stops)))
-    (:cancel, none) => :cancel
-    (:restore, none) => :restore
+pub data SentPart is Json { by: Vehicle, route: Stops }
+pub type SentParts = List<SentPart> where 1 <= it.size <= 10, "must have 1 to 10 parts"
+
+pub fn read(action: Action, route: Stops?, sent_parts: SentParts?) -> Plan {
+  if (action is :run_in_parts) != (sent_parts is not none) {
+    fail error.with_field(error.bad_request("is needed to run in parts, and only then"), "parts")
+  }
+
+  match (action, route, sent_parts) {
+    (:divert, some(stops), none) => :divert(Frozen.of(Route.from_stops(stops)))
+    (:run_in_parts, none, some(sent)) => :run_in_parts(read_parts(sent))
+    (:cancel, none, none) => :cancel
+    (:restore, none, none) => :restore
     else => fail error.with_field(error.bad_request("is needed to divert, and only then"), "route")
   }
+}
+
+fn read_parts(sent: SentParts) -> Parts {
+  var found = List<Part>()
+  for at, part in sent {
+    route = Route.from_stops(part.route, "parts[{at}].route")
+    found.push(Part { by: part.by, route: Frozen.of(route) })
+  }
+
+  error.check_field("parts", Parts.of(found), "none may leave before the one before it arrives")
 }

@@ -1,4 +1,4 @@
-// A timed route, which is a train's booked journey or a diversion.
+// A timed route, which is a train's booked journey, a diversion, or one part of a journey.
 import error
 import json { Json }
 import ./track { Ends, Place, Section }
@@ -38,6 +38,8 @@ pub fn Route.place(self, at: Int) -> read Place {
 
   if at == 0 { @first_leg().from() } else { @legs[at - 1].to() }
 }
+
+pub fn Route.places(self) -> List<Place> { List.filled_by(@legs.size + 1, at => @place(at)) }
 
 // How many midnights pass before the journey is over.
 pub fn Route.nights(self) -> Int { @last_leg().arrive / minutes_per_day }

@@ -79,13 +79,16 @@ pub proof fn no_stopped_run_is_hidden(
   }
 }
 
-// A run that's listed as settled is canceled, or its diversion avoids every closure that engineers
-// have entered.
+// A run that's listed as settled is canceled, or its diversion or each of its train parts avoids
+// every closure that engineers have entered.
 pub proof fn no_settled_run_meets_a_closure(state: State, name: Text, day: Day, promise: Promise) {
   claim if state.train_file(name, promise.today) is some(file)
       and Filter { status: [:settled] }.lists(file, day, promise) {
     match file.revision(day)?.plan {
       some(:divert(route)) => state.avoids_closures(route, day)
+      some(:run_in_parts(all_parts)) => every part in all_parts {
+        part.by is :bus or state.avoids_closures(part.route, day)
+      }
       some(:cancel) => true
       some(:restore) | none => false
     }

@@ -6,7 +6,7 @@ import server/http { Request, Response, SignedIn }
 import server/verbs { Verbs }
 import ./paging { Listing, Paging }
 import ./state { SimilarPlace, State, database }
-import ./track { Ends, Section }
+import ./track { Ends, Place, Section }
 
 pub fn add_routes(edit router: http.Router<Text>) {
   router.read("GET /sections", list)
@@ -43,6 +43,17 @@ pub fn require_known(state: State, wanted: [Section]) {
       422,
       "section {at + 1} of {wanted.size} isn't in the network",
       code: "unknown_section",
+    )
+  }
+}
+
+// Fails with 422 unless each of these is an end of some section.
+pub fn require_known_places(state: State, wanted: [Place]) {
+  if wanted.find_where(place => not state.is_known(place)) is some(at) {
+    fail error.new(
+      422,
+      "bus stop {at + 1} of {wanted.size} isn't in the network",
+      code: "unknown_place",
     )
   }
 }

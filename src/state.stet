@@ -236,6 +236,9 @@ pub spec fn State.is_clear(self, name: Str, announced: Announcement) -> Bool {
   every day in announced.days {
     match announced.plan {
       :divert(route) => @avoids_closures(route, day)
+      :run_in_parts(all_parts) => every part in all_parts {
+        part.by is :bus or @avoids_closures(part.route, day)
+      }
       :cancel => true
       :restore => every train: Train {
         if @has_train(name, train) { @avoids_closures(train.route_on(day), day) }

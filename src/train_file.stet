@@ -95,6 +95,9 @@ pub spec fn TrainFile.status_of(self, day: Day, promise: Promise) -> Status {
 pub spec fn TrainFile.is_safely_settled(self, run: Run) -> Bool {
   match run.situation.announced {
     some(:divert(route)) => @avoids_closures(route, run.day)
+    some(:run_in_parts(all_parts)) => every part in all_parts {
+      part.by is :bus or @avoids_closures(part.route, run.day)
+    }
     some(:cancel) => true
     some(:restore) | none => false
   }

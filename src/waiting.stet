@@ -36,7 +36,12 @@ spec fn TrainFile.has_changed_since(self, announced: Announcement, day: Day, as_
 // Once the booked journey and its diversion have ended, changes that are dated later don't count.
 spec fn TrainFile.last_counted_day(self, announced: Announcement, day: Day) -> Day {
   booked = @booked(AsOf { number: announced.stamp.number })?.route_on(day).last_leg().arrive else 0
-  diverted = if announced.plan is :divert(route) { route.last_leg().arrive } else { 0 }
+  diverted = match announced.plan {
+    :divert(route) => route.last_leg().arrive
+    :run_in_parts(all_parts) => all_parts[all_parts.size - 1].route.last_leg().arrive
+    :cancel | :restore => 0
+  }
+
   ends_on = day + max(booked, diverted) / 1_440
   if ends_on < @today { ends_on } else { history.now.day }
 }
