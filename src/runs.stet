@@ -7,6 +7,7 @@ import server/verbs { Verbs }
 import ./days { DateRange, Day, are_apart }
 import ./groups { Group }
 import ./history { Name }
+import ./losses { Losses }
 import ./notice { Promise, Status }
 import ./openings { has_sound_history, is_to_blame }
 import ./paging { Listing, Paging }
@@ -14,7 +15,7 @@ import ./plan_json { PlanReply }
 import ./railway
 import ./state { State, database }
 import ./team { Team }
-import ./track { Ends }
+import ./track { Ends, Place }
 import ./train { Train }
 import ./train_file { Run, Situation, TrainFile, are_in_order }
 
@@ -97,7 +98,8 @@ pub proof fn no_settled_run_meets_a_closure(state: State, name: Text, day: Day, 
 
 data TrainGroups is Json { train: Text, groups: List<GroupReply> }
 
-// `first_deadline` is that of the group's first run.
+// `first_deadline` is that of the group's first run. It only has `gaps` and `missed` if its plan is
+// in parts, and they still fit its booked route.
 data GroupReply is Json {
   status: Status,
   dates: Text,
@@ -107,6 +109,8 @@ data GroupReply is Json {
   closures: List<Name>,
   closed: List<Ends>,
   announced: PlanReply?,
+  gaps: List<Ends>?,
+  missed: List<Place>?,
 }
 
 // The most trains that one page goes through, however few of them match. That's as many as the
@@ -178,6 +182,7 @@ fn group_reply(file: TrainFile, group: Group, runs: [Run], promise: Promise) -> 
   members = runs.filter(run => run.situation == group.situation)
   var closures = members.flat_map(run => run.closures).sorted()
   closures.dedup()
+  lost = losses_of(group.situation)
   GroupReply {
     status: group.situation.status,
     dates: days.describe(group.ranges),
@@ -187,7 +192,14 @@ fn group_reply(file: TrainFile, group: Group, runs: [Run], promise: Promise) -> 
     closures,
     closed: closed_legs(group.situation),
     announced: group.situation.announced.map(plan => plan_json.reply(plan)),
+    gaps: lost?.gaps,
+    missed: lost?.missed,
   }
+}
+
+fn losses_of(situation: Situation) -> Losses? {
+  some(:run_in_parts(all_parts)) = situation.announced else return none
+  losses.find(all_parts, situation.booked)
 }
 
 // The legs on which a group's runs meet a closure, as booked and then as diverted.
