@@ -2,8 +2,8 @@
 import json
 import random { Rng }
 import server/scenarios { TestClient, kill, move_clock, start }
-import ./comparison { Filter, clock, march, route_json }
-import ./model { Answer, Hop, Journey, Model, Notice, Timetabled, Works, trains }
+import ./comparison { Filter, clock, march, plan_fields, route_json }
+import ./model { Answer, Hop, Journey, Model, Notice, Ride, Timetabled, Works, trains }
 import ./scene { with_network }
 
 const network: List<(Text, Text)> = [
@@ -14,6 +14,8 @@ const network: List<(Text, Text)> = [
   ("Bridge", "Dale"),
   ("Castle", "Dale"),
 ]
+
+const all_places: List<Text> = ["Avon", "Bridge", "Castle", "Dale"]
 
 fn pick<T: Copy + Owned>(edit rng: Rng, choices: [T]) -> T { choices[rng.below(choices.size)] }
 
@@ -32,8 +34,13 @@ fn any_journey(edit rng: Rng) -> Journey {
     ])
   }
 
-  places = way.words().list()
-  var hops = List<Hop>(), minute = pick(edit rng, [0, 481, 1_380, 1_425, 1_439])
+  timed(edit rng, way.words().map(place => copy place), pick(edit rng, start_times))
+}
+
+const start_times: List<Int> = [0, 481, 1_380, 1_425, 1_439]
+
+fn timed(edit rng: Rng, places: [Text], leaves: Int) -> Journey {
+  var hops = List<Hop>(), minute = leaves
   for at in 1..places.size {
     arrives = minute + pick(edit rng, [0, 1, 15, 15, 59, 60, 200])
     hops.push(Hop { from: places[at - 1], to: places[at], leaves: minute, arrives })
@@ -41,6 +48,26 @@ fn any_journey(edit rng: Rng) -> Journey {
   }
 
   Journey { hops }
+}
+
+// Up to three parts that follow `along`, with or without gaps. Some go by way of another place.
+fn any_rides(edit rng: Rng, along: Journey) -> List<Ride> {
+  places = along.places()
+  var rides = List<Ride>(), reached = 0, minute = pick(edit rng, start_times)
+  while rides.is_empty() or (rides.size < 3 and reached < places.size - 1 and rng.below(4) > 0) {
+    start = pick(edit rng, [reached, reached + rng.below(places.size - 1 - reached)])
+    reached = pick(edit rng, [start + 1, start + 1 + rng.below(places.size - 1 - start)])
+    var way: List<Text> = [places[start], places[reached]]
+    if way[0] == way[1] or rng.below(3) == 0 {
+      way.insert(1, pick(edit rng, all_places.filter(place => not way.has(place))))
+    }
+
+    journey = timed(edit rng, way, minute)
+    minute = journey.hops[journey.hops.size - 1].arrives + pick(edit rng, [0, 10, 1_500])
+    rides.push(Ride { by: pick<Text>(edit rng, ["train", "bus"]), journey })
+  }
+
+  rides
 }
 
 fn days_json(dates: [Int]) -> Text {
@@ -152,20 +179,18 @@ fn announce(edit rng: Rng, edit model: Model, pat: TestClient, train: Str) {
   }
 
   if dates.is_empty() { return }
-  answer: Answer = match rng.below(4) {
+  answer: Answer = match rng.below(7) {
     0 => :cancel
     1 => :restore
-    else => :divert(any_journey(edit rng))
+    2 | 3 => :divert(any_journey(edit rng))
+    4 => :split(any_rides(edit rng, any_journey(edit rng)))
+    else => :split(any_rides(edit rng, model.booked(train, dates[0]) else any_journey(edit rng)))
   }
 
-  action = match answer {
-    :divert(journey) => "\"divert\",\"route\":{route_json(journey)}"
-    :cancel => `"cancel"`
-    :restore => `"restore"`
-  }
-
-  reply =
-    pat.post("/trains/{train}/announcements", "\{\"days\":{days_json(dates)},\"action\":{action}}")
+  reply = pat.post(
+    "/trains/{train}/announcements",
+    "\{\"days\":{days_json(dates)},{plan_fields(answer)}}",
+  )
   expected = model.announce(train, dates, answer)
   refusal = if model.has_wrong_ends(train, dates, answer) { 422 } else { 409 }
   expect reply.status()

@@ -79,14 +79,20 @@ fn dates_of(item: Node) -> List<Int> {
   found
 }
 
-fn expect_plan(plan: Node, answer: Answer) {
+// The fields of a plan, as it's both sent and shown.
+pub fn plan_fields(answer: Answer) -> Text {
   match answer {
-    :divert(journey) =>
-      expect plan.json() == "\{\"action\":\"divert\",\"route\":{route_json(journey)}}"
-    :cancel => expect plan.json() == `{"action":"cancel"}`
-    :restore => expect plan.json() == `{"action":"restore"}`
+    :divert(journey) => "\"action\":\"divert\",\"route\":{route_json(journey)}"
+    :split(rides) => {
+      parts = rides.map(ride => "\{\"by\":\"{ride.by}\",\"route\":{route_json(ride.journey)}}")
+      "\"action\":\"run_in_parts\",\"parts\":[{parts.join(",")}]"
+    }
+    :cancel => `"action":"cancel"`
+    :restore => `"action":"restore"`
   }
 }
+
+fn expect_plan(plan: Node, answer: Answer) { expect plan.json() == "\{{plan_fields(answer)}}" }
 
 pub fn expect_runs(model: Model, client: TestClient, filter: Filter, limit: Int) {
   var affected = List<(Text, List<Listed>)>()
@@ -145,6 +151,14 @@ fn expect_group(group: Node, runs: [Listed]) {
       expect_plan(group.at("announced"), notice.answer)
     } else {
       expect group.at("announced").at("action").as_text() is none
+    }
+
+    if run.notice?.answer.losses(run.booked) is some((gaps, missed)) {
+      expect group.at("gaps").items().map(it => "{it.at("from").text()}-{it.at("to").text()}")
+        == gaps.map(((from, to)) => "{from}-{to}")
+      expect group.at("missed").decode<List<Text>>() == missed
+    } else {
+      expect not group.json().contains(`"gaps"`) and not group.json().contains(`"missed"`)
     }
   }
 }

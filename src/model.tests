@@ -15,7 +15,24 @@ pub data Timetabled { journey: Journey, later: List<(Int, Journey)>, dates: List
 // Each section is named by its two places. Minutes count from the start of day 0.
 pub data Works { sections: List<(Text, Text)>, from: Int, until: Int }
 
-pub type Answer = divert(Journey) | cancel | restore
+// One part of a run in parts. `by` is "train" or "bus".
+pub data Ride { by: Text, journey: Journey }
+
+pub type Answer = divert(Journey) | split(List<Ride>) | cancel | restore
+
+// A diversion is one ride by train.
+fn Answer.rides(self) -> List<Ride> {
+  match self {
+    :divert(journey) => [Ride { by: "train", journey }]
+    :split(rides) => rides
+    :cancel | :restore => []
+  }
+}
+
+// The hops that its trains make.
+fn Answer.hops(self) -> List<Hop> {
+  @rides().filter(ride => ride.by == "train").flat_map(ride => ride.journey.hops)
+}
 
 // An announcement that was accepted. `late` pairs each late run's date with who caused it.
 pub data Notice {
@@ -68,7 +85,46 @@ fn Journey.last_minute(self) -> Int { @hops[@hops.size - 1].arrives }
 
 fn Journey.ends(self) -> (Text, Text) { (@hops[0].from, @hops[@hops.size - 1].to) }
 
-fn Model.booked(self, train: Str, date: Int) -> Journey? {
+pub fn Journey.places(self) -> List<Text> { [copy @hops[0].from] + @hops.map(hop => hop.to) }
+
+// Tries every way to lay the rides along `places`, from `first` on, earliest first. Returns the
+// positions of the booked hops that they stand in for.
+fn lay(rides: [Ride], places: [Text], first: Int) -> List<Int>? {
+  if rides.is_empty() { return List<Int>() }
+  for start in first..places.size {
+    for end in start + 1..places.size {
+      if rides[0].journey.ends() == (places[start], places[end])
+          and lay(rides[1..], places, end) is some(rest) {
+        return List.filled_by(end - start, at => start + at) + rest
+      }
+    }
+  }
+
+  none
+}
+
+// The gaps and the missed places, if the answer is in parts that fit this booked journey.
+pub fn Answer.losses(self, booked: Journey) -> (List<(Text, Text)>, List<Text>)? {
+  :split(rides) = self else return none
+  covered = try lay(rides, booked.places(), 0)
+  var gaps = List<(Text, Text)>(), missed = List<Text>()
+  for at, hop in booked.hops {
+    if covered.has(at) { continue }
+    if at == 0 or covered.has(at - 1) {
+      gaps.push((hop.from, hop.to))
+    } else {
+      gaps[gaps.size - 1].1 = hop.to
+    }
+  }
+
+  for place in booked.places() {
+    if not rides.any(ride => ride.journey.places().has(place)) { missed.push_unique(place) }
+  }
+
+  (gaps, missed)
+}
+
+pub fn Model.booked(self, train: Str, date: Int) -> Journey? {
   timetabled = try @trains.get(train)
   var booked = copy timetabled.journey
   for (from, journey) in timetabled.later {
@@ -78,15 +134,15 @@ fn Model.booked(self, train: Str, date: Int) -> Journey? {
   booked
 }
 
-fn Model.in_the_way(self, journey: Journey, date: Int) -> Map<Text, Works> {
+fn Model.in_the_way(self, hops: [Hop], date: Int) -> Map<Text, Works> {
   var found = copy @works
-  found.retain((_, works) => journey.hops.any(hop => hop.meets(date, works)))
+  found.retain((_, works) => hops.any(hop => hop.meets(date, works)))
   found
 }
 
 fn Model.run(self, train: Str, date: Int) -> ModelRun { @runs.get((train, date)) else ModelRun {} }
 
-// The hops of every booked journey and diversion.
+// The hops of every booked journey, diversion and part, even by bus.
 pub fn Model.hops(self) -> List<Hop> {
   var hops = @trains.values().flat_map(it => it.journey.hops)
   for _, timetabled in @trains {
@@ -94,7 +150,7 @@ pub fn Model.hops(self) -> List<Hop> {
   }
 
   for _, run in @runs {
-    if run.told?.answer is some(:divert(journey)) { hops.extend(journey.hops) }
+    for ride in run.told?.answer.rides() else [] { hops.extend(ride.journey.hops) }
   }
 
   hops
@@ -103,12 +159,8 @@ pub fn Model.hops(self) -> List<Hop> {
 pub fn Model.closures_of(self, train: Str, date: Int) -> List<Text> {
   booked = @booked(train, date) else return []
   if not @trains[train].dates.has(date) { return [] }
-  var names = Set.of(@in_the_way(booked, date).keys())
-  if @run(train, date).told?.answer is some(:divert(journey)) {
-    names.extend(@in_the_way(journey, date).keys())
-  }
-
-  names.keys().sorted()
+  diverted = @run(train, date).told?.answer.hops() else []
+  @in_the_way(booked.hops + diverted, date).keys().sorted()
 }
 
 // Returns none for a run that shouldn't be listed.
@@ -152,8 +204,7 @@ pub fn Model.listed(self, train: Str, date: Int) -> Listed? {
   (status, run) = (try @status(train, date), @run(train, date))
   notice = run.told.map(told => copy @notices[told.notice])
   booked = try @booked(train, date)
-  var hops = copy booked.hops
-  if notice?.answer is some(:divert(journey)) { hops.extend(journey.hops) }
+  hops = booked.hops + (notice?.answer.hops() else [])
 
   var listed = Listed {
     date,
@@ -184,15 +235,15 @@ pub fn Model.update(edit self, team: Str) {
       var is_open = not @closures_of(train, date).is_empty()
       if edit run.told is some(told) {
         var last_minute = told.booked.last_minute()
-        is_open = false
-        if told.answer is :divert(journey) {
-          last_minute = max(last_minute, journey.last_minute())
-          is_open = not @in_the_way(journey, date).is_empty()
+        for ride in told.answer.rides() {
+          last_minute = max(last_minute, ride.journey.last_minute())
         }
+
+        is_open = not @in_the_way(told.answer.hops(), date).is_empty()
 
         if @today <= date + last_minute / 1_440 {
           told.is_outdated =
-            @booked(train, date) != told.booked or @in_the_way(told.booked, date) != told.works
+            @booked(train, date) != told.booked or @in_the_way(told.booked.hops, date) != told.works
         }
 
         is_open = is_open or told.is_outdated
@@ -233,18 +284,17 @@ pub fn Model.remove_train(edit self, train: Str) -> Int {
 }
 
 pub fn Model.has_wrong_ends(self, train: Str, dates: [Int], answer: Answer) -> Bool {
-  answer is :divert(journey) and dates.any(date => @booked(train, date)?.ends() != journey.ends())
+  dates.filter_map(date => @booked(train, date)).any(booked => match answer {
+    :divert(journey) => booked.ends() != journey.ends()
+    :split(rides) => lay(rides, booked.places(), 0) is none
+    :cancel | :restore => false
+  })
 }
 
 // The closures that the run would meet if it were given this answer.
 pub fn Model.closures_met(self, train: Str, date: Int, answer: Answer) -> List<Text> {
-  journey = match answer {
-    :divert(diverted) => diverted
-    :cancel => return []
-    :restore => @booked(train, date) else return []
-  }
-
-  @in_the_way(journey, date).keys().sorted()
+  hops = if answer is :restore { @booked(train, date)?.hops else [] } else { answer.hops() }
+  @in_the_way(hops, date).keys().sorted()
 }
 
 // Returns none if the announcement should be refused. Otherwise the caller numbers it, and adds it
@@ -264,7 +314,7 @@ pub fn Model.announce(edit self, train: Str, dates: [Int], answer: Answer) -> No
   late = news.filter_map(date => (date, try @blame(train, date)))
   for date in news {
     booked = try @booked(train, date)
-    told = Told { answer, notice: @notices.size, booked, works: @in_the_way(booked, date) }
+    told = Told { answer, notice: @notices.size, booked, works: @in_the_way(booked.hops, date) }
     @runs[(train, date)] = ModelRun {
       told: if answer is :restore { none } else { told },
       was_announced: true,
