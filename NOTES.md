@@ -54,6 +54,8 @@ None.
   place more than once, they take the earliest visits that fit. So a gap can end where it began.
 - Two plans in parts are the same only if their parts are, in `by`, places and times. None is the
   same as a diversion.
+- A plan is shown with both times at each place along the way. If its parts would then leave less
+  than 1 KiB of a request for its days, a place where both times are the same only has `depart`.
 - An announcement is refused whole if any of its runs isn't affected or would meet a closure. Runs
   that the same plan has already settled are left out, and if that's all of them it gets 409.
 - A settled run reopens if a closure in its booked route's way is added, withdrawn, or given other

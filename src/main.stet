@@ -13,6 +13,7 @@ import ./accounts
 import ./announcements
 import ./closures
 import ./railway { Railway }
+import ./request_size
 import ./runs
 import ./sections
 import ./state { admin_role, database }
@@ -37,7 +38,7 @@ pub fn main() {
   host = settings.host("HOST") else "127.0.0.1"
   port = settings.port("PORT") else 8080
   railway_settings = Railway.from_settings()
-  http_config = http.Config { max_body: 262_144, staff_role: admin_role }
+  http_config = http.Config { max_body: request_size.limit, staff_role: admin_role }
 
   // Check the settings first, since opening the data may upgrade it, and that can't be undone.
   http_config.validate(host)

@@ -3,6 +3,7 @@ import error
 import json { Json }
 import ./announcement { Plan }
 import ./parts { Part, Parts, Vehicle }
+import ./request_size
 import ./route { Route, Stop, Stops }
 
 pub type Action = divert | cancel | restore | run_in_parts
@@ -18,13 +19,28 @@ pub data PlanReply is Json {
 pub fn reply(plan: Plan) -> PlanReply {
   match plan {
     :divert(route) => PlanReply { action: :divert, route: route.stops() }
-    :run_in_parts(all_parts) => PlanReply {
-      action: :run_in_parts,
-      parts: all_parts.map(it => PartReply { by: it.by, route: it.route.stops() }),
-    }
+    :run_in_parts(all_parts) => PlanReply { action: :run_in_parts, parts: part_replies(all_parts) }
     :cancel => PlanReply { action: :cancel }
     :restore => PlanReply { action: :restore }
   }
+}
+
+// Room in a request for the action and a few ranges of days.
+const rest_of_request = 1_024
+
+// A plan has to be fit to send back. One that was sent with a single time at each place that it
+// passes can be too large for that with both, so then it's shown with one.
+fn part_replies(all_parts: Parts) -> List<PartReply> {
+  var replies = all_parts.map(it => PartReply { by: it.by, route: it.route.stops() })
+  if json.encode(replies).size + rest_of_request <= request_size.limit { return replies }
+
+  for edit part in replies {
+    for edit stop in part.route {
+      if stop.arrive == stop.depart { stop.arrive = none }
+    }
+  }
+
+  replies
 }
 
 pub data SentPart is Json { by: Vehicle, route: Stops }

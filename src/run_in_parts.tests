@@ -29,6 +29,26 @@ test "a plan in parts settles its runs, and can be sent back as it's shown" with
   })
 }
 
+test "a plan that would be too large to send back is shown with one time at each place"
+    with scenarios {
+  with_april_work((pat, eve) => {
+    (one, other) = ("F".repeat(80), "G".repeat(80))
+    _ = eve.post("/sections", "\{\"from\":\"{one}\",\"to\":\"{other}\"}")
+    detour = "{one} 12:00, {other} 12:00, ".repeat(249)
+    add_special(pat, "L", "A 12:00, B 12:20, C 12:40, B 13:00, A 13:20, E 13:40")
+    ends = [("A", "B"), ("B", "C"), ("C", "B"), ("B", "A")]
+    buses = ends.map(((from, to)) => bus("{from} 12:00, {detour}{to} 12:00"))
+    last = bus("A 12:00, {detour[..detour.size / 249 * 150]}B 12:10, E 12:30")
+      .replace(`"depart":"12:10"`, `"arrive":"12:10","depart":"12:20"`)
+    plan = in_parts(buses + [last])
+    expect send(pat, plan, 10, 10, "L").status() == 201
+
+    shown = pat.get("/runs").json_at("items.0.groups.0.announced")
+    expect shown == plan
+    expect refusal(send(pat, shown, 10, 10, "L")) == "409 already_announced"
+  })
+}
+
 test "a plan is only the same if its parts have the same vehicles, places and times"
     with scenarios {
   with_april_work((pat, eve) => {

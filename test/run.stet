@@ -57,18 +57,16 @@ pub fn section(line: Str, at: Int) -> Text {
   json.object().put("from", place(line, at)).put("to", place(line, at + 1)).finish()
 }
 
-pub fn route(line: Str, first: Int, size: Int, leaves: Int, minutes_apart: Int) -> Text {
-  stops = List.filled_by(size, at => {
-    minute = leaves + at * minutes_apart
-    json.object()
-      .put("place", place(line, first + at))
-      .put(
-        if at == size - 1 { "arrive" } else { "depart" },
-        "{(minute / 60).zero_pad(2)}:{(minute % 60).zero_pad(2)}",
-      )
-      .finish()
-  })
+fn stop(name: Str, minute: Int, is_last: Bool) -> Text {
+  clock = "{(minute / 60).zero_pad(2)}:{(minute % 60).zero_pad(2)}"
+  json.object().put("place", name).put(if is_last { "arrive" } else { "depart" }, clock).finish()
+}
 
+pub fn route(line: Str, first: Int, size: Int, leaves: Int, minutes_apart: Int) -> Text {
+  stops = List.filled_by(
+    size,
+    at => stop(place(line, first + at), leaves + at * minutes_apart, at == size - 1),
+  )
   "\"route\":[{stops.join(",")}]"
 }
 
@@ -146,6 +144,49 @@ fn time_most_timetables(pat: web.Client) {
   })
 }
 
+// The most parts, each of the most places. Each goes 49 sections along Q, and then shuttles over
+// the last of them.
+fn longest_parts(by: Str) -> Text {
+  parts = List.filled_by(10, part => {
+    stops = List.filled_by(place_count, at => {
+      name = place("Q", 1 + 49 * part + if at < 50 { at } else { 48 + at % 2 })
+      stop(name, part * 1_000 + at * 2, at == place_count - 1)
+    })
+
+    "\{\"by\":\"{by}\",\"route\":[{stops.join(",")}]}"
+  })
+
+  "\"action\":\"run_in_parts\",\"parts\":[{parts.join(",")}]"
+}
+
+// The train goes along Q, and then back over the last section of P, which is closed.
+fn time_most_parts(pat: web.Client) {
+  booked = List.filled_by(place_count, at => {
+    is_last = at == place_count - 1
+    stop(if is_last { place("P", at - 1) } else { place("Q", at + 1) }, at * 28, is_last)
+  })
+
+  _ = send(pat, "PUT", "/trains/InParts", "\{{first_days(3_660)},\"route\":[{booked.join(",")}]}")
+  for by in ["bus", "train"] {
+    timed("run a train in the most parts", () => {
+      plan = "\{{first_days(3_660)},{longest_parts(by)}}"
+      send(pat, "POST", "/trains/InParts/announcements", plan)
+          .at("late")
+          .item(0)
+          .at("run_count")
+          .int()
+        == 3_660
+    })
+
+    timed("find what its passengers lose", () => {
+      first = send(pat, "GET", "/runs?limit=1")
+      group = first.at("items").item(0).at("groups").item(0)
+      group.at("gaps").json() == `[{"from":"Q491","to":"P498"}]`
+        and group.at("missed").items().count() == 9
+    })
+  }
+}
+
 fn main() {
   url = settings.url("URL") else panic("URL isn't set")
   var server = start()
@@ -184,12 +225,10 @@ fn main() {
   })
 
   time_most_timetables(pat)
+  time_most_parts(pat)
 
   _ = exec.stop(server, :kill, 0s)
   server = start()
-  timed(
-    "find both announcements after a kill",
-    () => count_runs(pat, "all", "settled") == 2 * 3_660,
-  )
+  timed("find the announcements after a kill", () => count_runs(pat, "all", "settled") == 3 * 3_660)
   if exec.stop(server, :term, 10s) is not :exited(0) { panic("the server didn't stop cleanly") }
 }
