@@ -36,6 +36,16 @@ pub fn Announcement.late_by(self, day: Day) -> Team? {
 
 // The routes that trains take in place of the booked one, in order of travel.
 pub fn Plan.train_routes(self) -> List<Frozen<Route>> {
+  claim every route: Frozen<Route> {
+    result.has(route) == match self {
+      :divert(diverted) => route == diverted
+      :run_in_parts(all_parts) => any part in all_parts {
+        part.by is :train and part.route == route
+      }
+      :cancel | :restore => false
+    }
+  }
+
   match self {
     :divert(route) => [route]
     :run_in_parts(all_parts) => all_parts.filter(it => it.by is :train).map(it => it.route)
@@ -45,6 +55,10 @@ pub fn Plan.train_routes(self) -> List<Frozen<Route>> {
 
 // The sections that a plan uses in place of the booked ones.
 pub fn Plan.new_sections(self) -> List<Section> {
+  claim every route in @train_routes() {
+    every leg in route.legs { result.has(leg.section) }
+  }
+
   @train_routes().flat_map(route => route.sections())
 }
 
@@ -56,6 +70,10 @@ pub fn Plan.bus_places(self) -> List<Place> {
 
 // How many midnights pass before the plan's own journey is over, if it has one.
 pub fn Plan.nights(self) -> Int {
+  claim if self is :run_in_parts(all_parts) {
+    every part in all_parts { part.route.nights() <= result }
+  }
+
   match self {
     :divert(route) => route.nights()
     :run_in_parts(all_parts) => all_parts[all_parts.size - 1].route.nights()

@@ -42,6 +42,11 @@ pub fn announce(
     every day in result.days { file.avoids_closures(file.train.route_on(day), day) }
   }
 
+  // A blocked plan is told just the closures that it would meet.
+  claim if fails :blocked(day, names) {
+    wanted.has(day) and every name: Name { names.has(name) == file.would_meet(name, plan, day) }
+  }
+
   // Each run with too little notice is put down to one team, and no other run is.
   claim if succeeds {
     every day: Day {
@@ -93,6 +98,8 @@ pub fn announce(
 }
 
 fn fits(plan: Plan, booked: Route) -> Bool {
+  claim result == has_right_ends(plan, booked)
+
   match plan {
     :divert(route) => route.has_same_ends(booked)
     :run_in_parts(all_parts) => parts.fit(all_parts, booked) is not none
@@ -108,14 +115,18 @@ pub spec fn is_acceptable(file: TrainFile, plan: Plan, wanted: Days) -> Bool {
 }
 
 spec fn can_take(file: TrainFile, plan: Plan, day: Day) -> Bool {
+  has_right_ends(plan, file.train.route_on(day))
+    and (every route in plan.train_routes() { file.avoids_closures(route, day) })
+    and if plan is :restore { file.avoids_closures(file.train.route_on(day), day) }
+}
+
+spec fn has_right_ends(plan: Plan, booked: Route) -> Bool {
   match plan {
-    :divert(route) =>
-      file.avoids_closures(route, day) and ends_of(route) == ends_of(file.train.route_on(day))
-    :run_in_parts(all_parts) => (every part in all_parts {
-      part.by is :bus or file.avoids_closures(part.route, day)
-    }) and any stretches: List<Stretch> { is_fit(stretches, all_parts, file.train.route_on(day)) }
-    :cancel => true
-    :restore => file.avoids_closures(file.train.route_on(day), day)
+    :divert(route) => ends_of(route) == ends_of(booked)
+    :run_in_parts(all_parts) => any stretches: List<Stretch> {
+      is_fit(stretches, all_parts, booked)
+    }
+    :cancel | :restore => true
   }
 }
 

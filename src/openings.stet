@@ -211,8 +211,12 @@ fn unanswered_changes(file: TrainFile, day: Day) -> List<Change> {
   }
 
   (diversions, under_way) = (file.diversions(day), Span.of_runs([day]))
-  for version in file.closures {
+  for at, version in file.closures {
     invariant every change in changes { is_made_by(file, change.stamp, change.team) }
+    invariant every done in file.versions { has_changes_of(changes, done) }
+    invariant every done in file.closures[..at] {
+      if is_in_any_way(file, day, done) { has_changes_of(changes, done) }
+    }
 
     // Most closures are on other days, and this saves trying each of the train's routes for those.
     work = version.value.work

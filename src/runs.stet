@@ -4,6 +4,7 @@ import json { Json }
 import time { Date }
 import server/http { Request, SignedIn }
 import server/verbs { Verbs }
+import ./announcement { Plan }
 import ./days { DateRange, Day, are_apart }
 import ./groups { Group }
 import ./history { Name }
@@ -11,8 +12,10 @@ import ./losses { Losses }
 import ./notice { Promise, Status }
 import ./openings { has_sound_history, is_to_blame }
 import ./paging { Listing, Paging }
+import ./parts
 import ./plan_json { PlanReply }
 import ./railway
+import ./route { Route }
 import ./state { State, database }
 import ./team { Team }
 import ./track { Ends, Place }
@@ -94,6 +97,16 @@ pub proof fn no_settled_run_meets_a_closure(state: State, name: Text, day: Day, 
       some(:restore) | none => false
     }
   }
+
+  if state.train_file(name, promise.today) is some(file)
+      and Filter { status: [:settled] }.lists(file, day, promise)
+      and file.revision(day) is some(announced) {
+    prove file.announcements.has(announced)
+    prove every route in announced.plan.train_routes() { state.avoids_closures(route, day) } by {
+      prove state.has_all_closures(file, route)
+      prove file.avoids_closures(route, day)
+    }
+  }
 }
 
 data TrainGroups is Json { train: Text, groups: List<GroupReply> }
@@ -170,14 +183,33 @@ fn group_replies(file: TrainFile, filter: Filter, promise: Promise) -> List<Grou
     }
   }
 
+  claim every group in result {
+    every day: Day {
+      if group.covers(day) {
+        group.has_losses(file.revision(day)?.plan, file.train.route_on(day))
+      }
+    }
+  }
+
   runs = filter.runs(file, promise)
   groups.group_runs(runs).map(group => group_reply(file, group, runs, promise))
 }
 
 spec fn GroupReply.covers(self, day: Day) -> Bool { @days.any(range => range.covers(day)) }
 
+spec fn GroupReply.has_losses(self, plan: Plan?, booked: Route) -> Bool {
+  if plan is some(:run_in_parts(all_parts)) and parts.fit(all_parts, booked) is not none {
+    @gaps is some(gaps)
+      and @missed is some(missed)
+      and Losses { gaps, missed }.describes(all_parts, booked)
+  } else {
+    @gaps is none and @missed is none
+  }
+}
+
 fn group_reply(file: TrainFile, group: Group, runs: [Run], promise: Promise) -> GroupReply {
   claim result.days == group.ranges and result.status == group.situation.status
+  claim result.has_losses(group.situation.announced, group.situation.booked)
 
   members = runs.filter(run => run.situation == group.situation)
   var closures = members.flat_map(run => run.closures).sorted()

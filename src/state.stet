@@ -228,6 +228,10 @@ fn State.consider(
     sees_every_closure(self, file, file.train.route_on(day))
   }
 
+  prove every day in announced.days {
+    every route in plan.train_routes() { @avoids_closures(route, day) }
+  }
+
   announced
 }
 

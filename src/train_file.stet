@@ -138,14 +138,28 @@ fn TrainFile.is_blocked(self, route: Route, day: Day, as_of: AsOf = history.now)
 }
 
 pub fn TrainFile.is_workable(self, plan: Plan, day: Day) -> Bool {
+  claim result
+    == if plan is :restore {
+      @avoids_closures(@train.route_on(day), day)
+    } else {
+      every route in plan.train_routes() { @avoids_closures(route, day) }
+    }
+
   not @routes_under(plan, day).any(route => @is_blocked(route, day))
 }
 
 // Returns the names of the closures that the run would meet under this plan, in order.
 pub fn TrainFile.closures_met(self, plan: Plan, day: Day) -> List<Name> {
+  claim every name: Name { result.has(name) == @would_meet(name, plan, day) }
+
   var names = Set<Name>()
   _ = @closed_legs_of_each(@routes_under(plan, day), day, edit names)
   names.keys().sorted()
+}
+
+pub spec fn TrainFile.would_meet(self, name: Name, plan: Plan, day: Day) -> Bool {
+  (plan is :restore and @is_closed_by(name, @train.route_on(day), day))
+    or any route in plan.train_routes() { @is_closed_by(name, route, day) }
 }
 
 fn TrainFile.routes_under(self, plan: Plan, day: Day) -> List<Frozen<Route>> {
