@@ -62,9 +62,11 @@ pub fn TrainFile.runs(self, first: Day, last: Day, promise: Promise) -> List<Run
     if run.situation.status is :settled { @is_safely_settled(run) }
   }
 
-  @train.days
-    .filter(day => first <= day <= last and @is_affected(day))
-    .map(day => @run(day, promise))
+  affected = @train.days.filter(day => first <= day <= last and @is_affected(day))
+  runs = affected.map(day => @run(day, promise))
+  prove days.is_ascending(affected)
+  prove every at in 0..runs.size { runs[at].day == affected[at] }
+  runs
 }
 
 pub spec fn TrainFile.is_described_by(self, run: Run, promise: Promise) -> Bool {
