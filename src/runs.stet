@@ -101,10 +101,8 @@ pub proof fn no_settled_run_meets_a_closure(state: State, name: Text, day: Day, 
   if state.train_file(name, promise.today) is some(file)
       and Filter { status: [:settled] }.lists(file, day, promise)
       and file.revision(day) is some(announced) {
-    prove file.announcements.has(announced)
     prove every route in announced.plan.train_routes() { state.avoids_closures(route, day) } by {
       prove state.has_all_closures(file, route)
-      prove file.avoids_closures(route, day)
     }
   }
 }
