@@ -4,7 +4,8 @@ An HTTP service that finds the train runs affected by planned track work, and tr
 for announcing each revised journey.
 
 A *run* is one train on one date. If it would be on a closed section, planners have to announce a
-diversion or a cancellation by its *deadline*, a fixed number of weeks before that date.
+diversion, a plan in parts or a cancellation by its *deadline*, a fixed number of weeks before that
+date.
 
 ## Running it
 Build it with `stet build`, and then:
@@ -65,12 +66,42 @@ applies to past runs.
 **Engineers should leave a finished closure in place.** Withdrawing it takes its unannounced runs
 off the list, even overdue ones, and they're then in no report.
 
+## Running a train in parts
+To cut a train short, start it further on or split it, announce `run_in_parts` with 1 to 10 `parts`,
+in order of travel. One part may also cover the whole journey, as this bus does:
+
+```sh
+call $pat POST /trains/1S25/announcements '{
+  "days": [{"first": "2027-06-18", "last": "2027-06-18"}],
+  "action": "run_in_parts",
+  "parts": [{"by": "bus", "route": [{"place": "Doncaster", "depart": "23:50"},
+    {"place": "Selby", "depart": "24:30"}, {"place": "York", "arrive": "25:05"}]}]}'
+```
+A part is `by` `train` or `bus`, and its `route` is written as a diversion's is. All times count
+from the run's date, and a part that leaves before the one before it arrives gets 400. Then, in this
+order:
+
+| Check | Refusal |
+|-|-|
+| A train part uses only known sections | 422 `unknown_section` |
+| A bus calls only at known places, though it needs no sections | 422 `unknown_place` |
+| On each date, each part starts at a place on the booked route and ends at one further along it, and none starts further back than the one before it ended. In between it may go any way | 422 `wrong_ends` |
+| Each run is affected, and no train part meets a closure | 409 `not_affected` or `blocked` |
+
+Whatever the action, `blocked` has the first such `date`, and the `closures` that the plan would
+meet on it. From then on a run in parts counts as diverted, here and in the rest of this page, and
+its train parts are its diversion.
+
+In `GET /runs`, its group has two more fields for the notice, which are both left out if the parts
+no longer fit the booked route. `gaps` has each stretch of that route which no part stands in for,
+as `{"from": place, "to": place}`. `missed` has the booked places that are in no part's route.
+
 ## Routes
 | Route | Who | What it does |
 |-|-|-|
 | `GET /runs` | All | Each train's affected runs, grouped by status, booked route, closed track and announced plan |
 | `GET /trains/:name/runs` | All | One train's, run by run, with its deadline and who opened it |
-| `POST /trains/:name/announcements` | Planners | `divert`, `cancel` or `restore` some runs |
+| `POST /trains/:name/announcements` | Planners | `divert`, `run_in_parts`, `cancel` or `restore` some runs |
 | `GET /trains/:name/announcements` | All | All that was announced for a train |
 | `GET /late-announcements` | All | Those that were late, and through whom. Takes `caused_by` |
 | `PUT`, `DELETE /trains/:name` | Planners | Enters, corrects or removes a train |
@@ -107,16 +138,17 @@ store's word for how its tables and indexes work.
   both lists have just the runs that match their filter, once each, with the right status. That
   includes those that `closure` finds by an earlier announcement.
 - (2) No diversion that meets a stored closure is accepted. A run is only listed as settled if it's
-  canceled, or its diversion meets none.
+  canceled, or its diversion meets none. The same goes for each train part of a run in parts. A
+  `blocked` refusal names just the closures that the plan would meet on its date.
 - (3) Each listed run is in one group, and that group's `days` cover it once. They cover no other
   date. All the runs of a group have the same booked route.
 - (4) Up to and including its date, an announced run only stays settled while its booked route, and
   the closures in that route's way, are what they were when it was announced. It isn't reopened
   unless its train has changed, or a closure in the way of one of its routes has.
 - A planner's announcement on known track is accepted exactly when its runs are all affected, they
-  can all take the plan, it hasn't already settled all of them, and any diversion joins the ends
-  of each run's booked route. It's saved with the plan and the days that were asked for, less those
-  that the plan had settled, and its runs are then settled.
+  can all take the plan, it hasn't already settled all of them, and each run's booked route has the
+  ends of its `route` or is one that its `parts` fit. It's saved with the plan and the days that
+  were asked for, less those that the plan had settled, and its runs are then settled.
 - (5) Just the runs with too little notice are marked as late, each through one team, and the reply
   names that team. It's the engineers if a change of theirs, after the deadline, opened the run and
   it has been open since, unless planners had left it overdue until engineers ended an earlier wait.
@@ -127,6 +159,10 @@ store's word for how its tables and indexes work.
 - (8) A run's booked route is the last one that begins on or before its date, so routes that begin
   after it make no difference. An edit that leaves a run and its own route in the timetable neither
   opens nor settles it when it's made.
+- (9) A group has `gaps` and `missed` exactly when its plan is in parts that fit its booked route.
+  Parts are fitted at the earliest visits. Each leg of that route is then under one part or in one
+  gap, never both, and the gaps are in order of travel, with no two end to end. `missed` has just
+  the booked places that are in no part's route, once each.
 - A new section is refused as `similar_place` exactly when one of its ends is new, and looks like a
   known place or like the other end. Whether two names look alike is only tested.
 
@@ -139,11 +175,15 @@ store's word for how its tables and indexes work.
 - The claims are on the functions that the routes call. That a route passes them the right train,
   filter and date, and sends their answer, is only tested.
 - Nothing is proved about time. An announcement that takes over a second to check gets 422, and has
-  to be sent for fewer days at once.
+  to be sent for fewer days at once. Nor is anything proved about memory. A page of `/runs` with
+  several hundred different plans of 5,000 places gets 507, and has to be asked for by fewer dates.
 
 **Only tested**
 - That a later route changes nothing else that's listed for earlier runs, such as who is blamed.
 - The checks on `later_routes`, and that a closure's `until` needs a time.
+- The checks that give parts 400, `unknown_section` or `unknown_place`, and which refusal comes
+  first. The order of `missed`, and that a refusal's `closures` are sorted, once each. Listing a
+  route's places, which the claims of rule 9 share with the code. That a plan can be sent back.
 - Which trains are on which page of `/runs`, and which announcements are on which page of the
   report.
 - The words in `dates`. A reader that shares no code with the server turns them back into dates, for
@@ -158,9 +198,10 @@ store's word for how its tables and indexes work.
 `stet check` compares the stored types with those in saved/, so that old data still opens.
 
 One test compares the whole server with a plain model over random histories, drawn to the minute, in
-which trains, later routes and closures are entered, changed and removed, days pass and
-`NOTICE_WEEKS` changes. After each step it compares both lists of runs, with and without a filter,
-and the report. A script runs a year of 2,000 trains and 2,000 closures through the built program,
-along with a train of 500 places and ten years, and one with 20 later routes. slow/busy_line.stet,
-which is run by hand, searches 3,000 trains that all pass the same 1,095 closures. Each page takes
-about 5 seconds, and the whole search about a minute.
+which trains, later routes and closures are entered, changed and removed, plans of every kind are
+announced, days pass and `NOTICE_WEEKS` changes. After each step it compares both lists of runs,
+with and without a filter, and the report. A script runs a year of 2,000 trains and 2,000 closures
+through the built program, along with a train of 500 places and ten years, one with 20 later routes,
+and one that's run in 10 parts of 500 places. slow/busy_line.stet, which is run by hand, searches
+3,000 trains that all pass the same 1,095 closures. Each page takes about 5 seconds, and the whole
+search about a minute.
