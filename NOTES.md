@@ -1,7 +1,11 @@
 # Notes
 
 ## Open questions about the spec
-None.
+- Should confirming a closure say which runs it couldn't settle? It's asked to settle every reopened
+  run that has a plan, but rule 2 forbids that if the plan now meets a closure, and rule 9 if its
+  parts no longer fit a corrected route. Nor may a diversion with the wrong ends be announced. Such
+  runs stay open and the rest are confirmed. The reply only has those that were, so planners have to
+  look for the others in `GET /runs`.
 
 ## Rules that must always hold
 1. Every run that a closure touches is listed, even if it set out on an earlier day, and it's listed
@@ -20,6 +24,9 @@ None.
    nothing for a run dated before it.
 9. A plan's parts and its gaps together cover the booked journey from end to end, in order, with no
    stretch twice.
+10. Confirming a closure never changes which plan a run has, and changes no run that the closure
+    doesn't touch.
+11. Confirming a closure twice in a row announces nothing the second time.
 
 ## Other rules
 - The deadline day itself is still in time. Planners get no lead time, so a closure that's entered
@@ -70,6 +77,9 @@ None.
 - If a change is undone before anything more is announced, the run is settled again.
 - A reopened run keeps its deadline. Confirming its old plan is a new announcement, which may be
   late.
+- Confirming a closure takes each open or overdue run that has it in its `closures`, is still
+  diverted or canceled, and could be given that plan again by hand. Past runs are among them, and so
+  is one that another closure or an edit to its train reopened.
 - A run whose closures have all gone drops off the list, unless it was diverted or canceled. Then
   it's open until planners restore it or confirm the plan.
 - Planners are blamed for a train that they enter or change after the deadline, and for replacing a
