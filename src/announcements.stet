@@ -21,6 +21,7 @@ import ./team { Team }
 pub fn add_routes(edit router: http.Router<Text>) {
   router.read("GET /trains/:name/announcements", list)
   router.write("POST /trains/:name/announcements", announce)
+  router.write("POST /closures/:name/confirm", confirm)
   router.read("GET /late-announcements", list_late)
 }
 
@@ -141,6 +142,20 @@ fn announce(
     }
 
     http.json_of(201, reply(name, announced))
+  })
+}
+
+data ConfirmReply is Json { run_count: Int, announcements: List<AnnouncementReply> }
+
+fn confirm(caller: SignedIn<Text>, request: Request, name: Name) -> Response {
+  settings = railway.current()
+  database.write(request, caller, (state, tx) => {
+    access.require_team(state, tx, :planners)
+    made = state.confirm(error.found(state.closure(name)).work, tx, settings)
+    http.json_of(200, ConfirmReply {
+      run_count: made.sum(it => it.announced.days.size),
+      announcements: made.map(it => reply(it.train, it.announced)),
+    })
   })
 }
 

@@ -97,7 +97,7 @@ pub fn announce(
   }
 }
 
-fn fits(plan: Plan, booked: Route) -> Bool {
+pub fn fits(plan: Plan, booked: Route) -> Bool {
   claim result == has_right_ends(plan, booked)
 
   match plan {

@@ -80,6 +80,9 @@ fn set_up_people(name: Str) -> Customer {
   later = "\"later_routes\":[\{\"from\":\"2027-06-06\",\"route\":{by_dale}}]"
   _ = pat.put("/trains/{name}-summer", "{sleeper.trim_suffix("}")},{later}}")
 
+  _ = eve.put("/closures/{name}", weekend_work.replace("T05:00", "T06:00"))
+  _ = pat.post("/closures/{name}/confirm", "")
+
   spare = hire("{name}-spare", :planners)
   _ = spare.post(
     "/password",
@@ -90,7 +93,11 @@ fn set_up_people(name: Str) -> Customer {
     people: [pat, eve],
     staff: [logged_in("admin")],
     staff_only: ["/people/*"],
-    refused: [(pat, "PUT DELETE /closures/*"), (eve, "POST PUT DELETE /trains/*")],
+    refused: [
+      (pat, "PUT DELETE /closures/*"),
+      (eve, "POST /closures/*"),
+      (eve, "POST PUT DELETE /trains/*"),
+    ],
   }
 }
 

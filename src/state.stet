@@ -1,11 +1,12 @@
 // The stored data, and the rules that every change to it has to follow.
-part finding, network, proofs/state
+part confirmations, finding, network, proofs/state
 
 import server/saved_state { Tx }
 import server/store
 import ./announcement { Announcement, Plan }
 import ./announcing
-import ./closure { Closure }
+import ./closure { Closure, Work }
+import ./confirming
 import ./days { Day, Days }
 import ./history { Name, Stamp, Version }
 import ./notice { Weeks }
