@@ -203,6 +203,26 @@ fn announce(edit rng: Rng, edit model: Model, pat: TestClient, train: Str) {
   }
 }
 
+// Whatever the model says, a second confirmation finds nothing left.
+fn confirm(edit rng: Rng, edit model: Model, pat: TestClient) {
+  (name, first) = ("W{rng.below(3)}", model.notices.size)
+  reply = pat.post("/closures/{name}/confirm", "")
+  expect reply.status() == if model.works.has(name) { 200 } else { 404 }
+  if not model.works.has(name) { return }
+
+  model.confirm(name)
+  expect reply.int_at("announcements.size") == model.notices.size - first
+  expect reply.int_at("run_count") == model.notices[first..].sum(it => it.dates.size)
+  body = json.parse(reply.body)
+  for at in first..model.notices.size {
+    item = body.at("announcements").item(at - first)
+    model.notices[at].number = item.at("number").int()
+    comparison.expect_notice(item, model.notices[at])
+  }
+
+  expect pat.post("/closures/{name}/confirm", "").body == `{"run_count":0,"announcements":[]}`
+}
+
 // The clock goes on to the first or the last hour of the railway's next day.
 fn pass_a_day(edit rng: Rng, edit model: Model, edit hour: Int) {
   if model.today == 20 { return }
@@ -240,13 +260,13 @@ test "the server agrees with a plain model" (seed: u64) with scenarios {
     restart(edit model, 1)
     for train in trains { put_train(edit rng, edit model, pat, train) }
 
-    for _ in 0..50 {
+    for _ in 0..58 {
       train = trains[rng.below(2)]
       if not model.trains.has(train) and rng.below(2) == 0 {
         put_train(edit rng, edit model, pat, train)
       }
 
-      match rng.below(19) {
+      match rng.below(22) {
         0 => put_train(edit rng, edit model, pat, train)
         1 => remove_train(edit model, pat, train)
         2 => withdraw(edit rng, edit model, eve)
@@ -254,6 +274,7 @@ test "the server agrees with a plain model" (seed: u64) with scenarios {
         7..=10 => pass_a_day(edit rng, edit model, edit hour)
         11 => restart(edit model, pick(edit rng, [0, 1, 1, 2]))
         12 => add_later_route(edit rng, edit model, pat, train)
+        13..=15 => confirm(edit rng, edit model, pat)
         else => announce(edit rng, edit model, pat, train)
       }
 

@@ -4,6 +4,7 @@
 //      \ /
 //       E
 import json
+import tasks
 import server/scenarios { Reply, TestClient, move_clock, power_loss, start }
 import ./daily
 import ./scene { closure_json, hire, logged_in, with_server }
@@ -234,5 +235,40 @@ test "a restored run has no plan to confirm" with scenarios {
     expect send(pat, `{"action":"restore"}`, 12, 12).status() == 201
     end_w1_at(eve, "04-13T00:00")
     expect send_confirm(pat).body == nothing and runs(pat) == ["T 04-12"]
+  })
+}
+
+test "when three planners confirm at once, each plan is announced once" with scenarios {
+  with_plans((pat, eve) => {
+    end_w1_at(eve, "04-14T00:00")
+    planners = [pat, hire("paul", :planners), hire("pia", :planners)]
+    replies = simulate(only: [], () => tasks.map_index(3, at => send_confirm(planners[at])))
+    expect replies.map(it => it.int_at("run_count")).sorted() == [0, 0, 6]
+    expect announcement_counts(pat) == [5, 2]
+  })
+}
+
+test "a confirmation that races with a new plan never brings back the old one" with scenarios {
+  with_plans((pat, eve) => {
+    end_w1_at(eve, "04-14T00:00")
+    paul = hire("paul", :planners)
+    replies = simulate(only: [], () => tasks.map_index(2, at => {
+      if at == 0 { send_confirm(pat) } else { send(paul, canceled, 10, 12, "U") }
+    }))
+
+    expect replies[0].int_at("run_count") is 3 | 6 and replies[1].status() == 201
+    settled = pat.get("/runs?status=settled")
+    expect settled.json_at("items.1.groups.0.announced") == canceled
+    expect settled.int_at("items.1.groups.0.run_count") == 3
+  })
+}
+
+test "whatever fails, a confirmation is saved whole or not at all" with scenarios {
+  with_plans((pat, eve) => {
+    end_w1_at(eve, "04-14T00:00")
+    reply = simulate(() => send_confirm(pat))
+    counts = announcement_counts(pat)
+    expect counts == [5, 2] or (counts == [3, 1] and reply.end is not :status(200))
+    expect send_confirm(pat).status() == 200 and announcement_counts(pat) == [5, 2]
   })
 }

@@ -323,3 +323,29 @@ pub fn Model.announce(edit self, train: Str, dates: [Int], answer: Answer) -> No
 
   Notice { train, dates: news, answer, made_on: @today, weeks: @weeks, late }
 }
+
+// Announces again, as a planner would by hand, each plan whose runs this closure is in the way of.
+// The new announcements are added to `notices`, for the caller to number.
+pub fn Model.confirm(edit self, closure: Str) {
+  for train in trains {
+    var plans = List<(Answer, List<Int>)>()
+    for date in 1..=31 {
+      run = @listed(train, date) else continue
+      answer = (run.notice else continue).answer
+      if run.status == "settled" or not run.closures.has(closure) { continue }
+
+      var trial = copy self
+      if trial.announce(train, [date], answer) is none { continue }
+      if plans.find_where(it => it.0 == answer) is some(at) {
+        plans[at].1.push(date)
+      } else {
+        plans.push((answer, [date]))
+      }
+    }
+
+    for (answer, dates) in plans {
+      notice = @announce(train, dates, answer) else panic("each of these was accepted alone")
+      @notices.push(notice)
+    }
+  }
+}
