@@ -21,8 +21,12 @@ import ./team { Team }
 pub fn add_routes(edit router: http.Router<Text>) {
   router.read("GET /trains/:name/announcements", list)
   router.write("POST /trains/:name/announcements", announce)
-  router.write("POST /closures/:name/confirm", confirm)
   router.read("GET /late-announcements", list_late)
+
+  // A confirmation can't be sent in pieces, so it gets more than a change's usual second.
+  router.with(http.Options { cpu: 20s, time_limit: 60s }, group => {
+    group.write("POST /closures/:name/confirm", confirm)
+  })
 }
 
 data AnnouncementReply is Json {

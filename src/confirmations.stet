@@ -18,7 +18,12 @@ pub fn State.confirm(edit self, work: Work, tx: Tx, settings: Railway) -> List<C
 // These are in the order of the trains' names, and are numbered on from `first`.
 fn State.confirmations(self, work: Work, first: Stamp, weeks: Weeks) -> List<Confirmation> {
   var made = List<Confirmation>()
-  for train in @trains.all_by(it => it.current).values() {
+  for number in @trains.all_by(it => it.current).keys() {
+    train = @trains.get(number) else panic("the index has just given this key")
+
+    // Finding a train's closures is slow, and most trains have nothing to confirm.
+    if not confirming.touches_any(work, train.value, @announcements_of(train.name)) { continue }
+
     file = @train_file(train.name, first.day) else panic("this train is in the timetable")
     next = Stamp { ..first, number: first.number + made.size }
     for announced in confirming.confirm(file, work, next, weeks) {

@@ -7,6 +7,7 @@ import ./history { Stamp }
 import ./notice { Weeks }
 import ./periods { Span }
 import ./route { Route }
+import ./train { Train }
 import ./train_file { TrainFile }
 
 // Returns the announcements to save, one for each plan, in the order of their first runs. They're
@@ -41,6 +42,11 @@ fn can_confirm(file: TrainFile, work: Work, day: Day) -> Bool {
     and file.is_open(day)
     and announcing.fits(plan, booked)
     and file.is_workable(plan, day)
+}
+
+// Whether the work touches any run that was ever announced, under the plan that it was given then.
+pub fn touches_any(work: Work, train: Train, announcements: [Announcement]) -> Bool {
+  announcements.any(it => it.days.any(day => touches(work, train.route_on(day), it.plan, day)))
 }
 
 fn touches(work: Work, booked: Route, plan: Plan, day: Day) -> Bool {
