@@ -114,7 +114,7 @@ pub spec fn is_acceptable(file: TrainFile, plan: Plan, wanted: Days) -> Bool {
   }) and (any day in wanted { is_news(file, plan, day) })
 }
 
-spec fn can_take(file: TrainFile, plan: Plan, day: Day) -> Bool {
+pub spec fn can_take(file: TrainFile, plan: Plan, day: Day) -> Bool {
   has_right_ends(plan, file.train.route_on(day))
     and (every route in plan.train_routes() { file.avoids_closures(route, day) })
     and if plan is :restore { file.avoids_closures(file.train.route_on(day), day) }

@@ -1,5 +1,5 @@
 // The stored data, and the rules that every change to it has to follow.
-part confirmations, finding, network, proofs/state
+part confirmations, finding, network, proofs/confirmations, proofs/state
 
 import server/saved_state { Tx }
 import server/store
@@ -140,6 +140,16 @@ pub fn State.set_train(edit self, name: Name, train: Train?, stamp: Stamp) {
 }
 
 pub fn State.closure(self, name: Str) -> Closure? {
+  claim if result is some(closure) {
+    any _, version in @closures.contents() {
+      version.name == name and version.ended is none and identical(version.value, closure)
+    }
+  }
+
+  claim every _, version in @closures.contents() {
+    if version.name == name and version.ended is none { identical(result, some(version.value)) }
+  }
+
   (try @closures.find(it => it.current, name)).1.value
 }
 

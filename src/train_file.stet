@@ -82,7 +82,7 @@ pub spec fn TrainFile.is_touched_by(self, name: Name, day: Day) -> Bool {
     or any route in @diversions(day) { @is_closed_by(name, route, day) }
 }
 
-spec fn TrainFile.is_closed_by(self, name: Name, route: Route, day: Day) -> Bool {
+pub spec fn TrainFile.is_closed_by(self, name: Name, route: Route, day: Day) -> Bool {
   any closure in @closures {
     closure.name == name and closure.ended is none and is_in_way(closure, route, day)
   }

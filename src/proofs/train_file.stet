@@ -1,4 +1,4 @@
-// A lemma for src/proofs/openings.stet.
+// Lemmas for src/proofs/openings.stet and src/proofs/confirmations.stet.
 part of train_file
 
 pub spec fn is_in_any_way(file: TrainFile, day: Day, closure: Version<Closure>) -> Bool {
@@ -41,6 +41,57 @@ pub proof fn depends_only_on_its_own(file: TrainFile, day: Day, one: AsOf, other
           file.had_same_work(closure, first) == file.had_same_work(closure, second)
         }
       }
+    }
+  }
+}
+
+// Two files may differ in the closures that aren't in a run's way.
+pub proof fn waits_in_either_file(one: TrainFile, other: TrainFile, day: Day) {
+  require one.versions == other.versions and one.today == other.today
+  require one.last_announcement(day) == other.last_announcement(day)
+  require shares_closures(one, other, day) and shares_closures(other, one, day)
+  claim if one.is_waiting(day, history.now) { other.is_waiting(day, history.now) }
+
+  prove one.revision(day) == other.revision(day)
+  prove every as_of: AsOf { one.booked(as_of) == other.booked(as_of) }
+
+  if one.revision(day) is some(announced) {
+    then = AsOf { number: announced.stamp.number }
+    later = AsOf {
+      number: history.now.number,
+      since: then.number,
+      day: one.last_counted_day(announced, day),
+    }
+
+    prove one.last_counted_day(announced, day) == other.last_counted_day(announced, day)
+    if one.booked(then) is some(train) {
+      route = train.route_on(day)
+      prove every closure: Version<Closure> {
+        if is_in_way(closure, route, day) {
+          is_in_any_way(one, day, closure) and is_in_any_way(other, day, closure)
+        }
+      }
+
+      prove if one.had_other_work(route, day, then, later) {
+        other.had_other_work(route, day, then, later)
+      }
+
+      prove if one.had_other_work(route, day, later, then) {
+        other.had_other_work(route, day, later, then)
+      }
+    }
+
+    prove if one.has_changed_since(announced, day, history.now) {
+      other.has_changed_since(announced, day, history.now)
+    }
+  }
+}
+
+// `other` has each closure of `one`'s that's in this run's way.
+pub spec fn shares_closures(one: TrainFile, other: TrainFile, day: Day) -> Bool {
+  every closure in one.closures {
+    if is_in_any_way(one, day, closure) {
+      any found in other.closures { identical(found, closure) }
     }
   }
 }
