@@ -122,17 +122,8 @@ fn State.confirm_train(
 
   file = @train_file(name, first.day) else panic("the caller has found this train")
   made = confirming.confirm(file, work, first, weeks)
-  prove every it in made {
-    every day in it.days {
-      every route in it.plan.train_routes() { @avoids_closures(route, day) }
-    }
-  } by {
-    prove confirming.is_confirmable(file, work, day)
-    sees_every_closure(self, file, route)
-  }
-
-  prove every it in made {
-    every _ in it.days { it.plan != :restore }
+  prove every it in made { @is_clear(name, it) } by {
+    is_clear_when_confirmed(self, name, file, work, it)
   }
 
   made

@@ -18,8 +18,6 @@ pub proof fn touches_the_runs_that_name_it(
   }
 
   if state.train_file(name, today) returns some(file) and file.revision(day) is some(announced) {
-    prove state.has_all_closures(file, file.train.route_on(day))
-    prove every route in announced.plan.train_routes() { state.has_all_closures(file, route) }
     prove file.diversions(day) == announced.plan.train_routes()
     if state.closure(closure) returns some(found) and file.train.days.has(day) {
       finds_closure(state, closure, found, file, file.train.route_on(day), day)
@@ -52,6 +50,30 @@ proof fn finds_closure(
   }
 }
 
+proof fn is_clear_when_confirmed(
+  state: State,
+  name: Name,
+  file: TrainFile,
+  work: Work,
+  announced: Announcement,
+) {
+  require every it in file.announcements {
+    every route in it.plan.train_routes() { state.has_all_closures(file, route) }
+  }
+
+  require every closure in file.closures { state.has_closure(closure) }
+  require confirming.repeats_plan(file, announced)
+  require every day in announced.days { confirming.is_confirmable(file, work, day) }
+  claim state.is_clear(name, announced)
+
+  prove every _ in announced.days { announced.plan != :restore }
+  prove every day in announced.days {
+    every route in announced.plan.train_routes() { state.avoids_closures(route, day) }
+  } by {
+    sees_every_closure(state, file, route)
+  }
+}
+
 // `State.confirm` claims that `before` and `after` are related in this way.
 pub proof fn confirming_only_settles_its_own_runs(
   before: State,
@@ -81,13 +103,8 @@ pub proof fn confirming_only_settles_its_own_runs(
     prove now.versions == was.versions
     adds_to_file(before, after, made, name, was, now)
     if confirming.is_confirmable(was, work, day) {
-      prove has_run(made, name, day)
       settles_confirmed_run(before, made, name, was, now, day)
     } else {
-      prove every it in now.announcements {
-        if it.days.has(day) { was.announcements.has(it) }
-      }
-
       keeps_last_announcement(was, now, day)
       waits_as_before(before, was, now, day)
       prove now.revision(day) == was.revision(day)
@@ -159,12 +176,9 @@ proof fn settles_confirmed_run(
 
   claim now.revision(day)?.plan == was.revision(day)?.plan and not now.is_waiting(day, history.now)
 
-  prove every it in was.announcements { it.stamp.number <= before.last_change }
-  prove any it in now.announcements { it.days.has(day) and before.last_change < it.stamp.number }
   prove now.last_announcement(day) is some(last) and before.last_change < last.stamp.number
 
   if now.last_announcement(day) is some(last) {
-    prove now.announcements.has(last)
     prove any it in made { it.train == name and it.announced == last }
     prove was.revision(day)?.plan == last.plan
     prove before.is_clear(name, last)
@@ -188,6 +202,7 @@ proof fn waits_as_before(state: State, was: TrainFile, now: TrainFile, day: Day)
   require state.has_closures_of_run(was, day) and state.has_closures_of_run(now, day)
   claim now.is_waiting(day, history.now) == was.is_waiting(day, history.now)
 
+  // Each of these gives one direction.
   train_file.waits_in_either_file(was, now, day)
   train_file.waits_in_either_file(now, was, day)
 }

@@ -52,9 +52,6 @@ pub proof fn waits_in_either_file(one: TrainFile, other: TrainFile, day: Day) {
   require shares_closures(one, other, day) and shares_closures(other, one, day)
   claim if one.is_waiting(day, history.now) { other.is_waiting(day, history.now) }
 
-  prove one.revision(day) == other.revision(day)
-  prove every as_of: AsOf { one.booked(as_of) == other.booked(as_of) }
-
   if one.revision(day) is some(announced) {
     then = AsOf { number: announced.stamp.number }
     later = AsOf {
@@ -63,7 +60,6 @@ pub proof fn waits_in_either_file(one: TrainFile, other: TrainFile, day: Day) {
       day: one.last_counted_day(announced, day),
     }
 
-    prove one.last_counted_day(announced, day) == other.last_counted_day(announced, day)
     if one.booked(then) is some(train) {
       route = train.route_on(day)
       prove every closure: Version<Closure> {
@@ -79,10 +75,6 @@ pub proof fn waits_in_either_file(one: TrainFile, other: TrainFile, day: Day) {
       prove if one.had_other_work(route, day, later, then) {
         other.had_other_work(route, day, later, then)
       }
-    }
-
-    prove if one.has_changed_since(announced, day, history.now) {
-      other.has_changed_since(announced, day, history.now)
     }
   }
 }
