@@ -96,12 +96,28 @@ In `GET /runs`, its group has two more fields for the notice, which are both lef
 no longer fit the booked route. `gaps` has each stretch of that route which no part stands in for,
 as `{"from": place, "to": place}`. `missed` has the booked places that are in no part's route.
 
+## Confirming a closure's plans
+Changing a closure reopens its runs. If planners still want the same plans, one request says so:
+
+```sh
+call $pat POST /closures/W1/confirm
+```
+It takes each open or overdue run that has W1 in its `closures` and is still diverted or canceled,
+whatever reopened it, and settles it with the plan that it has. The reply has `run_count`, and the
+new `announcements`: one for each train and plan, in the order of `GET /runs` and then of their
+first dates. They're saved together, and are listed, judged late and blamed like any others.
+
+**Some runs may still be open,** and `GET /runs?closure=W1&status=open&status=overdue` finds them.
+They're those with no plan, those that W1 no longer touches, and those whose plan would now be
+refused, because it meets a closure or doesn't fit the booked route.
+
 ## Routes
 | Route | Who | What it does |
 |-|-|-|
 | `GET /runs` | All | Each train's affected runs, grouped by status, booked route, closed track and announced plan |
 | `GET /trains/:name/runs` | All | One train's, run by run, with its deadline and who opened it |
 | `POST /trains/:name/announcements` | Planners | `divert`, `run_in_parts`, `cancel` or `restore` some runs |
+| `POST /closures/:name/confirm` | Planners | Settles a closure's reopened runs with the plans that they have |
 | `GET /trains/:name/announcements` | All | All that was announced for a train |
 | `GET /late-announcements` | All | Those that were late, and through whom. Takes `caused_by` |
 | `PUT`, `DELETE /trains/:name` | Planners | Enters, corrects or removes a train |
@@ -163,20 +179,28 @@ store's word for how its tables and indexes work.
   Parts are fitted at the earliest visits. Each leg of that route is then under one part or in one
   gap, never both, and the gaps are in order of travel, with no two end to end. `missed` has just
   the booked places that are in no part's route, once each.
+- (10, 11) Confirming a closure announces and settles just the open or overdue runs that have it in
+  their `closures` and have a plan that still fits their booked route and meets no stored closure.
+  Every run keeps its plan, and every other run keeps its status and its last announcement. Nothing
+  is then left to confirm on that date. A train gets one announcement for each plan, in the order of
+  their first dates, and (2) and (5) hold for them too.
 - A new section is refused as `similar_place` exactly when one of its ends is new, and looks like a
   known place or like the other end. Whether two names look alike is only tested.
 
 **Where the proofs stop**
-- That an announcement settles its runs, that a run's last one is found, and who is blamed, depend
-  on changes being numbered in order, each with its own number. It's proved that a new server starts
-  so and that every route keeps it so. Nothing checks rows that were put there in another way.
+- That an announcement settles its runs, that a run's last one is found, who is blamed, and what
+  confirming leaves, depend on changes being numbered in order, each with its own number. It's
+  proved that a new server starts so and that every route keeps it so. Nothing checks rows that were
+  put there in another way.
 - The proof of blame takes it that the run's last announcement settled it at the time. That's proved
   when it's saved, but no proof carries it through the later history.
 - The claims are on the functions that the routes call. That a route passes them the right train,
-  filter and date, and sends their answer, is only tested.
+  closure, filter and date, and sends their answer, is only tested.
 - Nothing is proved about time. An announcement that takes over a second to check gets 422, and has
   to be sent for fewer days at once. Nor is anything proved about memory. A page of `/runs` with
   several hundred different plans of 5,000 places gets 507, and has to be asked for by fewer dates.
+  A confirmation may take 20 seconds, and other changes wait for it. Past that it gets 422, and with
+  several hundred plans of that size it gets 413. Either way, nothing is saved.
 
 **Only tested**
 - That a later route changes nothing else that's listed for earlier runs, such as who is blamed.
@@ -185,7 +209,7 @@ store's word for how its tables and indexes work.
   first. The order of `missed`, and that a refusal's `closures` are sorted, once each. Listing a
   route's places, which the claims of rule 9 share with the code. That a plan can be sent back.
 - Which trains are on which page of `/runs`, and which announcements are on which page of the
-  report.
+  report. The order of the trains in a confirmation.
 - The words in `dates`. A reader that shares no code with the server turns them back into dates, for
   every weekly pattern, for random days, and for each reply in the comparison below.
 - A run's `opened_by`, `opened_on` and `announcement`, and a settled run's `deadline` and `late_by`.
@@ -193,15 +217,18 @@ store's word for how its tables and indexes work.
   `most_days_late`.
 - Signing in, the railway's date, each date's weekday, and reading and writing routes, times and
   JSON.
-- That an accepted announcement outlasts races, crashes and disk failures.
+- That an accepted announcement outlasts races, crashes and disk failures, and that a confirmation
+  is saved whole or not at all.
 
 `stet check` compares the stored types with those in saved/, so that old data still opens.
 
 One test compares the whole server with a plain model over random histories, drawn to the minute, in
 which trains, later routes and closures are entered, changed and removed, plans of every kind are
-announced, days pass and `NOTICE_WEEKS` changes. After each step it compares both lists of runs,
-with and without a filter, and the report. A script runs a year of 2,000 trains and 2,000 closures
-through the built program, along with a train of 500 places and ten years, one with 20 later routes,
-and one that's run in 10 parts of 500 places. slow/busy_line.stet, which is run by hand, searches
-3,000 trains that all pass the same 1,095 closures. Each page takes about 5 seconds, and the whole
-search about a minute.
+announced and confirmed, days pass and `NOTICE_WEEKS` changes. After each step it compares both
+lists of runs, with and without a filter, and the report. A script runs a year of 2,000 trains and
+2,000 closures through the built program, along with a train of 500 places and ten years, one with
+20 later routes, and one that's run in 10 parts of 500 places. Another confirms a month's closure of
+100 daily trains on a railway of 1,000, with a different plan for each run and 1,095 nightly
+closures on their line, which takes under 2 seconds. slow/busy_line.stet, which is run by hand,
+searches 3,000 trains that all pass the same 1,095 closures. Each page takes about 5 seconds, and
+the whole search about a minute.
