@@ -150,71 +150,80 @@ store's word for how its tables and indexes work.
 
 **Proved**
 - (1) A run is listed if any stored closure shuts a section of its booked route at any minute while
-  it's there. No other run is, unless it's still announced as diverted or canceled. For each train,
-  both lists have just the runs that match their filter, once each, with the right status. That
-  includes those that `closure` finds by an earlier announcement.
+  it's there. No other run is, unless it's still announced as diverted or canceled. Each time that a
+  train is shown in either list of runs, it has just the runs that match the filter, once each, with
+  the right status.
 - (2) No diversion that meets a stored closure is accepted. A run is only listed as settled if it's
-  canceled, or its diversion meets none. The same goes for each train part of a run in parts. A
-  `blocked` refusal names just the closures that the plan would meet on its date.
+  canceled, or its diversion meets none. The same goes for each train part of a run in parts.
 - (3) Each listed run is in one group, and that group's `days` cover it once. They cover no other
   date. All the runs of a group have the same booked route.
 - (4) Up to and including its date, an announced run only stays settled while its booked route, and
   the closures in that route's way, are what they were when it was announced. It isn't reopened
   unless its train has changed, or a closure in the way of one of its routes has.
-- A planner's announcement on known track is accepted exactly when its runs are all affected, they
-  can all take the plan, it hasn't already settled all of them, and each run's booked route has the
-  ends of its `route` or is one that its `parts` fit. It's saved with the plan and the days that
-  were asked for, less those that the plan had settled, and its runs are then settled.
-- (5) Just the runs with too little notice are marked as late, each through one team, and the reply
-  names that team. It's the engineers if a change of theirs, after the deadline, opened the run and
-  it has been open since, unless planners had left it overdue until engineers ended an earlier wait.
-  In every other case it's the planners. An overdue run's `late_by` follows the same rule.
+- An announcement is only accepted if each of its runs is affected, and the plan fits that run's
+  booked route and meets no closure. It's saved with the plan and the days that were asked for, and
+  leaves none of those runs open or overdue. Runs that the same plan had already settled are left
+  out, and if that's all of them, it's refused.
+- (5) An announcement marks as late just the runs that got too little notice, and its reply blames
+  one team for each. Engineers are blamed if a change of theirs after the deadline opened the run,
+  and it has been open since. In every other case planners are. Planners also keep the blame if they
+  had let the deadline pass, and engineers then took the closure away and put one back before
+  anything was announced. An overdue run's `late_by` follows the same rule.
 - (6, 7) No route changes or removes an announcement, rewrites an earlier version, or takes an
   announced run out of its train's days. Only engineers change closures, only planners change trains
   or announce, and only the admin changes the teams. These are also checked on every change.
 - (8) A run's booked route is the last one that begins on or before its date, so routes that begin
-  after it make no difference. An edit that leaves a run and its own route in the timetable neither
-  opens nor settles it when it's made.
+  after it make no difference. Editing a train doesn't open or settle a run that stays in its days
+  with the same booked route.
 - (9) A group has `gaps` and `missed` exactly when its plan is in parts that fit its booked route.
   Parts are fitted at the earliest visits. Each leg of that route is then under one part or in one
   gap, never both, and the gaps are in order of travel, with no two end to end. `missed` has just
   the booked places that are in no part's route, once each.
-- (10, 11) Confirming a closure announces and settles just the open or overdue runs that have it in
-  their `closures` and have a plan that still fits their booked route and meets no stored closure.
-  Every run keeps its plan, and every other run keeps its status and its last announcement. Nothing
-  is then left to confirm on that date. A train gets one announcement for each plan, in the order of
-  their first dates, and (2) and (5) hold for them too.
+- (10, 11) Confirming a closure announces and settles just the open or overdue runs that it's in the
+  way of, and whose plan still fits their booked route and meets no stored closure. (2) and (5) hold
+  for those announcements too. Every run keeps its plan, and a run that isn't confirmed keeps its
+  status and its last announcement. Confirming again straight away finds nothing to announce.
 - A new section is refused as `similar_place` exactly when one of its ends is new, and looks like a
   known place or like the other end. Whether two names look alike is only tested.
 
 **Where the proofs stop**
-- That an announcement settles its runs, that a run's last one is found, who is blamed, and what
-  confirming leaves, depend on changes being numbered in order, each with its own number. It's
-  proved that a new server starts so and that every route keeps it so. Nothing checks rows that were
-  put there in another way.
-- The proof of blame takes it that the run's last announcement settled it at the time. That's proved
+- Nothing is proved about pages, so it isn't proved that `/runs` has each train once, or that the
+  report has every late announcement. **If a page's last train or closure is edited before the next
+  page is fetched, it's on both** (bug 1 in REVIEWS.md).
+- The proofs cover the code that a route calls. That the route passes it the right train, closure,
+  filter and date, and sends its answer, is only tested.
+- The proofs about settling, blame and confirming need each change to have its own number, in order.
+  It's proved that a new server starts so and that every route keeps it so. Nothing checks rows that
+  were put there in another way.
+- The proof of blame assumes that the run's last announcement settled it at the time. That's proved
   when it's saved, but no proof carries it through the later history.
-- The claims are on the functions that the routes call. That a route passes them the right train,
-  closure, filter and date, and sends their answer, is only tested.
-- Nothing is proved about time. An announcement that takes over a second to check gets 422, and has
-  to be sent for fewer days at once. Nor is anything proved about memory. A page of `/runs` with
-  several hundred different plans of 5,000 places gets 507, and has to be asked for by fewer dates.
-  A confirmation may take 20 seconds, and other changes wait for it. Past that it gets 422, and with
-  several hundred plans of that size it gets 413. Either way, nothing is saved.
+- Nothing is proved about time or memory. A request that's refused for either saves nothing.
+  - An announcement that takes over a second to check gets 422, and has to be sent for fewer days.
+  - A page of `/runs` gets 504 after 30 seconds, as it can with years of nightly closures (bug 3).
+    With several hundred different plans of 5,000 places, it gets 507. Ask for fewer dates.
+  - A confirmation gets 422 after 20 seconds of work, and 413 with several hundred plans of that
+    size. Other changes and logins wait up to 10 seconds for it. If one has to wait longer, it goes
+    first, and the confirmation gets 503 (bug 2).
 
 **Only tested**
+- That a valid announcement is never refused, and that a `blocked` refusal names just the closures
+  that the plan would meet. Both are proved of the check itself, but not of the code that calls it
+  and saves the announcement.
+- That a confirmation announces each run just once, with one announcement for each train and plan,
+  in the right order. That's proved for a train by itself, but not of the code that goes through the
+  trains.
 - That a later route changes nothing else that's listed for earlier runs, such as who is blamed.
 - The checks on `later_routes`, and that a closure's `until` needs a time.
 - The checks that give parts 400, `unknown_section` or `unknown_place`, and which refusal comes
   first. The order of `missed`, and that a refusal's `closures` are sorted, once each. Listing a
   route's places, which the claims of rule 9 share with the code. That a plan can be sent back.
-- Which trains are on which page of `/runs`, and which announcements are on which page of the
-  report. The order of the trains in a confirmation.
+- Which trains are on which page of `/runs`. Which announcements are in the report, with or without
+  `caused_by`.
 - The words in `dates`. A reader that shares no code with the server turns them back into dates, for
   every weekly pattern, for random days, and for each reply in the comparison below.
-- A run's `opened_by`, `opened_on` and `announcement`, and a settled run's `deadline` and `late_by`.
-  A group's other fields, and that runs which are alike do share a group. `run_count` and
-  `most_days_late`.
+- A run's `closures`, `opened_by`, `opened_on` and `announcement`, and a settled run's `deadline` and
+  `late_by`. A group's fields other than `status`, `days`, `gaps` and `missed`, and that runs which
+  are alike do share a group. `run_count` and `most_days_late`.
 - Signing in, the railway's date, each date's weekday, and reading and writing routes, times and
   JSON.
 - That an accepted announcement outlasts races, crashes and disk failures, and that a confirmation
