@@ -89,3 +89,81 @@ Runs that are missed, or settled oddly:
 
 Accounts:
 - After `ADMIN_NAME` is changed, the old admin can still manage accounts, and can't be removed.
+
+## 7 January 2027, at 9a6f05d
+The code is as it was for the review above, so bugs 1 to 3 are still open. I ran the built server
+with its clock shifted, to look where that review didn't, and tried:
+- 100 random histories of about five weeks and 190 steps each, against a model of my own. The runs,
+  statuses, openings, blame, confirmations and late report agreed throughout
+- a deadline's midnight in three time zones, summer time up to 2100, a clock that's ten years fast,
+  and a new `NOTICE_WEEKS`
+- data from four earlier releases, each after a clean stop and after a kill
+- eight planners and engineers writing at once, killed five times, and a file that can't grow
+- misspelled and repeated fields and filters, and one idempotency key for different requests
+- paging through the largest trains, closures and plans
+- a train that's edited 1,095 times, a closure that's edited 500 times, and years of closures on
+  long lines
+
+I saw no lost data, no panic, and no wrong status or blame.
+
+### Bugs
+**4. After some years of closures on one train's line, its runs can't be listed or announced, and
+`GET /runs` fails for other trains too.**
+- Input: T runs daily from 2024-01-01 to 2027-12-31 on a line of 200 places, leaving at 06:00, with
+  a minute between places. Cancel its run of 2024-01-01, for a closure of that day. W closes the
+  line's first section for June 2027. Cancel T's run of 30 June. On each of T's days, three closures
+  shut the whole line from 01:00 until 05:00, and each is changed to 05:10 and then to 05:20. None
+  of those touches a run. U runs on another line, where V closes a section on 1 June. Now cancel T
+  for just 2027-06-01, confirm W, and get `/runs?closure=V` and
+  `/trains/T/runs?from=2027-06-01&to=2027-06-01`.
+- Right answer: 201, 200, U's one run, and T's one run. SPEC.md says "Every affected run appears
+  exactly once". All of this is within the limits, and README.md tells engineers to leave finished
+  closures in place. Its advice for a refusal is to ask for fewer dates, and one is the fewest.
+- What it did: the announcement and the confirmation got 413 `over_memory`. Both lists got 507
+  `over_memory`, as did `/runs` with no filter, or with `limit=1` and one date. There was no cursor,
+  so U could only be found by its name.
+- I found no way out. It was the same after a restart, after withdrawing every nightly closure, and
+  after cutting T's days down to 2027 and its first run. Dropping that run, or T, gets 409
+  `announced_run`.
+- Eight years on a line of 100 places did all the same. The announcement also fails with two years
+  on 500 places, but works with three on 200.
+
+**5. A confirmation isn't stopped after 20 seconds, and gets another error than README.md says.**
+This is minor, and the input is extreme.
+- Input: T0 and T1 run from A through B to C, daily for 3,660 days from 2027-06-01. W closes A–B for
+  all of them. Give run number n of each train a bus of its own, which leaves A at n minutes after
+  midnight and reaches C five minutes later. Move W's `until` by a minute, and confirm W.
+- Right answer: 200, or else 422 after 20 seconds. README.md says "A confirmation gets 422 after 20
+  seconds of work", and gives 503 only for one that keeps another change waiting.
+- What it did: with no other caller, it worked for 60 seconds and got 503 `unavailable`, and so did
+  a retry. With just T0, it got 200 after 42 seconds. 100 such trains for a year took 4 seconds.
+
+### For the owner to decide
+I saw each of these too, and README.md or NOTES.md allows them, or is silent.
+
+The late report:
+- Raising `NOTICE_WEEKS` can move the blame. A closure was entered 14 weeks ahead, and planners let
+  the 12-week deadline pass. After a restart with 16, the run was the engineers' fault, and its
+  announcement is reported for good as 35 days late through them.
+- An announcement that's made while the clock is fast stays in the report as late, here by 3,583
+  days, after the clock is put right.
+- A canceled run can be announced as diverted three weeks after its date. Confirming a closure a
+  year after its reopened runs reported them as 441 days late, through engineers.
+- `announced_by` is an id, and only the admin can look it up. There's no way to reset a password but
+  to remove the account and add it again, and then nobody can tell whose the old id was.
+
+Closures:
+- An engineer who picks a name that's in use replaces that closure, even with `If-None-Match: *`.
+  The only sign is 200 in place of 201. Its unannounced overdue runs leave the lists, its past
+  settled runs no longer name it, and no route shows what it was.
+- A slip in a filter looks like "nothing left to do". `closure=w1` for W1 gives an empty list, and
+  so does a `to` before `from`. An unknown filter, such as `train=U`, is ignored.
+
+Trains:
+- A train can't run for more than ten years after its first announced run. With one in April 2027,
+  adding the rest of 2037 gets 400 if that run is kept, and 409 if it's dropped.
+- A train can't be taken out of service before a run that was announced, even if that's in the
+  future and has been restored. Dropping the run gets 409, and so does canceling it.
+- A train with 15 routes of 500 places was accepted, but its `days` and routes get 413 if they're
+  sent back as they're shown.
+- `T` and `t` are two trains, so a slip in a correction enters a second one.
