@@ -272,3 +272,26 @@ test "whatever fails, a confirmation is saved whole or not at all" with scenario
     expect send_confirm(pat).status() == 200 and announcement_counts(pat) == [5, 2]
   })
 }
+
+const one_date = `{"days": [{"first": "2027-04-10", "last": "2027-04-10"}]}`
+
+test "a confirmation that asks for only some runs is refused, and a plain one isn't"
+    with scenarios {
+  daily.with_daily_train((pat, eve) => {
+    end_w1_at(eve, "04-13T00:00")
+    expect daily.announce(pat, "cancel", "04-10", "04-12").status() == 201
+    end_w1_at(eve, "04-13T01:00")
+
+    expect pat.post("/closures/W1/confirm", one_date).status() == 400
+    for query in ["from=2027-04-10&to=2027-04-10", "train=T"] {
+      expect pat.post("/closures/W1/confirm?{query}", "").status() == 400
+    }
+
+    expect daily.runs_of_t(pat) == ["2027-04-10 open", "2027-04-11 open", "2027-04-12 open"]
+    expect pat.get("/trains/T/announcements").int_at("items.size") == 1
+
+    expect pat.post("/closures/W1/confirm", "\{}").int_at("run_count") == 3
+    end_w1_at(eve, "04-13T02:00")
+    expect send_confirm(pat).int_at("run_count") == 3
+  })
+}
