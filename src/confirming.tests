@@ -4,6 +4,7 @@
 //      \ /
 //       E
 import json
+import sim
 import tasks
 import server/scenarios { Reply, TestClient, move_clock, power_loss, start }
 import ./daily
@@ -293,5 +294,36 @@ test "a confirmation that asks for only some runs is refused, and a plain one is
     expect pat.post("/closures/W1/confirm", "\{}").int_at("run_count") == 3
     end_w1_at(eve, "04-13T02:00")
     expect send_confirm(pat).int_at("run_count") == 3
+  })
+}
+
+// A query is any name, with or without a value. A body is any JSON, or any text at all.
+test "only a confirmation with no options announces anything" (
+  name: Text,
+  value: Text,
+  sample: json.Sample,
+) with scenarios {
+  set_time_limit(120s)
+  with_plans((pat, eve) => {
+    end_w1_at(eve, "04-13T01:00")
+    (key, sent) = ("{name.percent_encode()}s", sample.tree().json())
+    for query in [key, "{key}=", "{key}={value.percent_encode()}"] {
+      for body in ["", "\{}"] {
+        expect pat.post("/closures/W1/confirm?{query}", body).status() == 400
+      }
+    }
+
+    for body in [value, sent, "[{sent}]", "\{{json.quote(name)}:{sent}}", "\{}{sent}"] {
+      if body == "" or json.try_decode<json.Tree>(body)?.json() == "\{}" { continue }
+      expect pat.post("/closures/W1/confirm", body, sim.one_of([:json, :form, :text])).status()
+        == 400
+    }
+
+    expect runs(pat) == six_runs and announcement_counts(pat) == [3, 1]
+
+    (path, plain) = (sim.one_of(["confirm", "confirm?"]), sim.one_of(["", "\{}", "\{ }\n"]))
+    expect eve.post("/closures/W1/{path}", plain).status() == 403
+    reply = pat.post("/closures/W1/{path}", plain, sim.one_of([:json, :form, :text]))
+    expect confirmed(reply, 6) == all_three
   })
 }
