@@ -107,6 +107,9 @@ whatever reopened it, and settles it with the plan that it has. The reply has `r
 new `announcements`: one for each train and plan, in the order of `GET /runs` and then of their
 first dates. They're saved together, and are listed, judged late and blamed like any others.
 
+A confirmation takes no options. With any query parameter, or any body but an empty one or `{}`, it
+gets 400 and announces nothing. To settle just some of the runs, announce their plans by hand.
+
 **Some runs may still be open,** and `GET /runs?closure=W1&status=open&status=overdue` finds them.
 They're those with no plan, those that W1 no longer touches, and those whose plan would now be
 refused, because it meets a closure or doesn't fit the booked route.

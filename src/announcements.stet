@@ -151,7 +151,8 @@ fn announce(
 
 data ConfirmReply is Json { run_count: Int, announcements: List<AnnouncementReply> }
 
-fn confirm(caller: SignedIn<Text>, request: Request, name: Name) -> Response {
+fn confirm(caller: SignedIn<Text>, request: Request, name: Name, body: http.Body) -> Response {
+  require_no_options(request, body)
   settings = railway.current()
   database.write(request, caller, (state, tx) => {
     access.require_team(state, tx, :planners)
@@ -161,6 +162,20 @@ fn confirm(caller: SignedIn<Text>, request: Request, name: Name) -> Response {
       announcements: made.map(it => reply(it.train, it.announced)),
     })
   })
+}
+
+data NoOptions is Json {}
+
+// An option that was ignored would announce more than was asked for, and that can't be taken back.
+fn require_no_options(request: Request, body: http.Body) {
+  if request.target().cut('?').1 is some(query) and query != "" {
+    fail error.bad_request("a confirmation takes no query parameters")
+  }
+
+  if body.bytes.is_empty() { return }
+  _ = json.decode_strict<NoOptions>(body.bytes) catch _ {
+    fail error.bad_request("a confirmation takes no body, or just an empty object")
+  }
 }
 
 // The server's usual error, with the date of the first run that it's about, and the closures that
