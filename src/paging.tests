@@ -1,5 +1,6 @@
 // Tests of the lists of trains, runs and closures while they're edited between pages.
 import json
+import random { Rng }
 import server/scenarios { Reply, TestClient }
 import ./daily { route_at, with_daily_train }
 import ./scene { closure_json }
@@ -61,5 +62,84 @@ test "a closure that's edited between two pages isn't on both" with scenarios {
     put_closure(eve, "X", "New rails")
     expect names_on(eve.get("/closures?limit=2&cursor={first.text_at("next")}"), "closure")
       == ["Y", "Z"]
+  })
+}
+
+table Paged | path: Str   | field: Str {
+  runs      | "/runs"     | "train"
+  trains    | "/trains"   | "train"
+  closures  | "/closures" | "closure"
+}
+
+// Some of these begin with others.
+const all_names: List<Text> = ["-", "0", "A", "A-", "A0", "AA", "A_", "B", "_", "a"]
+
+// Enters, edits or removes one item, and returns whether it then belongs in the list.
+fn Paged.change(self, edit rng: Rng, pat: TestClient, eve: TestClient, name: Str) -> Bool {
+  if rng.below(4) == 0 {
+    _ = if self is :closures {
+      eve.delete("/closures/{name}")
+    } else {
+      pat.delete("/trains/{name}")
+    }
+
+    return false
+  }
+
+  if self is :closures {
+    put_closure(eve, name, "{rng.below(1_000)}")
+  } else if rng.below(4) == 0 {
+    put_train(pat, name, route: split.route("C 10:00, D 10:20"))
+    return self is :trains
+  } else {
+    put_train(pat, name, route: route_at(rng.below(24)))
+  }
+
+  true
+}
+
+test "whatever is edited between pages, each has the items that come after the last" (seed: u64)
+    with scenarios {
+  set_time_limit(120s)
+  with_no_trains((pat, eve) => {
+    var rng = random.new(seed)
+    for list in Paged.all {
+      if list is :closures { _ = eve.delete("/closures/W") }
+      var belongs = Map.of(all_names, name => (name, list.change(edit rng, pat, eve, name)))
+      var listed = List<Text>(), cursor = ""
+      loop {
+        limit = 1 + rng.below(3)
+        page = pat.get("{list.path}?limit={limit}&cursor={cursor}")
+        left = all_names.filter(name => belongs[name] and listed.all(seen => seen < name))
+        expect names_on(page, list.field) == left.first_items(limit)
+        expect (page.json_at("next") == "null") == (left.size <= limit)
+        if left.size <= limit { break }
+
+        listed.extend(left[..limit])
+        cursor = page.text_at("next")
+        for name in all_names {
+          for _ in 0..rng.below(3) { belongs[name] = list.change(edit rng, pat, eve, name) }
+        }
+      }
+    }
+  })
+}
+
+test "a cursor that isn't from this list gets the first page" with scenarios {
+  with_no_trains((pat, eve) => {
+    for name in ["A", "B"] {
+      put_train(pat, name)
+      put_closure(eve, name)
+    }
+
+    for (path, other) in [
+      ("/runs", "/closures"),
+      ("/trains", "/closures"),
+      ("/closures", "/runs"),
+    ] {
+      for cursor in ["A", "zzz", pat.get("{other}?limit=1").text_at("next")] {
+        expect pat.get("{path}?cursor={cursor}").body == pat.get(path).body
+      }
+    }
   })
 }
