@@ -27,6 +27,8 @@
 10. Confirming a closure never changes which plan a run has, and changes no run that the closure
     doesn't touch.
 11. Confirming a closure twice in a row announces nothing the second time.
+12. Whatever is edited between pages, no train or closure is on two of them, and none that belongs
+    in the list throughout is skipped.
 
 ## Other rules
 - The deadline day itself is still in time. Planners get no lead time, so a closure that's entered

@@ -191,8 +191,7 @@ store's word for how its tables and indexes work.
 
 **Where the proofs stop**
 - Nothing is proved about pages, so it isn't proved that `/runs` has each train once, or that the
-  report has every late announcement. **If a page's last train or closure is edited before the next
-  page is fetched, it's on both** (bug 1 in REVIEWS.md).
+  report has every late announcement.
 - The proofs cover the code that a route calls. That the route passes it the right train, closure,
   filter and date, and sends its answer, is only tested.
 - The proofs about settling, blame and confirming need each change to have its own number, in order.
@@ -220,8 +219,8 @@ store's word for how its tables and indexes work.
 - The checks that give parts 400, `unknown_section` or `unknown_place`, and which refusal comes
   first. The order of `missed`, and that a refusal's `closures` are sorted, once each. Listing a
   route's places, which the claims of rule 9 share with the code. That a plan can be sent back.
-- Which trains are on which page of `/runs`. Which announcements are in the report, with or without
-  `caused_by`.
+- (12) Which trains and closures are on which page, with random edits between pages. Which
+  announcements are in the report, with or without `caused_by`.
 - The words in `dates`. A reader that shares no code with the server turns them back into dates, for
   every weekly pattern, for random days, and for each reply in the comparison below.
 - A run's `closures`, `opened_by`, `opened_on` and `announcement`, and a settled run's `deadline` and

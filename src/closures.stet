@@ -7,7 +7,7 @@ import server/verbs { Verbs }
 import ./access
 import ./closure { Closure, Work, local_time, wall_minute }
 import ./history { Name }
-import ./paging { Listing, Paging }
+import ./paging { Listing, Named, Paging }
 import ./railway
 import ./sections
 import ./state { database }
@@ -40,8 +40,9 @@ fn reply(name: Str, closure: Closure) -> ClosureReply {
 
 fn list(_: SignedIn<Text>, request: Request, wanted: Paging) -> Listing<ClosureReply> {
   database.read(request, state => {
-    rows = state.closures.all_by(it => it.current)
-    paging.listing(rows.page(wanted.cursor, wanted.limit, (_, it) => reply(it.name, it.value)))
+    rows = state.closures.all_by(it => it.current).after(Named.closures.last_seen(wanted))
+    page = rows.page(wanted.cursor, wanted.limit, (_, it) => reply(it.name, it.value))
+    Named.closures.listing(page, it => it.closure)
   })
 }
 

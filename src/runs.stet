@@ -11,7 +11,7 @@ import ./history { Name }
 import ./losses { Losses }
 import ./notice { Promise, Status }
 import ./openings { has_sound_history, is_to_blame }
-import ./paging { Listing, Paging }
+import ./paging { Listing, Named, Paging }
 import ./parts
 import ./plan_json { PlanReply }
 import ./railway
@@ -136,11 +136,12 @@ fn list_grouped(
   wanted: Paging,
 ) -> Listing<TrainGroups> {
   promise = railway.current().promise_at(Clock.now())
+  seen = Named.trains.last_seen(wanted)
   database.read(request, state => {
-    searched =
-      state.trains.all_by(it => it.current).page(wanted.cursor, max_searched, (_, it) => it.name)
+    left = state.trains.all_by(it => it.current).after(seen)
+    searched = left.page(wanted.cursor, max_searched, (_, it) => it.name)
     last = searched.items.last() else return Listing { items: [], next: none }
-    trains = state.trains.all_by(it => it.current).through(last)
+    trains = state.trains.all_by(it => it.current).after(seen).through(last)
     page = trains.page(wanted.cursor, wanted.limit, (_, train) => {
       file =
         state.train_file(train.name, promise.today) else panic("this train is in the timetable")
@@ -149,7 +150,12 @@ fn list_grouped(
       TrainGroups { train: train.name, groups: found }
     })
 
-    Listing { items: page.items, next: page.next else searched.next }
+    var listed = Named.trains.listing(page, it => it.train)
+    if listed.next is none {
+      listed.next = Named.trains.listing(searched, name => name).next
+    }
+
+    listed
   })
 }
 

@@ -7,7 +7,7 @@ import server/verbs { Verbs }
 import ./access
 import ./days { DateRange, Days, SentRanges }
 import ./history { Name, Version }
-import ./paging { Listing, Paging }
+import ./paging { Listing, Named, Paging }
 import ./railway
 import ./route { Route, Stop, Stops, minutes_per_day }
 import ./sections
@@ -47,8 +47,9 @@ fn reply(name: Str, train: Train) -> TrainReply {
 
 fn list(_: SignedIn<Text>, request: Request, wanted: Paging) -> Listing<TrainReply> {
   database.read(request, state => {
-    rows = state.trains.all_by(it => it.current)
-    paging.listing(rows.page(wanted.cursor, wanted.limit, (_, it) => reply(it.name, it.value)))
+    rows = state.trains.all_by(it => it.current).after(Named.trains.last_seen(wanted))
+    page = rows.page(wanted.cursor, wanted.limit, (_, it) => reply(it.name, it.value))
+    Named.trains.listing(page, it => it.train)
   })
 }
 
