@@ -12,10 +12,11 @@ const train_count = 2_000
 const closure_count = 2_000
 
 // Starts the server, and waits until it says that it's ready.
-pub fn start() -> exec.Child {
+pub fn start(folder: Path? = none) -> exec.Child {
   program = settings.program("PROGRAM") else panic("PROGRAM isn't set")
   options = exec.Start {
     output: :pipe,
+    folder,
     overrides: exec.any_environment(),
     settings: [
       exec.EnvVar { name: "ADMIN_NAME", value: "admin" },
