@@ -30,11 +30,31 @@ pub fn State.train_file(self, name: Str, today: Day, proposed: Plan? = none) -> 
     every route in plan.train_routes() { @has_all_closures(file, route) }
   }
 
+  // However many other closures there are, they take no room in it.
+  claim if result is some(file) {
+    every version in file.closures { is_in_way_of(file, proposed, version) }
+  }
+
   train = try @train(name)
   (versions, announcements) = (@versions_of(name), @announcements_of(name))
   sections = sections_used(versions, announcements, proposed)
   closures = @closures_on(sections, Span.of_runs(train.days))
   TrainFile(train, versions, closures, announcements, today)
+}
+
+// The closure touches one of the train's runs, by a route that it has or had, or one of its plans.
+spec fn is_in_way_of(file: TrainFile, proposed: Plan?, closure: Version<Closure>) -> Bool {
+  (any version in file.versions {
+    any day in file.train.days { is_in_way(closure, version.value.route_on(day), day) }
+  })
+    or (any it in file.announcements { is_in_way_of_plan(it.plan, it.days, closure) })
+    or (proposed is some(plan) and is_in_way_of_plan(plan, file.train.days, closure))
+}
+
+spec fn is_in_way_of_plan(plan: Plan, days: [Day], closure: Version<Closure>) -> Bool {
+  any route in plan.train_routes() {
+    any day in days { is_in_way(closure, route, day) }
+  }
 }
 
 fn State.versions_of(self, name: Str) -> List<Version<Train>> {
