@@ -1,6 +1,7 @@
 // What passengers are told about some runs of one train.
 import ./days { Day, Days }
 import ./history { Stamp }
+import ./journeys { Journeys }
 import ./notice { Weeks }
 import ./parts { Parts }
 import ./route { Route }
@@ -51,6 +52,10 @@ pub fn Plan.train_routes(self) -> List<Frozen<Route>> {
     :run_in_parts(all_parts) => all_parts.filter(it => it.by is :train).map(it => it.route)
     :cancel | :restore => []
   }
+}
+
+pub fn Plan.journeys(self, days: Days) -> List<Journeys> {
+  @train_routes().map(route => Journeys { route, days })
 }
 
 // The sections that a plan uses in place of the booked ones.

@@ -23,8 +23,10 @@ pub fn local_time(minute: WallMinute) -> LocalTime {
   }
 }
 
-// The sections are closed in both directions at `from`, and are open again at `until`.
-pub data Work { sections: Set<Section>, from: WallMinute, until: WallMinute } where from < until
+// The sections are closed in both directions at `from`, and are open again at `until`. They're
+// shared, since a train's file can have thousands of closures, each of hundreds of sections.
+pub data Work { sections: Frozen<Set<Section>>, from: WallMinute, until: WallMinute }
+  where from < until
 
 // The reason is kept apart from the work, since rewording it changes nothing for any train.
 pub data Closure { work: Work, reason: Text }
@@ -45,7 +47,7 @@ pub fn Work.stops(self, leg: Leg, day: Day) -> Bool {
   @is_during(leg, day) and @sections.has(leg.section)
 }
 
-fn Work.is_during(self, leg: Leg, day: Day) -> Bool {
+pub fn Work.is_during(self, leg: Leg, day: Day) -> Bool {
   claim result == any minute: Int { is_closed_at(self, minute) and is_on_leg(leg, day, minute) }
 
   enters = day * minutes_per_day + leg.depart

@@ -15,7 +15,7 @@ fn is_blocked(a: Str, b: Str, from: Str, until: Str) -> Bool {
     Leg { section: between("C", "D"), is_ascending: true, depart: 1_500, arrive: 1_500 },
   ]
   work = Work {
-    sections: Set.of([between(a, b)]),
+    sections: Frozen.of(Set.of([between(a, b)])),
     from: minute("2027-06-{from}"),
     until: minute("2027-06-{until}"),
   }

@@ -94,7 +94,8 @@ fn SentClosure.read(self) -> Closure {
     fail error.with_field(error.bad_request("must be after `from`"), "until")
   }
 
-  Closure { work: Work { sections: Set.of(@named_sections()), from, until }, reason: @reason }
+  work = Work { sections: Frozen.of(Set.of(@named_sections())), from, until }
+  Closure { work, reason: @reason }
 }
 
 fn put(caller: SignedIn<Text>, request: Request, name: Name, sent: SentClosure) -> Response {

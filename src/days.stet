@@ -42,6 +42,14 @@ pub fn has(days: Days, day: Day) -> Bool {
   days.get(days.partition_point(other => other < day)) == day
 }
 
+// Those from `first` to `last`, including both.
+pub fn between(days: Days, first: Int, last: Int) -> [Day] {
+  claim every day: Day { result.has(day) == (days.has(day) and first <= day <= last) }
+
+  later = days[days.partition_point(day => day < first)..]
+  later[..later.partition_point(day => day <= last)]
+}
+
 pub type SentRanges = List<DateRange>
   where 1 <= it.size <= max_span and it.all(range => 1 <= range.weekdays.size <= 7),
     "must have at least one range, and each needs 1 to 7 weekdays"

@@ -16,18 +16,15 @@ pub fn State.train_file(self, name: Str, today: Day, proposed: Plan? = none) -> 
 
   claim if result is some(file) {
     every version in file.versions {
-      every day: Day { @has_all_closures(file, version.value.route_on(day)) }
+      every day: Day { @has_all_closures(file, version.value.route_on(day), day) }
     }
   }
 
-  claim if result is some(file) {
-    every announced in file.announcements {
-      every route in announced.plan.train_routes() { @has_all_closures(file, route) }
-    }
-  }
-
+  claim if result is some(file) { @has_closures_of_plans(file) }
   claim if result is some(file) and proposed is some(plan) {
-    every route in plan.train_routes() { @has_all_closures(file, route) }
+    every route in plan.train_routes() {
+      every day: Day { @has_all_closures(file, route, day) }
+    }
   }
 
   // However many other closures there are, they take no room in it.
@@ -37,8 +34,8 @@ pub fn State.train_file(self, name: Str, today: Day, proposed: Plan? = none) -> 
 
   train = try @train(name)
   (versions, announcements) = (@versions_of(name), @announcements_of(name))
-  sections = sections_used(versions, announcements, proposed)
-  closures = @closures_on(sections, Span.of_runs(train.days))
+  journeys = journeys_made(train.days, versions, announcements, proposed)
+  closures = @closures_met(journeys, Span.of_runs(train.days))
   TrainFile(train, versions, closures, announcements, today)
 }
 
@@ -94,43 +91,41 @@ pub spec fn State.has_all_announcements(self, found: [Announcement], name: Str) 
   }
 }
 
-fn sections_used(
+// Most of a train's versions have the same journeys, and a set has those once.
+fn journeys_made(
+  running_days: Days,
   versions: [Version<Train>],
   announcements: [Announcement],
   proposed: Plan?,
-) -> Set<Section> {
-  claim every version in versions {
-    every day: Day { has_sections(result, version.value.route_on(day)) }
+) -> Set<Journeys> {
+  claim every it: Journeys {
+    result.has(it)
+      == ((any version in versions { version.value.journeys(running_days).has(it) })
+        or (any announced in announcements { announced.plan.journeys(announced.days).has(it) })
+        or (proposed is some(plan) and plan.journeys(running_days).has(it)))
   }
 
-  claim every announced in announcements {
-    every route in announced.plan.train_routes() { has_sections(result, route) }
-  }
-
-  claim if proposed is some(plan) {
-    every route in plan.train_routes() { has_sections(result, route) }
-  }
-
-  var sections = Set<Section>()
-  if proposed is some(plan) { sections.extend(plan.new_sections()) }
-  for version in versions { sections.extend(version.value.sections()) }
-  for announced in announcements { sections.extend(announced.plan.new_sections()) }
-  sections
+  var made = Set<Journeys>()
+  if proposed is some(plan) { made.extend(plan.journeys(running_days)) }
+  for version in versions { made.extend(version.value.journeys(running_days)) }
+  for announced in announcements { made.extend(announced.plan.journeys(announced.days)) }
+  made
 }
 
-spec fn has_sections(sections: Set<Section>, route: Route) -> Bool {
-  every leg in route.legs { sections.has(leg.section) }
-}
-
-// The file has every version of a closure that would stop any of its train's runs on this route.
-pub spec fn State.has_all_closures(self, file: TrainFile, route: Route) -> Bool {
+// If the train runs on this day, its file has every version of a closure that would stop it on this
+// route.
+pub spec fn State.has_all_closures(self, file: TrainFile, route: Route, day: Day) -> Bool {
   every _, version in @closures.contents() {
-    every day in file.train.days {
-      every leg in route.legs {
-        if version.value.work.stops(leg, day) {
-          any found in file.closures { identical(found, version) }
-        }
-      }
+    if file.train.days.has(day) and is_in_way(version, route, day) {
+      any found in file.closures { identical(found, version) }
+    }
+  }
+}
+
+pub spec fn State.has_closures_of_plans(self, file: TrainFile) -> Bool {
+  every announced in file.announcements {
+    every route in announced.plan.train_routes() {
+      every day in announced.days { @has_all_closures(file, route, day) }
     }
   }
 }
@@ -139,29 +134,46 @@ pub spec fn State.has_closure(self, version: Version<Closure>) -> Bool {
   any _, stored in @closures.contents() { identical(stored, version) }
 }
 
-// Returns every version of a closure that shuts one of these sections at some time in `span`.
-fn State.closures_on(self, sections: Set<Section>, span: Span) -> List<Version<Closure>> {
-  claim every version in result { @has_closure(version) }
+// Returns every version of a closure in `span` that any of these journeys would meet.
+fn State.closures_met(self, journeys: Set<Journeys>, span: Span) -> List<Version<Closure>> {
+  claim every version in result {
+    @has_closure(version) and are_met(journeys, version.value.work)
+  }
+
   claim every _, version in @closures.contents() {
-    if shuts_any(version.value.work, sections, span) {
+    if span.overlaps(version.value.work) and are_met(journeys, version.value.work) {
       any found in result { identical(found, version) }
     }
   }
 
   var found = List<Version<Closure>>()
-  numbers = @closure_numbers(sections, span).keys()
+  numbers = @closure_numbers(sections_used(journeys), span).keys()
   for at, number in numbers {
     invariant every done in numbers[..at] {
-      if @closures.row(done) is some(version) and span.overlaps(version.value.work) {
+      if @closures.row(done) is some(version) and are_met(journeys, version.value.work) {
         any kept in found { identical(kept, version) }
       }
     }
 
     version = @closures.get(number) else panic("the index has just given this key")
-    if span.overlaps(version.value.work) { found.push(version) }
+    if journeys.any(it => it.meet(version.value.work)) { found.push(version) }
   }
 
   found
+}
+
+spec fn are_met(journeys: Set<Journeys>, work: Work) -> Bool {
+  any it in journeys { it.are_stopped_by(work) }
+}
+
+fn sections_used(journeys: Set<Journeys>) -> Set<Section> {
+  claim every it in journeys {
+    every leg in it.route.legs { result.has(leg.section) }
+  }
+
+  var sections = Set<Section>()
+  for it in journeys { sections.extend(it.route.sections()) }
+  sections
 }
 
 fn State.closure_numbers(self, sections: Set<Section>, span: Span) -> Set<Int> {

@@ -79,7 +79,7 @@ pub proof fn no_stopped_run_is_hidden(
   }
 
   if state.train_file(name, promise.today) returns some(file) {
-    prove state.has_all_closures(file, train.route_on(day))
+    prove state.has_all_closures(file, train.route_on(day), day)
   }
 }
 
@@ -102,7 +102,7 @@ pub proof fn no_settled_run_meets_a_closure(state: State, name: Text, day: Day, 
       and Filter { status: [:settled] }.lists(file, day, promise)
       and file.revision(day) is some(announced) {
     prove every route in announced.plan.train_routes() { state.avoids_closures(route, day) } by {
-      prove state.has_all_closures(file, route)
+      prove state.has_all_closures(file, route, day)
     }
   }
 }

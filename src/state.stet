@@ -9,6 +9,7 @@ import ./closure { Closure, Work }
 import ./confirming
 import ./days { Day, Days }
 import ./history { Name, Stamp, Version }
+import ./journeys { Journeys }
 import ./notice { Weeks }
 import ./openings
 import ./periods { Key, Span, shuts_any }
@@ -229,14 +230,14 @@ fn State.consider(
       file.avoids_closures(route, day) == @avoids_closures(route, day)
     }
   } by {
-    sees_every_closure(self, file, route)
+    sees_every_closure(self, file, route, day)
   }
 
   prove every day in file.train.days {
     file.avoids_closures(file.train.route_on(day), day)
       == @avoids_closures(file.train.route_on(day), day)
   } by {
-    sees_every_closure(self, file, file.train.route_on(day))
+    sees_every_closure(self, file, file.train.route_on(day), day)
   }
 
   prove every day in announced.days {

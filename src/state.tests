@@ -10,9 +10,9 @@ fn a_train(running_days: Days = [5]) -> Train {
   Train { days: running_days, route: Frozen.of(route) }
 }
 
-const a_closure = Closure {
-  work: Work { sections: Set.of([section]), from: 0, until: 9_000 },
-  reason: "",
+fn a_closure() -> Closure {
+  work = Work { sections: Frozen.of(Set.of([section])), from: 0, until: 9_000 }
+  Closure { work, reason: "" }
 }
 
 fn stamp(number: Int) -> Stamp { Stamp { number, at: Moment.epoch(), day: 0, by: "" } }
@@ -37,7 +37,7 @@ fn broken_rule(user_id: Str, make_edit: fn(edit State)) -> Text {
   before.teams.insert("eve", :engineers)
   before.sections.insert(section, Moment.epoch())
   before.set_train("T", a_train(), stamp(1))
-  before.set_closure("W", a_closure, stamp(2))
+  before.set_closure("W", a_closure(), stamp(2))
   announce(edit before, 3, 5)
   before.last_change = 3
 
@@ -65,7 +65,7 @@ test "the past isn't rewritten" {
   expect broken_rule("pat", it => it.sections.remove(section)) == "a section stays in the network"
   expect broken_rule("pat", it => it.trains.remove(1)) == "a train's history isn't rewritten"
 
-  backdated = Version { name: "W", value: a_closure, entered: stamp(0) }
+  backdated = Version { name: "W", value: a_closure(), entered: stamp(0) }
   expect broken_rule("eve", it => it.closures.put(2, backdated))
     == "a closure's history isn't rewritten"
 

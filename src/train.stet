@@ -1,5 +1,6 @@
 // A train in the timetable. A run is one train on one of its days.
 import ./days { Day, Days }
+import ./journeys { Journeys }
 import ./route { Route, minutes_per_day }
 import ./track { Section }
 
@@ -23,6 +24,23 @@ pub fn Train.route_on(self, day: Day) -> read Frozen<Route> {
   }
 
   (@later_routes.last_where(it => it.from <= day) else return @route).route
+}
+
+// Each of its routes, with those of these days for which it's the booked one.
+pub fn Train.journeys(self, wanted: Days) -> List<Journeys> {
+  claim every day in wanted {
+    any it in result { it.has(@route_on(day), day) }
+  }
+
+  claim every it in result {
+    every day in it.days { wanted.has(day) and it.route == @route_on(day) }
+  }
+
+  List.filled_by(@later_routes.size + 1, at => {
+    (begun, next) = (@later_routes.get(at - 1), @later_routes.get(at))
+    (from, until) = (begun?.from else Int.min_value(), next?.from else Int.max_value())
+    Journeys { route: begun?.route else @route, days: wanted.filter(day => from <= day < until) }
+  })
 }
 
 // The sections of each of its routes, in order.

@@ -5,7 +5,7 @@ import ./run { send }
 
 fn on(date: Str) -> Dates { Dates { first: date, last: date } }
 
-fn run_beside_nightly_job(pat: Client, eve: Client, places: Int, since: Str) {
+pub fn run_beside_nightly_job(pat: Client, eve: Client, places: Int, since: Str) {
   (line, other) = (Line { name: "P", places }, Line { name: "Q", places: 3 })
   (line.add(eve), other.add(eve))
 
@@ -30,10 +30,11 @@ fn run_beside_nightly_job(pat: Client, eve: Client, places: Int, since: Str) {
   close(eve, "W", line.sections(1), "2427-06-01T00:00", "2427-07-01T00:01")
   in_time("confirm", () => send(pat, "POST", "/closures/W/confirm").at("run_count").int() == 2)
   in_time("list every run", () => groups(pat) == ["T settled 3", "T open 28", "U open 1"])
+
+  line.put_train(pat, "Night", years, 120)
+  in_time("list a train that meets every closure", () => {
+    groups(pat, "P-2427-06-01-0") == ["Night open 1"]
+  })
 }
 
-fn main() {
-  for (places, since) in [(200, "2424-01-01"), (100, "2420-01-01"), (500, "2426-01-01")] {
-    with_railway((pat, eve) => run_beside_nightly_job(pat, eve, places, since))
-  }
-}
+fn main() { with_railway((pat, eve) => run_beside_nightly_job(pat, eve, 200, "2424-01-01")) }

@@ -44,7 +44,7 @@ proof fn finds_closure(
     version.name == name and version.ended is none and identical(version.value, closure)
   }
 
-  require state.has_all_closures(file, route) and file.train.days.has(day)
+  require state.has_all_closures(file, route, day) and file.train.days.has(day)
   claim if any leg in route.legs { closure.work.stops(leg, day) } {
     file.is_closed_by(name, route, day)
   }
@@ -57,10 +57,7 @@ proof fn is_clear_when_confirmed(
   work: Work,
   announced: Announcement,
 ) {
-  require every it in file.announcements {
-    every route in it.plan.train_routes() { state.has_all_closures(file, route) }
-  }
-
+  require state.has_closures_of_plans(file)
   require every closure in file.closures { state.has_closure(closure) }
   require confirming.repeats_plan(file, announced)
   require every day in announced.days { confirming.is_confirmable(file, work, day) }
@@ -70,7 +67,7 @@ proof fn is_clear_when_confirmed(
   prove every day in announced.days {
     every route in announced.plan.train_routes() { state.avoids_closures(route, day) }
   } by {
-    sees_every_closure(state, file, route)
+    sees_every_closure(state, file, route, day)
   }
 }
 
@@ -112,8 +109,8 @@ pub proof fn confirming_only_settles_its_own_runs(
         prove every route in announced.plan.train_routes() {
           now.avoids_closures(route, day) == was.avoids_closures(route, day)
         } by {
-          sees_every_closure(before, was, route)
-          sees_every_closure(after, now, route)
+          sees_every_closure(before, was, route, day)
+          sees_every_closure(after, now, route, day)
         }
       }
     }

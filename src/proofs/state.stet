@@ -18,10 +18,8 @@ proof fn settles_its_runs(state: State, name: Str, announced: Announcement, file
   }
 }
 
-proof fn sees_every_closure(state: State, file: TrainFile, route: Route) {
-  require state.has_all_closures(file, route)
+proof fn sees_every_closure(state: State, file: TrainFile, route: Route, day: Day) {
+  require state.has_all_closures(file, route, day) and file.train.days.has(day)
   require every closure in file.closures { state.has_closure(closure) }
-  claim every day in file.train.days {
-    file.avoids_closures(route, day) == state.avoids_closures(route, day)
-  }
+  claim file.avoids_closures(route, day) == state.avoids_closures(route, day)
 }
