@@ -25,16 +25,18 @@ pub fn run_beside_nightly_job(pat: Client, eve: Client, places: Int, since: Str)
     listed.at("runs").items().map(it => it.at("status").text() == "settled") == [true]
   })
 
-  in_time("search for another line's closure", () => groups(pat, "V") == ["U open 1"])
+  in_time("search for another line's closure", () => groups(pat, "/runs?closure=V") == ["U open 1"])
 
   close(eve, "W", line.sections(1), "2427-06-01T00:00", "2427-07-01T00:01")
   in_time("confirm", () => send(pat, "POST", "/closures/W/confirm").at("run_count").int() == 2)
-  in_time("list every run", () => groups(pat) == ["T settled 3", "T open 28", "U open 1"])
+  in_time("list every run", () => groups(pat, "/runs") == ["T settled 3", "T open 28", "U open 1"])
 
   line.put_train(pat, "Night", years, 120)
   in_time("list a train that meets every closure", () => {
-    groups(pat, "P-2427-06-01-0") == ["Night open 1"]
+    groups(pat, "/runs?closure=P-2427-06-01-0") == ["Night open 1"]
   })
 }
 
-fn main() { with_railway((pat, eve) => run_beside_nightly_job(pat, eve, 200, "2424-01-01")) }
+fn main() {
+  with_railway((pat, eve) => run_beside_nightly_job(pat, eve, 200, "2424-01-01"))
+}

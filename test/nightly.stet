@@ -24,10 +24,10 @@ pub fn with_railway<E>(steps: fn(Client, Client) fails E) {
   })
 }
 
-pub fn in_time<E>(what: Literal, step: fn() -> Bool fails E) fails E {
+pub fn in_time<E>(what: Literal, limit: Duration = 10s, step: fn() -> Bool fails E) fails E {
   began = Clock.monotonic()
   run.timed(what, step)
-  if Clock.monotonic() - began > 10s { panic("a step took over 10 seconds") }
+  if Clock.monotonic() - began > limit { panic("a step took too long") }
 }
 
 // Its places are numbered from 1, so that no two lines meet.
@@ -79,11 +79,11 @@ pub fn cancel(pat: Client, train: Str, dates: Dates) -> json.Doc {
   send(pat, "POST", "/trains/{train}/announcements", "\{{dates.field()},\"action\":\"cancel\"}")
 }
 
-// The groups on all the pages of `/runs`, as in "T open 28".
-pub fn groups(api: Client, closure: Str = "") -> List<Text> {
+// The groups on all the pages of a list of runs, as in "T open 28".
+pub fn groups(api: Client, list: Url) -> List<Text> {
   var found = List<Text>(), cursor = ""
   loop {
-    listed = send(api, "GET", "/runs?closure={closure}&cursor={cursor}")
+    listed = send(api, "GET", list.add_query_param("cursor", cursor))
     for train in listed.at("items").items() {
       for it in train.at("groups").items() {
         found.push("{train.at("train").text()} {it.at("status").text()} {it.at("run_count").int()}")
