@@ -147,7 +147,7 @@ fn State.closures_met(self, journeys: Set<Journeys>, span: Span) -> List<Version
   }
 
   var found = List<Version<Closure>>()
-  numbers = @closure_numbers(sections_used(journeys), span).keys()
+  numbers = @closure_numbers(journeys, span).keys()
   for at, number in numbers {
     invariant every done in numbers[..at] {
       if @closures.row(done) is some(version) and are_met(journeys, version.value.work) {
@@ -166,6 +166,31 @@ spec fn are_met(journeys: Set<Journeys>, work: Work) -> Bool {
   any it in journeys { it.are_stopped_by(work) }
 }
 
+// Either index finds all that the journeys could meet, so this reads the shorter. By place, a
+// closure comes up once for each section that it shares with them. By hour, those of other lines
+// come up.
+fn State.closure_numbers(self, journeys: Set<Journeys>, span: Span) -> Set<Int> {
+  claim every number, version in @closures.contents() {
+    if span.overlaps(version.value.work) and are_met(journeys, version.value.work) {
+      result.has(number)
+    }
+  }
+
+  places = periods.keys_to_search(sections_used(journeys), span)
+  hours = periods.keys_to_search(hours_used(journeys), span)
+  by_place = places.sum(key => @closures.count_by(it => it.place_and_time, key))
+  by_hour = hours.sum(key => @closures.count_by(it => it.time_of_day, key))
+  if by_hour < by_place / keys_per_row {
+    @numbers_in_hours(hours)
+  } else {
+    @numbers_at_places(places)
+  }
+}
+
+// Reading a closure's row, only to find that it's on another line, takes about as long as this many
+// of an index's keys.
+const keys_per_row = 8
+
 fn sections_used(journeys: Set<Journeys>) -> Set<Section> {
   claim every it in journeys {
     every leg in it.route.legs { result.has(leg.section) }
@@ -176,30 +201,44 @@ fn sections_used(journeys: Set<Journeys>) -> Set<Section> {
   sections
 }
 
-fn State.closure_numbers(self, sections: Set<Section>, span: Span) -> Set<Int> {
-  claim every number, version in @closures.contents() {
-    if shuts_any(version.value.work, sections, span) { result.has(number) }
+fn hours_used(journeys: Set<Journeys>) -> Set<Hour> {
+  claim every work: Work {
+    if are_met(journeys, work) {
+      any hour in result { periods.is_in_hour(work, hour) }
+    }
   }
 
-  keys = periods.keys_to_search(sections, span)
-  var numbers = Set<Int>()
-  for at, key in keys {
-    invariant every done in keys[..at] {
-      every number, version in @closures.contents() {
-        if periods.has_key(version.value.work, done) { numbers.has(number) }
-      }
-    }
+  var hours = Set<Hour>()
+  for it in journeys { hours.add_all(periods.hours_under_way(it.route)) }
+  hours
+}
 
-    numbers.extend(@numbers_under(key))
+fn State.numbers_at_places(self, keys: [PlaceKey]) -> Set<Int> {
+  claim every key in keys {
+    every number, version in @closures.contents() {
+      if has_place_key(version.value.work, key) { result.has(number) }
+    }
+  }
+
+  var numbers = Set<Int>()
+  for key in keys {
+    numbers.extend(@closures.all_with_key(it => it.place_and_time, key).keys())
   }
 
   numbers
 }
 
-fn State.numbers_under(self, key: Key) -> List<Int> {
-  claim every number, version in @closures.contents() {
-    if periods.has_key(version.value.work, key) { result.has(number) }
+fn State.numbers_in_hours(self, keys: [HourKey]) -> Set<Int> {
+  claim every key in keys {
+    every number, version in @closures.contents() {
+      if has_hour_key(version.value.work, key) { result.has(number) }
+    }
   }
 
-  @closures.all_with_key(it => it.place_and_time, key).keys()
+  var numbers = Set<Int>()
+  for key in keys {
+    numbers.extend(@closures.all_with_key(it => it.time_of_day, key).keys())
+  }
+
+  numbers
 }

@@ -8,7 +8,19 @@ import ./track { Section }
 // A count of 365 days from the start of 1970, or `long_work`.
 type Period = Int
 
-pub type Key = (Section, Period)
+// An hour of the day.
+pub type Hour = Int where 0 <= it < 24
+
+pub type PlaceKey = (Section, Period)
+pub type HourKey = (Hour, Period)
+
+pub spec fn has_place_key(work: Work, key: PlaceKey) -> Bool {
+  work.sections.has(key.0) and is_under(work, key.1)
+}
+
+pub spec fn has_hour_key(work: Work, key: HourKey) -> Bool {
+  is_in_hour(work, key.0) and is_under(work, key.1)
+}
 
 // Work that touches more than two periods is under this one alone, so that it takes few keys.
 const long_work = -1
@@ -32,47 +44,81 @@ pub fn Span.of_journey(route: Route, day: Day) -> Span {
 
 pub fn Span.overlaps(self, work: Work) -> Bool { work.from < @until and @from < work.until }
 
-pub spec fn shuts_any(work: Work, sections: Set<Section>, span: Span) -> Bool {
-  span.overlaps(work) and any section in sections { work.sections.has(section) }
+// Whether any of it is in this hour of some day.
+fn Span.has_hour(self, hour: Hour) -> Bool {
+  (first, last) = (@from.floor_div(60), (@until - 1).floor_div(60))
+  (hour - first).floor_mod(24) <= last - first
 }
 
-pub spec fn has_key(work: Work, key: Key) -> Bool {
-  work.sections.has(key.0) and is_under(work, key.1)
+fn Span.hours(self) -> Set<Hour> {
+  claim every hour: Hour { result.has(hour) == @has_hour(hour) }
+
+  var hours = Set<Hour>()
+  for hour in 0..24 {
+    if @has_hour(hour) { hours.add(hour) }
+  }
+
+  hours
 }
 
-spec fn is_under(work: Work, period: Period) -> Bool {
+// The hours of the day in which this work shuts its sections.
+pub fn hours_of(work: Work) -> Set<Hour> {
+  claim every hour: Hour { result.has(hour) == is_in_hour(work, hour) }
+
+  Span { from: work.from, until: work.until }.hours()
+}
+
+pub spec fn is_in_hour(work: Work, hour: Hour) -> Bool {
+  Span { from: work.from, until: work.until }.has_hour(hour)
+}
+
+// The hours of the day in which a train on this route is under way.
+pub fn hours_under_way(route: Route) -> Set<Hour> {
+  claim every work: Work, day: Day {
+    every leg in route.legs {
+      if work.stops(leg, day) {
+        any hour in result { is_in_hour(work, hour) }
+      }
+    }
+  }
+
+  Span.of_journey(route, 0).hours()
+}
+
+pub spec fn is_under(work: Work, period: Period) -> Bool {
   (first, last) = (period_of(work.from), period_of(work.until))
   if last > first + 1 { period == long_work } else { first <= period <= last }
 }
 
-pub fn keys_of(work: Work) -> List<Key> {
-  claim every key: Key { result.has(key) == has_key(work, key) }
+// `parts` are the work's sections, or its hours.
+pub fn keys_of<T: Key + Copy + Owned>(parts: Set<T>, work: Work) -> List<(T, Period)> {
+  claim every key: (T, Period) {
+    result.has(key) == (parts.has(key.0) and is_under(work, key.1))
+  }
 
   (first, last) = (period_of(work.from), period_of(work.until))
-  if last > first + 1 {
-    keys(work.sections, long_work, long_work)
-  } else {
-    keys(work.sections, first, last)
-  }
+  if last > first + 1 { keys(parts, long_work, long_work) } else { keys(parts, first, last) }
 }
 
-pub fn keys_to_search(sections: Set<Section>, span: Span) -> List<Key> {
+pub fn keys_to_search<T: Key + Copy + Owned>(parts: Set<T>, span: Span) -> List<(T, Period)> {
   claim every work: Work {
-    if shuts_any(work, sections, span) {
-      any key in result { has_key(work, key) }
+    every part in parts {
+      if span.overlaps(work) {
+        any key in result { key.0 == part and is_under(work, key.1) }
+      }
     }
   }
 
-  found = keys(sections, long_work, long_work)
-    + keys(sections, period_of(span.from), period_of(span.until))
+  found =
+    keys(parts, long_work, long_work) + keys(parts, period_of(span.from), period_of(span.until))
 
   // Work that overlaps the span is under the period in which it first does, unless it's long.
   prove every work: Work {
-    every section in sections {
-      if span.overlaps(work) and work.sections.has(section) {
-        shared = (section, period_of(max(span.from, work.from)))
-        (found.has(shared) and has_key(work, shared))
-          or (found.has((section, long_work)) and has_key(work, (section, long_work)))
+    every part in parts {
+      if span.overlaps(work) {
+        shared = (part, period_of(max(span.from, work.from)))
+        (found.has(shared) and is_under(work, shared.1))
+          or (found.has((part, long_work)) and is_under(work, long_work))
       }
     }
   }
@@ -80,21 +126,21 @@ pub fn keys_to_search(sections: Set<Section>, span: Span) -> List<Key> {
   found
 }
 
-fn keys(sections: Set<Section>, first: Period, last: Period) -> List<Key> {
-  claim every key: Key {
-    result.has(key) == (sections.has(key.0) and first <= key.1 <= last)
+fn keys<T: Key + Copy + Owned>(parts: Set<T>, first: Period, last: Period) -> List<(T, Period)> {
+  claim every key: (T, Period) {
+    result.has(key) == (parts.has(key.0) and first <= key.1 <= last)
   }
 
-  var found = List<Key>()
+  var found = List<(T, Period)>()
   for period in first..last + 1 {
-    for section in sections {
-      invariant every key: Key {
+    for part in parts {
+      invariant every key: (T, Period) {
         found.has(key)
-          == (sections.has(key.0)
+          == (parts.has(key.0)
             and (first <= key.1 < period or (key.1 == period and not _rest.has(key.0))))
       }
 
-      found.push((section, period))
+      found.push((part, period))
     }
   }
 

@@ -12,7 +12,7 @@ import ./history { Name, Stamp, Version }
 import ./journeys { Journeys }
 import ./notice { Weeks }
 import ./openings
-import ./periods { Key, Span, shuts_any }
+import ./periods { Hour, HourKey, PlaceKey, Span, has_hour_key, has_place_key }
 import ./railway { Railway }
 import ./route { Route }
 import ./team { Team }
@@ -55,8 +55,13 @@ pub TrainIndexes is store.Indexes<Int, Version<Train>> {
   }
 }
 
-// `place_and_time` has each version under each of its sections, in each of its periods.
-pub data ClosureIndexes { current: store.Index<Text>, place_and_time: store.Index<Key> }
+// In each of a version's periods, `place_and_time` has it under each of its sections, and
+// `time_of_day` under each of its hours.
+pub data ClosureIndexes {
+  current: store.Index<Text>,
+  place_and_time: store.Index<PlaceKey>,
+  time_of_day: store.Index<HourKey>,
+}
 
 pub ClosureIndexes is store.Indexes<Int, Version<Closure>> {
   fn add_keys(edit self, _number: Int, version: Version<Closure>) {
@@ -65,12 +70,18 @@ pub ClosureIndexes is store.Indexes<Int, Version<Closure>> {
         == ((old @current).has(name) or (version.ended is none and name == version.name))
     }
 
-    claim every key: Key {
-      if periods.has_key(version.value.work, key) { @place_and_time.has(key) }
+    claim every key: PlaceKey {
+      if has_place_key(version.value.work, key) { @place_and_time.has(key) }
+    }
+
+    claim every key: HourKey {
+      if has_hour_key(version.value.work, key) { @time_of_day.has(key) }
     }
 
     if version.ended is none { @current.add_unique(version.name) }
-    for key in periods.keys_of(version.value.work) { @place_and_time.add(key) }
+    work = version.value.work
+    for key in periods.keys_of(work.sections, work) { @place_and_time.add(key) }
+    for key in periods.keys_of(periods.hours_of(work), work) { @time_of_day.add(key) }
   }
 }
 
