@@ -210,17 +210,15 @@ fn unanswered_changes(file: TrainFile, day: Day) -> List<Change> {
     add_changes(edit changes, version, :planners)
   }
 
-  (diversions, under_way) = (file.diversions(day), Span.of_runs([day]))
-  for at, version in file.closures {
+  (diversions, near) = (file.diversions(day), file.closures_during(Span.of_runs([day])))
+  for at, version in near {
     invariant every change in changes { is_made_by(file, change.stamp, change.team) }
     invariant every done in file.versions { has_changes_of(changes, done) }
-    invariant every done in file.closures[..at] {
+    invariant every done in near[..at] {
       if is_in_any_way(file, day, done) { has_changes_of(changes, done) }
     }
 
-    // Most closures are on other days, and this saves trying each of the train's routes for those.
     work = version.value.work
-    if not under_way.overlaps(work) { continue }
     if file.versions.any(train => work.blocks(train.value.route_on(day), day))
         or diversions.any(route => work.blocks(route, day)) {
       add_changes(edit changes, version, :engineers)

@@ -42,6 +42,12 @@ pub fn Span.of_journey(route: Route, day: Day) -> Span {
   Span { from: midnight + route.first_leg().depart, until: midnight + route.last_leg().arrive + 1 }
 }
 
+pub fn Span.stretched_over(self, work: Work) -> Span {
+  Span { from: min(@from, work.from), until: max(@until, work.until) }
+}
+
+pub spec fn Span.covers(self, work: Work) -> Bool { @from <= work.from and work.until <= @until }
+
 pub fn Span.overlaps(self, work: Work) -> Bool { work.from < @until and @from < work.until }
 
 // Whether any of it is in this hour of some day.

@@ -1,6 +1,6 @@
 // All that bears on one train's runs. A run's state is never stored. It's worked out from this each
 // time, so it can't go stale, and a closure of any length is one small change.
-part waiting, proofs/train_file
+part nearby, waiting, proofs/train_file
 
 import ./announcement { Announcement, Plan }
 import ./closure { Closure }
@@ -17,8 +17,10 @@ pub type TrainFile {
   pub readonly closures: List<Version<Closure>>,   // At least those that could be in its way.
   pub readonly announcements: List<Announcement>,  // From first to last.
   pub readonly today: Day,
+  blocks: List<Span>,  // The time that each block of `closures` takes up.
 }
   claim is_current(@train, @versions)
+  claim cover(@blocks, @closures)
 
 pub spec fn is_current(train: Train, versions: [Version<Train>]) -> Bool {
   (any version in versions { version.ended is none }) and every version in versions {
@@ -35,7 +37,9 @@ pub fn TrainFile.new(
 ) -> TrainFile {
   proved require is_current(train, versions)
 
-  TrainFile { train, versions, closures, announcements, today }
+  closures.sort_by_int(it => it.value.work.from)
+  blocks = spans_of_blocks(closures)
+  TrainFile { train, versions, closures, announcements, today, blocks }
 }
 
 // What the runs of a group have in common.
@@ -132,11 +136,7 @@ fn TrainFile.is_blocked(self, route: Route, day: Day, as_of: AsOf = history.now)
   claim result == @meets_closure(route, day, as_of)
   claim if as_of == history.now { result == not @avoids_closures(route, day) }
 
-  // Listing runs spends most of its time here, and few closures pass the first test.
-  journey = Span.of_journey(route, day)
-  @closures.any(
-    it => journey.overlaps(it.value.work) and it.stood(as_of) and it.value.work.blocks(route, day)
-  )
+  @closures_near(route, day).any(it => it.stood(as_of) and it.value.work.blocks(route, day))
 }
 
 pub fn TrainFile.is_workable(self, plan: Plan, day: Day) -> Bool {
@@ -196,7 +196,8 @@ pub fn TrainFile.was_announced_for(self, name: Name, day: Day) -> Bool {
   announced = @revision(day) else return false
   then = AsOf { number: announced.stamp.number }
   booked = @route_when_announced(then, day)
-  @closures.any(it => it.name == name and it.stood(then) and it.value.work.blocks(booked, day))
+  @closures_near(booked, day)
+    .any(it => it.name == name and it.stood(then) and it.value.work.blocks(booked, day))
 }
 
 // Whether a run is waiting for an announcement, or was at some point since its last one.
@@ -247,11 +248,12 @@ fn TrainFile.train_as_of(self, as_of: AsOf) -> read Train? {
 fn TrainFile.has_other_work(self, route: Route, day: Day, one: AsOf, other: AsOf) -> Bool {
   claim result == @had_other_work(route, day, one, other)
 
-  @closures.any(it => {
+  near = @closures_near(route, day)
+  near.any(it => {
     it.stood(one)
       and not it.stood(other)
       and it.value.work.blocks(route, day)
-      and not @closures.any(
+      and not near.any(
         twin => twin.stood(other) and twin.name == it.name and twin.value.work == it.value.work
       )
   })
@@ -303,7 +305,7 @@ fn TrainFile.closed_legs(self, route: Route, day: Day, edit names: Set<Name>) ->
   }
 
   var closed = List<Int>()
-  for version in @closures {
+  for version in @closures_near(route, day) {
     work = version.value.work
     if version.ended is not none or not work.blocks(route, day) { continue }
     names.add(version.name)

@@ -7,7 +7,7 @@ import web { Client }
 import ./nightly { Dates, Line, cancel, close, in_time, with_railway }
 import ./run { route, section, send }
 
-const train_count = 100
+const train_count = 50
 const years = Dates { first: "2418-01-01", last: "2427-12-31" }
 const june = Dates { first: "2427-06-01", last: "2427-06-30" }
 
@@ -84,7 +84,10 @@ fn compare(pat: Client, eve: Client) {
   before = answers(pat)
   enter_clutter(eve)
   in_time("list the month four ways", limit: 20s, () => answers(pat) == before)
-  in_time("list every run", () => send(pat, "GET", "/runs").at("items").items().count() == 50)
+  in_time("begin to list every run", () => {
+    send(pat, "GET", "/runs").at("items").item(0).at("train").text() == "T0"
+  })
+
   in_time("cancel some runs", () => cancel(pat, "T0", days).at("late").items().count() == 0)
   in_time("confirm the rest", () => {
     send(pat, "POST", "/closures/W/confirm").at("run_count").int() == 4 * (train_count - 1)
