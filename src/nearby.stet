@@ -50,3 +50,19 @@ pub fn TrainFile.closures_during(self, span: Span) -> List<read Version<Closure>
 fn TrainFile.closures_near(self, route: Route, day: Day) -> List<read Version<Closure>> {
   @closures_during(Span.of_journey(route, day))
 }
+
+// The time that all of a closure's versions take up, or none if the file has none of them.
+pub fn TrainFile.span_of(self, name: Name) -> Span? {
+  claim every version in @closures {
+    if version.name == name { result is some(span) and span.covers(version.value.work) }
+  }
+
+  var span: Span? = none
+  for version in @closures {
+    work = version.value.work
+    if version.name != name { continue }
+    span = span?.stretched_over(work) else Span { from: work.from, until: work.until }
+  }
+
+  span
+}

@@ -42,6 +42,10 @@ pub fn Span.of_journey(route: Route, day: Day) -> Span {
   Span { from: midnight + route.first_leg().depart, until: midnight + route.last_leg().arrive + 1 }
 }
 
+// No run is under way in this time unless its date is from `first_run` to `last_run`.
+pub fn Span.first_run(self) -> Int { @from.floor_div(minutes_per_day) - 9 }
+pub fn Span.last_run(self) -> Int { (@until - 1).floor_div(minutes_per_day) }
+
 pub fn Span.stretched_over(self, work: Work) -> Span {
   Span { from: min(@from, work.from), until: max(@until, work.until) }
 }

@@ -43,7 +43,13 @@ fn Filter.runs(self, file: TrainFile, promise: Promise) -> List<Run> {
   claim are_in_order(result)
   claim every run in result { file.is_described_by(run, promise) }
 
-  file.runs(@from.day_number(), @to.day_number(), promise).filter(run => @matches(file, run))
+  var first = @from.day_number(), last = @to.day_number()
+  if @closure is some(name) {
+    span = file.span_of(name) else return []
+    (first, last) = (max(first, span.first_run()), min(last, span.last_run()))
+  }
+
+  file.runs(first, last, promise).filter(run => @matches(file, run))
 }
 
 fn Filter.matches(self, file: TrainFile, run: Run) -> Bool {
