@@ -54,8 +54,12 @@ pub fn Plan.train_routes(self) -> List<Frozen<Route>> {
   }
 }
 
-pub fn Plan.journeys(self, days: Days) -> List<Journeys> {
-  @train_routes().map(route => Journeys { route, days })
+pub fn Plan.journeys(self, wanted: Days) -> List<Journeys> {
+  claim every route: Frozen<Route>, day: Day {
+    (any it in result { it.has(route, day) }) == (@train_routes().has(route) and wanted.has(day))
+  }
+
+  @train_routes().map(route => Journeys { route, days: wanted })
 }
 
 // The sections that a plan uses in place of the booked ones.

@@ -36,7 +36,13 @@ pub fn State.train_file(self, name: Str, today: Day, proposed: Plan? = none) -> 
   (versions, announcements) = (@versions_of(name), @announcements_of(name))
   journeys = journeys_made(train.days, versions, announcements, proposed)
   closures = @closures_met(journeys, Span.of_runs(train.days))
-  TrainFile(train, versions, closures, announcements, today)
+  file = TrainFile(train, versions, closures, announcements, today)
+  proof has_closures_of_journeys(self, file, journeys, proposed)
+  prove every version in file.closures { is_in_way_of(file, proposed, version) } by {
+    is_in_way_when_met(file, journeys, proposed, version)
+  }
+
+  file
 }
 
 // The closure touches one of the train's runs, by a route that it has or had, or one of its plans.
@@ -98,18 +104,32 @@ fn journeys_made(
   announcements: [Announcement],
   proposed: Plan?,
 ) -> Set<Journeys> {
-  claim every it: Journeys {
-    result.has(it)
-      == ((any version in versions { version.value.journeys(running_days).has(it) })
-        or (any announced in announcements { announced.plan.journeys(announced.days).has(it) })
-        or (proposed is some(plan) and plan.journeys(running_days).has(it)))
-  }
+  claim are_made(result, running_days, versions, announcements, proposed)
 
   var made = Set<Journeys>()
   if proposed is some(plan) { made.extend(plan.journeys(running_days)) }
   for version in versions { made.extend(version.value.journeys(running_days)) }
   for announced in announcements { made.extend(announced.plan.journeys(announced.days)) }
   made
+}
+
+spec fn are_made(
+  journeys: Set<Journeys>,
+  running_days: [Day],
+  versions: [Version<Train>],
+  announcements: [Announcement],
+  proposed: Plan?,
+) -> Bool {
+  every route: Frozen<Route>, day: Day {
+    has_journey(journeys, route, day)
+      == ((running_days.has(day) and any it in versions { it.value.route_on(day) == route })
+        or (any it in announcements { it.days.has(day) and it.plan.train_routes().has(route) })
+        or (running_days.has(day) and proposed is some(plan) and plan.train_routes().has(route)))
+  }
+}
+
+spec fn has_journey(journeys: Set<Journeys>, route: Frozen<Route>, day: Day) -> Bool {
+  any it in journeys { it.has(route, day) }
 }
 
 // If the train runs on this day, its file has every version of a closure that would stop it on this
@@ -209,7 +229,16 @@ fn hours_used(journeys: Set<Journeys>) -> Set<Hour> {
   }
 
   var hours = Set<Hour>()
-  for it in journeys { hours.add_all(periods.hours_under_way(it.route)) }
+  for it in journeys {
+    invariant every work: Work {
+      if any done in journeys { not _rest.has(done) and done.are_stopped_by(work) } {
+        any hour in hours { periods.is_in_hour(work, hour) }
+      }
+    }
+
+    hours.add_all(periods.hours_under_way(it.route))
+  }
+
   hours
 }
 

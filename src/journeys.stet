@@ -6,7 +6,7 @@ import ./route { Route, minutes_per_day }
 // One route, as it's followed on each of some days.
 pub data Journeys { route: Frozen<Route>, days: Days }
 
-pub spec fn Journeys.has(self, route: Route, day: Day) -> Bool {
+pub spec fn Journeys.has(self, route: Frozen<Route>, day: Day) -> Bool {
   @route == route and @days.has(day)
 }
 

@@ -46,8 +46,17 @@ pub fn TrainFile.closures_during(self, span: Span) -> List<read Version<Closure>
   found
 }
 
-// These include each closure that's in the journey's way.
 fn TrainFile.closures_near(self, route: Route, day: Day) -> List<read Version<Closure>> {
+  claim every version in result {
+    any stored in @closures { identical(stored, version) }
+  }
+
+  claim every version in @closures {
+    if is_in_way(version, route, day) {
+      any found in result { identical(found, version) }
+    }
+  }
+
   @closures_during(Span.of_journey(route, day))
 }
 

@@ -2,7 +2,7 @@
 // It's done by exact keys, since a proof can't follow a walk over a range of that index.
 import ./closure { Work }
 import ./days { Day, Days }
-import ./route { Route, minutes_per_day }
+import ./route { Leg, Route, minutes_per_day }
 import ./track { Section }
 
 // A count of 365 days from the start of 1970, or `long_work`.
@@ -92,7 +92,21 @@ pub fn hours_under_way(route: Route) -> Set<Hour> {
     }
   }
 
-  Span.of_journey(route, 0).hours()
+  hours = Span.of_journey(route, 0).hours()
+  prove every work: Work, day: Day {
+    every leg in route.legs {
+      if work.stops(leg, day) {
+        hour = hour_of_meeting(work, leg, day)
+        is_in_hour(work, hour) and hours.has(hour)
+      }
+    }
+  }
+
+  hours
+}
+
+spec fn hour_of_meeting(work: Work, leg: Leg, day: Day) -> Hour {
+  max(work.from, day * minutes_per_day + leg.depart).floor_div(60).floor_mod(24)
 }
 
 pub spec fn is_under(work: Work, period: Period) -> Bool {

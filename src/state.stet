@@ -81,7 +81,13 @@ pub ClosureIndexes is store.Indexes<Int, Version<Closure>> {
     if version.ended is none { @current.add_unique(version.name) }
     work = version.value.work
     for key in periods.keys_of(work.sections, work) { @place_and_time.add(key) }
-    for key in periods.keys_of(periods.hours_of(work), work) { @time_of_day.add(key) }
+
+    hours = periods.keys_of(periods.hours_of(work), work)
+    for at, key in hours {
+      invariant every done in hours[..at] { @time_of_day.has(done) }
+
+      @time_of_day.add(key)
+    }
   }
 }
 

@@ -28,12 +28,12 @@ pub fn Train.route_on(self, day: Day) -> read Frozen<Route> {
 
 // Each of its routes, with those of these days for which it's the booked one.
 pub fn Train.journeys(self, wanted: Days) -> List<Journeys> {
-  claim every day in wanted {
-    any it in result { it.has(@route_on(day), day) }
+  claim every route: Frozen<Route>, day: Day {
+    (any it in result { it.has(route, day) }) == (wanted.has(day) and route == @route_on(day))
   }
 
-  claim every it in result {
-    every day in it.days { wanted.has(day) and it.route == @route_on(day) }
+  prove every i in 0..@later_routes.size {
+    every j in 0..i { @later_routes[j].from < @later_routes[i].from }
   }
 
   List.filled_by(@later_routes.size + 1, at => {

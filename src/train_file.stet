@@ -28,6 +28,12 @@ pub spec fn is_current(train: Train, versions: [Version<Train>]) -> Bool {
   }
 }
 
+pub spec fn has_each(closures: [Version<Closure>], wanted: [Version<Closure>]) -> Bool {
+  every version in wanted {
+    any found in closures { identical(found, version) }
+  }
+}
+
 pub fn TrainFile.new(
   take train: Train,
   take versions: List<Version<Train>>,
@@ -36,6 +42,9 @@ pub fn TrainFile.new(
   today: Day,
 ) -> TrainFile {
   proved require is_current(train, versions)
+  claim identical(result.train, old train) and identical(result.versions, old versions)
+  claim identical(result.announcements, old announcements) and result.today == today
+  claim has_each(result.closures, old closures) and has_each(old closures, result.closures)
 
   closures.sort_by_int(it => it.value.work.from)
   blocks = spans_of_blocks(closures)
@@ -305,7 +314,15 @@ fn TrainFile.closed_legs(self, route: Route, day: Day, edit names: Set<Name>) ->
   }
 
   var closed = List<Int>()
-  for version in @closures_near(route, day) {
+  near = @closures_near(route, day)
+  for index, version in near {
+    invariant every name: Name {
+      names.has(name)
+        == ((old names).has(name) or any done in near[..index] {
+          done.name == name and done.ended is none and is_in_way(done, route, day)
+        })
+    }
+
     work = version.value.work
     if version.ended is not none or not work.blocks(route, day) { continue }
     names.add(version.name)

@@ -23,3 +23,54 @@ proof fn sees_every_closure(state: State, file: TrainFile, route: Route, day: Da
   require every closure in file.closures { state.has_closure(closure) }
   claim file.avoids_closures(route, day) == state.avoids_closures(route, day)
 }
+
+proof fn has_closures_of_journeys(
+  state: State,
+  file: TrainFile,
+  journeys: Set<Journeys>,
+  proposed: Plan?,
+) {
+  require are_made(journeys, file.train.days, file.versions, file.announcements, proposed)
+  require every _, version in state.closures.contents() {
+    if Span.of_runs(file.train.days).overlaps(version.value.work)
+        and are_met(journeys, version.value.work) {
+      any found in file.closures { identical(found, version) }
+    }
+  }
+
+  claim every version in file.versions {
+    every day: Day {
+      state.has_all_closures(file, version.value.route_on(day), day)
+    }
+  }
+
+  claim state.has_closures_of_plans(file)
+  claim if proposed is some(plan) {
+    every route in plan.train_routes() {
+      every day: Day { state.has_all_closures(file, route, day) }
+    }
+  }
+
+  prove every route: Frozen<Route>, day: Day {
+    if has_journey(journeys, route, day) { state.has_all_closures(file, route, day) }
+  }
+}
+
+proof fn is_in_way_when_met(
+  file: TrainFile,
+  journeys: Set<Journeys>,
+  proposed: Plan?,
+  closure: Version<Closure>,
+) {
+  require are_made(journeys, file.train.days, file.versions, file.announcements, proposed)
+  require are_met(journeys, closure.value.work)
+  claim is_in_way_of(file, proposed, closure)
+
+  prove every it in journeys {
+    every day in it.days {
+      if is_in_way(closure, it.route, day) { is_in_way_of(file, proposed, closure) }
+    }
+  } by {
+    prove has_journey(journeys, it.route, day)
+  }
+}
