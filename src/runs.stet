@@ -286,10 +286,7 @@ fn run_replies(file: TrainFile, filter: Filter, promise: Promise) -> List<RunRep
 
   claim every run in result { run.status == file.status_of(run.date.day_number(), promise) }
 
-  runs = filter.runs(file, promise)
-  replies = runs.map(run => run_reply(file, run, promise))
-  prove every at in 0..runs.size { replies[at].date.day_number() == runs[at].day }
-  replies
+  filter.runs(file, promise).map(run => run_reply(file, run, promise))
 }
 
 fn run_reply(file: TrainFile, run: Run, promise: Promise) -> RunReply {

@@ -103,6 +103,8 @@ pub proof fn confirming_only_settles_its_own_runs(
       settles_confirmed_run(before, made, name, was, now, day)
     } else {
       keeps_last_announcement(was, now, day)
+      finds_closures_of_run(before, was, day)
+      finds_closures_of_run(after, now, day)
       waits_as_before(before, was, now, day)
       prove now.revision(day) == was.revision(day)
       if was.revision(day) is some(announced) {
@@ -178,7 +180,6 @@ proof fn settles_confirmed_run(
   if now.last_announcement(day) is some(last) {
     prove any it in made { it.train == name and it.announced == last }
     prove was.revision(day)?.plan == last.plan
-    prove before.is_clear(name, last)
     train_file.only_a_change_reopens_the_run(now, day, last)
   }
 }
@@ -202,6 +203,14 @@ proof fn waits_as_before(state: State, was: TrainFile, now: TrainFile, day: Day)
   // Each of these gives one direction.
   train_file.waits_in_either_file(was, now, day)
   train_file.waits_in_either_file(now, was, day)
+}
+
+// The prover finds this by itself, but only after a long search.
+proof fn finds_closures_of_run(state: State, file: TrainFile, day: Day) {
+  require file.train.days.has(day) and state.has_closures_of_plans(file)
+  require every it in file.versions { state.has_all_closures(file, it.value.route_on(day), day) }
+  require every closure in file.closures { state.has_closure(closure) }
+  claim state.has_closures_of_run(file, day)
 }
 
 spec fn State.has_closures_of_run(self, file: TrainFile, day: Day) -> Bool {

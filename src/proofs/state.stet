@@ -65,12 +65,4 @@ proof fn is_in_way_when_met(
   require are_made(journeys, file.train.days, file.versions, file.announcements, proposed)
   require are_met(journeys, closure.value.work)
   claim is_in_way_of(file, proposed, closure)
-
-  prove every it in journeys {
-    every day in it.days {
-      if is_in_way(closure, it.route, day) { is_in_way_of(file, proposed, closure) }
-    }
-  } by {
-    prove has_journey(journeys, it.route, day)
-  }
 }
