@@ -186,9 +186,8 @@ spec fn are_met(journeys: Set<Journeys>, work: Work) -> Bool {
   any it in journeys { it.are_stopped_by(work) }
 }
 
-// Either index finds all that the journeys could meet, so this reads the shorter. By place, a
-// closure comes up once for each section that it shares with them. By hour, those of other lines
-// come up.
+// A closure that's in a train's way is under both the section and the hour in which they meet. So
+// for each hour of the journeys, either index will do.
 fn State.closure_numbers(self, journeys: Set<Journeys>, span: Span) -> Set<Int> {
   claim every number, version in @closures.contents() {
     if span.overlaps(version.value.work) and are_met(journeys, version.value.work) {
@@ -196,50 +195,52 @@ fn State.closure_numbers(self, journeys: Set<Journeys>, span: Span) -> Set<Int> 
     }
   }
 
-  places = periods.keys_to_search(sections_used(journeys), span)
-  hours = periods.keys_to_search(hours_used(journeys), span)
+  slots = slots_used(journeys)
+  var hours = Set<Hour>(), sections = Set<Section>()
+  for hour in 0..24 {
+    invariant every slot in slots {
+      if slot.1 < hour { hours.has(slot.1) or sections.has(slot.0) }
+    }
+
+    passed = sections_in_hour(slots, hour)
+    if @is_quicker_by_hour(hour, passed, span) { hours.add(hour) } else { sections.add_all(passed) }
+  }
+
+  @numbers_in_hours(periods.keys_to_search(hours, span))
+    .union(@numbers_at_places(periods.keys_to_search(sections, span)))
+}
+
+// By place, a closure comes up once for each of these sections that it shuts. By hour, those of
+// other lines come up too, and reading one of them takes about as long as eight of an index's keys.
+fn State.is_quicker_by_hour(self, hour: Hour, sections: Set<Section>, span: Span) -> Bool {
+  if sections.is_empty() { return false }
+
+  places = periods.keys_to_search(sections, span)
+  hours = periods.keys_to_search(Set.of([hour]), span)
   by_place = places.sum(key => @closures.count_by(it => it.place_and_time, key))
   by_hour = hours.sum(key => @closures.count_by(it => it.time_of_day, key))
-  if by_hour < by_place / keys_per_row {
-    @numbers_in_hours(hours)
-  } else {
-    @numbers_at_places(places)
-  }
+  by_hour < by_place / 8
 }
 
-// Reading a closure's row, only to find that it's on another line, takes about as long as this many
-// of an index's keys.
-const keys_per_row = 8
-
-fn sections_used(journeys: Set<Journeys>) -> Set<Section> {
-  claim every it in journeys {
-    every leg in it.route.legs { result.has(leg.section) }
-  }
-
-  var sections = Set<Section>()
-  for it in journeys { sections.extend(it.route.sections()) }
-  sections
-}
-
-fn hours_used(journeys: Set<Journeys>) -> Set<Hour> {
+fn slots_used(journeys: Set<Journeys>) -> Set<Slot> {
   claim every work: Work {
-    if are_met(journeys, work) {
-      any hour in result { periods.is_in_hour(work, hour) }
-    }
+    if are_met(journeys, work) { periods.shuts_any(work, result) }
   }
 
-  var hours = Set<Hour>()
+  var slots = Set<Slot>()
   for it in journeys {
-    invariant every work: Work {
-      if any done in journeys { not _rest.has(done) and done.are_stopped_by(work) } {
-        any hour in hours { periods.is_in_hour(work, hour) }
-      }
-    }
-
-    hours.add_all(periods.hours_under_way(it.route))
+    for leg in it.route.legs { periods.add_slots(edit slots, leg) }
   }
 
-  hours
+  slots
+}
+
+fn sections_in_hour(slots: Set<Slot>, hour: Hour) -> Set<Section> {
+  claim every slot in slots {
+    if slot.1 == hour { result.has(slot.0) }
+  }
+
+  Set.of(slots.filter_map(slot => if slot.1 == hour { slot.0 } else { none }))
 }
 
 fn State.numbers_at_places(self, keys: [PlaceKey]) -> Set<Int> {

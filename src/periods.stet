@@ -82,27 +82,36 @@ pub spec fn is_in_hour(work: Work, hour: Hour) -> Bool {
   Span { from: work.from, until: work.until }.has_hour(hour)
 }
 
-// The hours of the day in which a train on this route is under way.
-pub fn hours_under_way(route: Route) -> Set<Hour> {
+// A section, and an hour of the day in which a train is on it.
+pub type Slot = (Section, Hour)
+
+pub spec fn shuts_any(work: Work, slots: Set<Slot>) -> Bool {
+  any slot in slots { work.sections.has(slot.0) and is_in_hour(work, slot.1) }
+}
+
+pub fn add_slots(edit slots: Set<Slot>, leg: Leg) {
+  claim every slot in old slots { slots.has(slot) }
   claim every work: Work, day: Day {
-    every leg in route.legs {
-      if work.stops(leg, day) {
-        any hour in result { is_in_hour(work, hour) }
-      }
-    }
+    if work.stops(leg, day) { shuts_any(work, slots) }
   }
 
-  hours = Span.of_journey(route, 0).hours()
+  (first, last) = (leg.depart / 60, max(leg.arrive - 1, leg.depart) / 60)
+  end = min(last + 1, first + 24)
+  for hour in first..end {
+    invariant every slot in old slots { slots.has(slot) }
+    invariant every done: Hour {
+      if first + (done - first).floor_mod(24) < hour { slots.has((leg.section, done)) }
+    }
+
+    slots.add((leg.section, hour % 24))
+  }
+
   prove every work: Work, day: Day {
-    every leg in route.legs {
-      if work.stops(leg, day) {
-        hour = hour_of_meeting(work, leg, day)
-        is_in_hour(work, hour) and hours.has(hour)
-      }
+    if work.stops(leg, day) {
+      hour = hour_of_meeting(work, leg, day)
+      is_in_hour(work, hour) and slots.has((leg.section, hour))
     }
   }
-
-  hours
 }
 
 spec fn hour_of_meeting(work: Work, leg: Leg, day: Day) -> Hour {

@@ -12,7 +12,7 @@ import ./history { Name, Stamp, Version }
 import ./journeys { Journeys }
 import ./notice { Weeks }
 import ./openings
-import ./periods { Hour, HourKey, PlaceKey, Span, has_hour_key, has_place_key }
+import ./periods { Hour, HourKey, PlaceKey, Slot, Span, has_hour_key, has_place_key }
 import ./railway { Railway }
 import ./route { Route }
 import ./team { Team }
