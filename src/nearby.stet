@@ -36,9 +36,8 @@ pub fn TrainFile.closures_during(self, span: Span) -> List<read Version<Closure>
   }
 
   var found = List<read Version<Closure>>()
-  for index, block in @blocks {
-    if block.until <= span.from or span.until <= block.from { continue }
-    for version in @closures[index * block_size..].first_items(block_size) {
+  for index in 0..@blocks.size {
+    for version in @block_during(index, span) {
       if span.overlaps(version.value.work) { found.push(version) }
     }
   }
@@ -46,18 +45,33 @@ pub fn TrainFile.closures_during(self, span: Span) -> List<read Version<Closure>
   found
 }
 
-fn TrainFile.closures_near(self, route: Route, day: Day) -> List<read Version<Closure>> {
-  claim every version in result {
-    any stored in @closures { identical(stored, version) }
-  }
+// Whether a closure that passes the test is in the journey's way.
+fn TrainFile.meets_any(
+  self,
+  route: Route,
+  day: Day,
+  test: pure fn(Version<Closure>) -> Bool,
+) -> Bool {
+  claim result == any version in @closures { test(version) and is_in_way(version, route, day) }
 
-  claim every version in @closures {
-    if is_in_way(version, route, day) {
-      any found in result { identical(found, version) }
+  journey = Span.of_journey(route, day)
+  for index in 0..@blocks.size {
+    for it in @block_during(index, journey) {
+      if journey.overlaps(it.value.work) and test(it) and it.value.work.blocks(route, day) {
+        return true
+      }
     }
   }
 
-  @closures_during(Span.of_journey(route, day))
+  false
+}
+
+// A block's closures, or none of them if it's all outside the span.
+fn TrainFile.block_during(self, index: Int, span: Span) -> [Version<Closure>] {
+  require 0 <= index < @blocks.size
+
+  if @blocks[index].until <= span.from or span.until <= @blocks[index].from { return [] }
+  @closures[index * block_size..].first_items(block_size)
 }
 
 // The time that all of a closure's versions take up, or none if the file has none of them.

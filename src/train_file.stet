@@ -145,7 +145,7 @@ fn TrainFile.is_blocked(self, route: Route, day: Day, as_of: AsOf = history.now)
   claim result == @meets_closure(route, day, as_of)
   claim if as_of == history.now { result == not @avoids_closures(route, day) }
 
-  @closures_near(route, day).any(it => it.stood(as_of) and it.value.work.blocks(route, day))
+  @meets_any(route, day, it => it.stood(as_of))
 }
 
 pub fn TrainFile.is_workable(self, plan: Plan, day: Day) -> Bool {
@@ -205,8 +205,7 @@ pub fn TrainFile.was_announced_for(self, name: Name, day: Day) -> Bool {
   announced = @revision(day) else return false
   then = AsOf { number: announced.stamp.number }
   booked = @route_when_announced(then, day)
-  @closures_near(booked, day)
-    .any(it => it.name == name and it.stood(then) and it.value.work.blocks(booked, day))
+  @meets_any(booked, day, it => it.name == name and it.stood(then))
 }
 
 // Whether a run is waiting for an announcement, or was at some point since its last one.
@@ -257,14 +256,10 @@ fn TrainFile.train_as_of(self, as_of: AsOf) -> read Train? {
 fn TrainFile.has_other_work(self, route: Route, day: Day, one: AsOf, other: AsOf) -> Bool {
   claim result == @had_other_work(route, day, one, other)
 
-  near = @closures_near(route, day)
-  near.any(it => {
-    it.stood(one)
-      and not it.stood(other)
-      and it.value.work.blocks(route, day)
-      and not near.any(
-        twin => twin.stood(other) and twin.name == it.name and twin.value.work == it.value.work
-      )
+  @meets_any(route, day, it => {
+    it.stood(one) and not it.stood(other) and not @meets_any(route, day, twin => {
+      twin.stood(other) and twin.name == it.name and twin.value.work == it.value.work
+    })
   })
 }
 
@@ -314,7 +309,7 @@ fn TrainFile.closed_legs(self, route: Route, day: Day, edit names: Set<Name>) ->
   }
 
   var closed = List<Int>()
-  near = @closures_near(route, day)
+  near = @closures_during(Span.of_journey(route, day))
   for index, version in near {
     invariant every name: Name {
       names.has(name)
