@@ -1,11 +1,7 @@
-// Searches a year of a line on which every train passes every closure. It takes over a minute, so
-// the gate doesn't run it. After `stet build`, run:
-//
-//     PROGRAM=tmp/main DATA=$(mktemp -d) PORT=8099 URL=http://127.0.0.1:8099 \
-//       stet run slow/busy_line.stet
+// Searches a year of a line on which every train passes every closure. It's run as run.stet is.
 import exec
 import settings
-import ../test/run { closure, count_runs, date, first_days, log_in, person, route, section, send }
+import ./run { closure, count_runs, date, first_days, log_in, person, route, section, send }
 
 fn main() {
   url = settings.url("URL") else panic("URL isn't set")
