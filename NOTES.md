@@ -1,11 +1,7 @@
 # Notes
 
 ## Open questions about the spec
-- Should confirming a closure say which runs it couldn't settle? It's asked to settle every reopened
-  run that has a plan, but rule 2 forbids that if the plan now meets a closure, and rule 9 if its
-  parts no longer fit a corrected route. Nor may a diversion with the wrong ends be announced. Such
-  runs stay open and the rest are confirmed. The reply only has those that were, so planners have to
-  look for the others in `GET /runs`.
+None.
 
 ## Rules that must always hold
 1. Every run that a closure touches is listed, even if it set out on an earlier day, and it's listed
@@ -15,8 +11,9 @@
 3. The date ranges of a group stand for exactly its runs: none is missing, added or repeated.
 4. When the closures of an announced run change before it has run, it's open again.
 5. Every late announcement is reported, and engineers are blamed only if their change opened the
-   run after its deadline. Once planners are late, no change by engineers moves the blame. Each late
-   run has exactly one team that can be blamed for it.
+   run after its deadline. Blame belongs to each late announcement, which blames exactly one team
+   for each late run. Once planners have let a run go overdue, no change by engineers moves the
+   blame for its next announcement.
 6. An announcement that was accepted is never lost or rewritten. Data that's already stored opens in
    a new release, and its runs, plans and verdicts are as before.
 7. Only engineers change closures, and only planners change trains or announce journeys.
@@ -29,13 +26,17 @@
 11. Confirming a closure twice in a row announces nothing the second time.
 12. Whatever is edited between pages, no train or closure is on two of them, and none that belongs
     in the list throughout is skipped.
+13. Closures that touch none of a train's runs or plans never stop it from being listed, announced
+    or confirmed, however many years of them there are.
 
 ## Other rules
 - The deadline day itself is still in time. Planners get no lead time, so a closure that's entered
   on that day leaves them responsible.
-- If both teams were late, the blame is with whoever made the run late first. If planners let the
-  deadline pass, they keep it when the closure is changed, or is withdrawn and it or another is
-  entered.
+- If both teams were late, the blame is with whoever made the run late first, since it was last
+  announced. If planners let the deadline pass, they keep it when the closure is changed, or is
+  withdrawn and it or another is entered.
+- If planners announced a run late, and engineers then reopen it, the first announcement stays with
+  planners and the next goes to engineers.
 - A missed deadline is only reported once something is announced for the run.
 - An edit to a train corrects the timetable, and isn't an announcement. It can take a run out of a
   closure's way, and that isn't reported as late.
@@ -82,6 +83,11 @@
 - Confirming a closure takes each open or overdue run that has it in its `closures`, is still
   diverted or canceled, and could be given that plan again by hand. Past runs are among them, and so
   is one that another closure or an edit to its train reopened.
+- A confirmation leaves a run open if its plan is blocked or no longer fits. Its reply doesn't name
+  that run, since `GET /runs` finds it.
+- A confirmation with options gets 400 before its team or its closure is checked. A `?` with nothing
+  after it isn't an option, and `{}` may have white space.
+- A cursor that isn't from the same kind of list gets the first page.
 - A run whose closures have all gone drops off the list, unless it was diverted or canceled. Then
   it's open until planners restore it or confirm the plan.
 - Planners are blamed for a train that they enter or change after the deadline, and for replacing a

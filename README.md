@@ -147,6 +147,36 @@ a typing slip, an accent, a curly apostrophe or an invisible character. Such a n
 place, and a closure of one misses the other. Look-alike places that are already stored stay
 usable, and are still different places.
 
+## Limits on time and memory
+A request that's refused for time or memory saves nothing. The times here were measured on four
+cores. A *nightly job* is three closures a night, each of which is changed twice.
+
+| Limit | Past it | What reaches it |
+|-|-|-|
+| A list has 30 seconds | 504, with no cursor | A page of `/runs` that searches 200 trains of 500 places, each of which meets ten years of a nightly job, and finds few of them. Give `closure` or fewer dates |
+| An announcement has about a second | 422 | Ten years of late runs whose closure was changed 500 times. Send fewer days |
+| Other changes and logins wait 10 seconds for a confirmation | They go first, and it gets 503 | A train with 2,700 different plans to confirm, which takes 16 seconds. 1,000 take under one |
+| A confirmation has 60 seconds | 503 | Two trains with 3,660 different plans each. One takes 40 seconds |
+| A request has 256 MiB | 507 for a list, and 413 for a confirmation | A train with 600 different plans of 5,000 places. 300 fit |
+
+A request's time grows with the trains that it goes through, and with the closures that come close
+to each, whatever dates it asks for. Ten years of a nightly job cost this much for each train:
+
+| The closures | Time |
+|-|-|
+| Are on other track, or at other hours of the day | Under 0.01 s |
+| Shut its line up to minutes before it leaves | 0.02 s |
+| Meet each of its runs | 0.05 s, or 0.2 s to list them all, on 500 places |
+| Shut track that it left in the same hour, while it goes on for hours more | 0.1 s on 500 places |
+
+So even the last kind leaves a page of 200 such trains within its limit, at 22 seconds. Confirming
+100 of them takes 11 seconds, and could lose to a login. With seven years on a line of 40 places,
+searching 200 trains for a closure's unsettled runs takes under a second, and so does confirming
+them, even though a quarter meet the job every night.
+
+Every version of every closure stays in memory. Ten years of a nightly job take about 250 MB on a
+line of 40 places, and 2 GB on one of 500, with which the server takes 6 seconds to start.
+
 ## What's proved, and what's tested
 The numbers are those of the rules in NOTES.md. The proofs start from the stored rows, and take the
 store's word for how its tables and indexes work.
@@ -186,6 +216,9 @@ store's word for how its tables and indexes work.
   way of, and whose plan still fits their booked route and meets no stored closure. (2) and (5) hold
   for those announcements too. Every run keeps its plan, and a run that isn't confirmed keeps its
   status and its last announcement. Confirming again straight away finds nothing to announce.
+- (13) The closures that are kept to list, announce or confirm a train are just those in the way of
+  one of its runs, by a route that it has or had, or of one of its plans. A plan that's being checked
+  counts on all of the train's days. That passing over the others is quick is only tested.
 - A new section is refused as `similar_place` exactly when one of its ends is new, and looks like a
   known place or like the other end. Whether two names look alike is only tested.
 
@@ -199,13 +232,7 @@ store's word for how its tables and indexes work.
   were put there in another way.
 - The proof of blame assumes that the run's last announcement settled it at the time. That's proved
   when it's saved, but no proof carries it through the later history.
-- Nothing is proved about time or memory. A request that's refused for either saves nothing.
-  - An announcement that takes over a second to check gets 422, and has to be sent for fewer days.
-  - A page of `/runs` gets 504 after 30 seconds, as it can with years of nightly closures (bug 3).
-    With several hundred different plans of 5,000 places, it gets 507. Ask for fewer dates.
-  - A confirmation gets 422 after 20 seconds of work, and 413 with several hundred plans of that
-    size. Other changes and logins wait up to 10 seconds for it. If one has to wait longer, it goes
-    first, and the confirmation gets 503 (bug 2).
+- No limit on time or memory is proved.
 
 **Only tested**
 - That a valid announcement is never refused, and that a `blocked` refusal names just the closures
@@ -214,6 +241,7 @@ store's word for how its tables and indexes work.
 - That a confirmation announces each run just once, with one announcement for each train and plan,
   in the right order. That's proved for a train by itself, but not of the code that goes through the
   trains.
+- That a confirmation with any query or body but a plain one is refused.
 - That a later route changes nothing else that's listed for earlier runs, such as who is blamed.
 - The checks on `later_routes`, and that a closure's `until` needs a time.
 - The checks that give parts 400, `unknown_section` or `unknown_place`, and which refusal comes
@@ -239,7 +267,7 @@ announced and confirmed, days pass and `NOTICE_WEEKS` changes. After each step i
 lists of runs, with and without a filter, and the report. A script runs a year of 2,000 trains and
 2,000 closures through the built program, along with a train of 500 places and ten years, one with
 20 later routes, and one that's run in 10 parts of 500 places. Another confirms a month's closure of
-100 daily trains on a railway of 1,000, with a different plan for each run and 1,095 nightly
-closures on their line, which takes under 2 seconds. slow/busy_line.stet, which is run by hand,
-searches 3,000 trains that all pass the same 1,095 closures. Each page takes about 5 seconds, and
-the whole search about a minute.
+100 daily trains on a railway of 1,000, with a different plan for each run, and another searches
+3,000 trains that all pass the same 1,095 closures. The rest enter two to ten years of closures, on
+lines of 40 to 500 places, and each request has to be answered within 10 seconds. One of them draws
+closures of every kind that has no bearing on a month's runs, and its lists mustn't change by a byte.

@@ -1,4 +1,5 @@
 # Reviews
+Bugs 1 to 4 are fixed, and each says what now tests it. Bug 5 is open.
 
 ## 7 January 2027, at a2abff0
 I ran the built server, and tried:
@@ -15,6 +16,7 @@ saw no lost data, no panic, and no change by someone who may not make it.
 
 ### Bugs
 **1. A train that's edited between two pages of `GET /runs` has its runs listed twice.**
+- Fixed, and tested in src/paging.tests.
 - Input: add A–B and B–C. Enter T01 to T51, daily through 2027, leaving A at 10:00 and B at 10:20,
   and reaching C at 10:40. Close A–B from 2027-04-10T00:00 until 2027-04-13T00:00. Get `/runs`, whose
   first page ends with T50. Send T50 again with a later route from 2027-09-06, an hour later. Then
@@ -26,6 +28,8 @@ saw no lost data, no panic, and no change by someone who may not make it.
   even if only a closure's `reason` changes.
 
 **2. A confirmation that takes 10 to 20 seconds can be refused because someone logs in.**
+- Fixed for this input, which now takes 0.02 seconds, and tested in test/confirm_and_log_in.stet. A
+  confirmation that does take over 10 seconds still gives way, and README.md says which do.
 - Input: 1,000 trains run daily from 2021-01-02 to 2027-12-31, and 100 of them use a line of 40
   places, by day. Each night three closures shut that whole line from 01:00 to about 05:00, and each
   is changed twice. That's the railway of test/overrun.stet, with seven years in place of one. W
@@ -39,6 +43,7 @@ saw no lost data, no panic, and no change by someone who may not make it.
   2 seconds with one year of closures, and already 10 with three years on a line of 100 places.
 
 **3. After some years of closures, the search that README.md recommends never answers.**
+- Fixed, and tested in test/unsettled.stet.
 - Input: 200 trains run daily from 2023-01-02 to 2027-12-31 on a line of 40 places, seven minutes
   apart from midnight on. Each night three closures shut that whole line from 23:00 to about 05:00,
   and each is changed twice. W closes its first section for 30 days from 2027-05-31, and all of W's
@@ -53,10 +58,12 @@ I saw each of these, and each could hurt a user. README.md or NOTES.md allows th
 
 Confirming:
 - The reply doesn't name the runs that it couldn't settle. With a diversion that's now blocked, it
-  gives 200 and a `run_count` of 0, just as when nothing is left to do. This is NOTES.md's question.
+  gives 200 and a `run_count` of 0, just as when nothing is left to do. Settled: it needn't, since
+  `GET /runs` finds them.
 - It also settles runs that an edit to the train reopened. After a train was moved from 10:00 to
   18:00, its old diversion at 10:00 was announced again.
 - It ignores a body. Sent with `days` for one date, it confirmed all three, which can't be undone.
+  Fixed: a body or a query now gets 400.
 - A retry of a large one with the same `Idempotency-Key` gets 409 `already_done`, and not the reply.
 - With 900 plans of 5,000 places on one train it gets 413, which says to ask for less, though there's
   no way to. The page of `/runs` with that train gets 507.
@@ -68,8 +75,8 @@ The late report:
   Confirming the unchanged plan was reported as 84 days late, through engineers.
 - If that change is undone the next day, the run that has already run stays overdue.
 - If planners announced a run late, and engineers then change its closure, its `late_by` moves to
-  the engineers. Once it's confirmed, the report has it under each team. Rule 5 reads as if the blame
-  would stay with planners.
+  the engineers. Once it's confirmed, the report has it under each team. Rule 5 read as if the blame
+  would stay with planners. Settled: blame belongs to each announcement, and rule 5 now says so.
 - Planners are blamed for a closure that's entered late on the deadline day. Having missed that
   deadline, they keep the blame even if it's withdrawn and a different closure is entered.
 - A closure that's entered while the date is a day ahead can be blamed on engineers, though it was
@@ -91,7 +98,7 @@ Accounts:
 - After `ADMIN_NAME` is changed, the old admin can still manage accounts, and can't be removed.
 
 ## 7 January 2027, at 9a6f05d
-The code is as it was for the review above, so bugs 1 to 3 are still open. I ran the built server
+The code was as it was for the review above, so bugs 1 to 3 were still open. I ran the built server
 with its clock shifted, to look where that review didn't, and tried:
 - 100 random histories of about five weeks and 190 steps each, against a model of my own. The runs,
   statuses, openings, blame, confirmations and late report agreed throughout
@@ -109,6 +116,7 @@ I saw no lost data, no panic, and no wrong status or blame.
 ### Bugs
 **4. After some years of closures on one train's line, its runs can't be listed or announced, and
 `GET /runs` fails for other trains too.**
+- Fixed, and tested in test/long_line.stet and test/other_lines.stet.
 - Input: T runs daily from 2024-01-01 to 2027-12-31 on a line of 200 places, leaving at 06:00, with
   a minute between places. Cancel its run of 2024-01-01, for a closure of that day. W closes the
   line's first section for June 2027. Cancel T's run of 30 June. On each of T's days, three closures
@@ -129,7 +137,7 @@ I saw no lost data, no panic, and no wrong status or blame.
   on 500 places, but works with three on 200.
 
 **5. A confirmation isn't stopped after 20 seconds, and gets another error than README.md says.**
-This is minor, and the input is extreme.
+This is minor, and the input is extreme. It's still as slow, but README.md now gives the real limit.
 - Input: T0 and T1 run from A through B to C, daily for 3,660 days from 2027-06-01. W closes A–B for
   all of them. Give run number n of each train a bus of its own, which leaves A at n minutes after
   midnight and reaches C five minutes later. Move W's `until` by a minute, and confirm W.
