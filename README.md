@@ -217,8 +217,8 @@ store's word for how its tables and indexes work.
   for those announcements too. Every run keeps its plan, and a run that isn't confirmed keeps its
   status and its last announcement. Confirming again straight away finds nothing to announce.
 - (13) The closures that are kept to list, announce or confirm a train are just those in the way of
-  one of its runs, by a route that it has or had, or of one of its plans. A plan that's being checked
-  counts on all of the train's days. That passing over the others is quick is only tested.
+  one of its runs, by a route that it has or had, or of one of its plans. A plan that's being
+  checked counts on all of the train's days. That passing over the others is quick is only tested.
 - A new section is refused as `similar_place` exactly when one of its ends is new, and looks like a
   known place or like the other end. Whether two names look alike is only tested.
 
@@ -270,4 +270,4 @@ lists of runs, with and without a filter, and the report. A script runs a year o
 100 daily trains on a railway of 1,000, with a different plan for each run, and another searches
 3,000 trains that all pass the same 1,095 closures. The rest enter two to ten years of closures, on
 lines of 40 to 500 places, and each request has to be answered within 10 seconds. One of them draws
-closures of every kind that has no bearing on a month's runs, and its lists mustn't change by a byte.
+closures of every kind that has no bearing on a month's runs, whose lists have to stay the same.
