@@ -37,12 +37,6 @@ pub fn TrainFile.closures_during(self, span: Span) -> List<read Version<Closure>
 
   var found = List<read Version<Closure>>()
   for index in 0..@blocks.size {
-    invariant every at in 0..min(index * block_size, @closures.size) {
-      if span.overlaps(@closures[at].value.work) {
-        any kept in found { identical(kept, @closures[at]) }
-      }
-    }
-
     for offset, version in @block_during(index, span) {
       invariant every at in 0..min(index * block_size + offset, @closures.size) {
         if span.overlaps(@closures[at].value.work) {

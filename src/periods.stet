@@ -98,7 +98,6 @@ pub fn add_slots(edit slots: Set<Slot>, leg: Leg) {
   (first, last) = (leg.depart / 60, max(leg.arrive - 1, leg.depart) / 60)
   end = min(last + 1, first + 24)
   for hour in first..end {
-    invariant every slot in old slots { slots.has(slot) }
     invariant every done: Hour {
       if first + (done - first).floor_mod(24) < hour { slots.has((leg.section, done)) }
     }

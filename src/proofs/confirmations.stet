@@ -112,7 +112,6 @@ pub proof fn confirming_only_settles_its_own_runs(
           now.avoids_closures(route, day) == was.avoids_closures(route, day)
         } by {
           sees_every_closure(before, was, route, day)
-          sees_every_closure(after, now, route, day)
         }
       }
     }
