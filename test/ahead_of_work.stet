@@ -2,7 +2,7 @@
 // start of their line while they're further along it.
 import web { Client }
 import ./support/railway {
-  Dates, Line, add_line, announce, close, confirms, enter_nightly_job, groups, put_train,
+  Dates, Line, add_line, announce, close, confirm, enter_nightly_job, groups, put_train,
 }
 import ./support/server { in_time, with_server }
 
@@ -20,7 +20,7 @@ fn run_ahead_of_work(pat: Client, eve: Client) {
   close(eve, "W", line.stretch(0, 1), "2427-06-01T00:00", "2427-07-01T00:01")
   enter_nightly_job(eve, List.filled(3, line.stretch(0, 39)), years, "01:00")
 
-  in_time("confirm", () => confirms(pat, "W", 3_000))
+  in_time("confirm", () => confirm(pat, "W").at("run_count").int() == 3_000)
   in_time("find nothing left", () => groups(pat, "/runs?status=open&status=overdue").is_empty())
 }
 

@@ -4,7 +4,7 @@ import random { Rng }
 import tasks
 import time { Date }
 import web { Client }
-import ./support/railway { Dates, Line, add_line, announce, clock, close, confirms, put_train }
+import ./support/railway { Dates, Line, add_line, announce, clock, close, confirm, put_train }
 import ./support/server { in_time, send, with_server }
 
 const train_count = 50
@@ -86,7 +86,10 @@ fn compare(pat: Client, eve: Client) {
     announce(pat, "T0", days, :cancel).at("late").items().count() == 0
   })
 
-  in_time("confirm the rest", () => confirms(pat, "W", 4 * (train_count - 1)))
+  in_time(
+    "confirm the rest",
+    () => confirm(pat, "W").at("run_count").int() == 4 * (train_count - 1),
+  )
 }
 
 fn main() { with_server(it => compare(it.pat, it.eve)) }

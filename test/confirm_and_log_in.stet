@@ -2,7 +2,7 @@
 import tasks
 import web { Client }
 import ./support/railway {
-  Dates, Line, add_line, announce, close, confirms, enter_nightly_job, put_train,
+  Dates, Line, add_line, announce, close, confirm, enter_nightly_job, put_train,
 }
 import ./support/server { in_time, log_in, with_server }
 
@@ -26,7 +26,7 @@ fn confirm_a_month(pat: Client, eve: Client) {
 
   in_time("confirm and log in", limit: 4s, () => {
     tasks.map_index(2, at => {
-      if at == 0 { return confirms(pat, "W", 3_000) }
+      if at == 0 { return confirm(pat, "W").at("run_count").int() == 3_000 }
 
       _ = tasks.sleep(500ms)
       _ = log_in("eve")

@@ -1,7 +1,7 @@
 // Lists, announces and confirms a train whose long line has had years of nightly closures.
 import web { Client }
 import ./support/railway {
-  Dates, Line, add_line, announce, close, confirms, enter_nightly_job, groups, put_train,
+  Dates, Line, add_line, announce, close, confirm, enter_nightly_job, groups, put_train,
 }
 import ./support/server { in_time, send, with_server }
 
@@ -35,7 +35,7 @@ fn run_beside_nightly_job(pat: Client, eve: Client, places: Int, since: Str) {
   })
 
   close(eve, "W", line.stretch(0, 1), "2427-06-01T00:00", "2427-07-01T00:01")
-  in_time("confirm", () => confirms(pat, "W", 2))
+  in_time("confirm", () => confirm(pat, "W").at("run_count").int() == 2)
   in_time("list every run", () => {
     groups(pat, "/runs") == [("T", "settled", 3), ("T", "open", 28), ("U", "open", 1)]
   })

@@ -1,78 +1,59 @@
 // Confirms a month's closure that touches 100 daily trains, on a railway of 1,000 that also has a
-// year of nightly work. It's run as run.stet is.
-import exec
-import settings
-import web
-import ./run { closure, count_runs, date, log_in, person, route, section, send, timed }
+// year of nightly work.
+import web { Client }
+import ./support/railway {
+  Dates, Line, Part, add_line, announce, close, confirm, count_runs, date, days_after,
+  enter_nightly_job, put_train,
+}
+import ./support/server { timed, with_server }
 
-// The year begins in 2201, since runs in the past aren't reopened.
-const first_day = 70_000
-const month_begins = first_day + 100
+const year = Dates.starting(date("2201-08-28"), 365)
+const month_begins = days_after(year.first, 100)
+const line = Line("P", 40)
+const other = Line("Q", 40)
 
-fn days(first: Int, count: Int) -> Text {
-  "\"days\":[\{\"first\":\"{date(first)}\",\"last\":\"{date(first + count - 1)}\"}]"
+fn close_for(eve: Client, day_count: Int) {
+  until = days_after(month_begins, day_count)
+  close(eve, "month", line.stretch(0, 1), "{month_begins}T00:00", "{until}T00:00")
 }
 
-fn close_for(eve: web.Client, day_count: Int) {
-  work = closure(0, 1, "{date(month_begins)}T00:00", "{date(month_begins + day_count)}T00:00")
-  _ = send(eve, "PUT", "/closures/month", work)
-}
-
-// Every tenth train is on P, and the rest are on Q.
-fn enter_railway(pat: web.Client, eve: web.Client) {
-  for at in 0..39 {
-    for line in ["P", "Q"] { _ = send(eve, "POST", "/sections", section(line, at)) }
-  }
-
+// Every tenth train is on the line that's closed.
+fn enter_railway(pat: Client, eve: Client) {
+  for it in [line, other] { add_line(eve, it) }
   for at in 0..1_000 {
-    journey = route(if at % 10 == 0 { "P" } else { "Q" }, 0, 40, 360 + at % 900, 3)
-    _ = send(pat, "PUT", "/trains/T{at}", "\{{days(first_day, 365)},{journey}}")
-  }
-}
-
-// Three gangs work on P each night, when no train runs, and each closure is changed twice.
-fn enter_nightly_work(eve: web.Client) {
-  for until in ["05:00", "05:10", "05:20"] {
-    for at in 0..3 * 365 {
-      night = date(first_day + at / 3)
-      _ = send(eve, "PUT", "/closures/N{at}", closure(0, 39, "{night}T01:00", "{night}T{until}"))
-    }
+    own = if at % 10 == 0 { line } else { other }
+    put_train(pat, "T{at}", year, own.route(360 + at % 900, 3))
   }
 }
 
 // Each run has a bus at a time of its own, so it takes the most announcements to confirm them.
-fn announce_buses(pat: web.Client) {
+fn announce_buses(pat: Client) {
   for train in 0..1_000 by 10 {
     for at in 0..31 {
-      bus = "\{\"by\":\"bus\",{route("P", 0, 40, 360 + at, 5)}}"
-      plan = "\{{days(month_begins + at, 1)},\"action\":\"run_in_parts\",\"parts\":[{bus}]}"
-      _ = send(pat, "POST", "/trains/T{train}/announcements", plan)
+      bus = Part { by: "bus", route: line.route(360 + at, 5) }
+      run = Dates.starting(days_after(month_begins, at), 1)
+      _ = announce(pat, "T{train}", run, :run_in_parts([bus]))
     }
   }
 }
 
-fn confirms(pat: web.Client, count: Int) -> Bool {
-  reply = send(pat, "POST", "/closures/month/confirm")
+fn confirms_one_by_one(pat: Client, count: Int) -> Bool {
+  reply = confirm(pat, "month")
   reply.at("run_count").int() == count and reply.at("announcements").items().count() == count
 }
 
-fn main() {
-  url = settings.url("URL") else panic("URL isn't set")
-  server = run.start()
-  admin = log_in(url, "admin")
-  for team in ["planners", "engineers"] {
-    _ = send(admin, "POST", "/people", person(team).put("team", team).finish())
-  }
-
-  (pat, eve) = (log_in(url, "planners"), log_in(url, "engineers"))
+fn confirm_overrun(pat: Client, eve: Client) {
   enter_railway(pat, eve)
   close_for(eve, 31)
   announce_buses(pat)
-  enter_nightly_work(eve)
+  enter_nightly_job(eve, List.filled(3, line), year, "01:00")  // No train runs at that time.
   close_for(eve, 32)
 
-  timed("confirm a month of 100 trains", () => confirms(pat, 3_100))
-  timed("confirm it again", () => confirms(pat, 0))
+  timed("confirm a month of 100 trains", () => confirms_one_by_one(pat, 3_100))
+  timed("confirm it again", () => confirms_one_by_one(pat, 0))
   timed("find its settled runs", () => count_runs(pat, "month", "settled") == 3_100)
-  if exec.stop(server, :term, 10s) is not :exited(0) { panic("the server didn't stop cleanly") }
+}
+
+fn main() {
+  with_server(stop_within: 10s, it => confirm_overrun(it.pat, it.eve))
 }

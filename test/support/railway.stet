@@ -97,9 +97,8 @@ pub fn announce(pat: Client, train: Str, dates: Dates, plan: Plan) -> json.Doc {
   send(pat, "POST", "/trains/{train}/announcements", body.finish())
 }
 
-// Confirms a closure, and returns whether that settled this many runs.
-pub fn confirms(pat: Client, closure: Str, run_count: Int) -> Bool {
-  send(pat, "POST", "/closures/{closure}/confirm").at("run_count").int() == run_count
+pub fn confirm(pat: Client, closure: Str) -> json.Doc {
+  send(pat, "POST", "/closures/{closure}/confirm")
 }
 
 // The train, the status and the `run_count` of each group, on all the pages of a list of runs.
@@ -115,4 +114,8 @@ pub fn groups(api: Client, list: Url) -> List<(Text, Text, Int)> {
 
     cursor = copy (listed.at("next").opt_text() else return found)
   }
+}
+
+pub fn count_runs(api: Client, closure: Str, status: Str) -> Int {
+  groups(api, "/runs?closure={closure}&status={status}").sum(((_, _, run_count)) => run_count)
 }
