@@ -8,7 +8,9 @@ import sim
 import tasks
 import server/scenarios { Reply, TestClient, move_clock, power_loss, start }
 import ./daily
-import ./scene { closure_json, hire, logged_in, with_server }
+import ./scene { closure_json }
+import ./scenes/railways { with_server }
+import ./scenes/requests { hire, logged_in }
 import ./split { bus, in_parts, send }
 
 const canceled = `{"action":"cancel"}`

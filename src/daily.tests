@@ -3,7 +3,9 @@
 //     A - B - C - D
 import json
 import server/scenarios { Reply, TestClient, day, move_clock }
-import ./scene { closure_json, hire, with_server }
+import ./scene { closure_json }
+import ./scenes/railways { with_server }
+import ./scenes/requests { hire }
 
 // From A by B to C, in the first 40 minutes of this hour.
 pub fn route_at(hour: Int) -> Text {

@@ -2,7 +2,8 @@
 import json
 import random
 import server/scenarios { TestClient, day, move_clock }
-import ./scene { cancel, closure_json, logged_in, sleeper, with_closure }
+import ./scene { cancel, closure_json, sleeper, with_closure }
+import ./scenes/requests { logged_in }
 
 // Who is blamed for each of the sleeper's overdue runs, by date.
 fn overdue(client: TestClient) -> Map<Text, Text> {

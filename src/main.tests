@@ -4,9 +4,10 @@ import server/access_test { Customer }
 import server/request_search
 import server/scenarios { Reply, TestClient }
 import ./scene {
-  add_network, cancel, closure_json, divert, hire, logged_in, restore, sleeper, statuses,
-  weekend_work, with_closure, with_server,
+  add_network, cancel, closure_json, divert, restore, sleeper, statuses, weekend_work, with_closure,
 }
+import ./scenes/railways { with_server }
+import ./scenes/requests { hire, logged_in }
 import ./split { bus, in_parts }
 
 test "a diversion that races with a closure on it never leaves the run settled" with scenarios {

@@ -1,8 +1,9 @@
 import server/scenarios { day, move_clock }
 import ./scene {
-  cancel, closure_json, divert, logged_in, restore, sleeper, statuses, weekend_work, with_closure,
+  cancel, closure_json, divert, restore, sleeper, statuses, weekend_work, with_closure,
   with_network,
 }
+import ./scenes/requests { logged_in }
 
 test "changing a closure's times reopens its runs, until they're announced again" with scenarios {
   with_closure((pat, eve) => {

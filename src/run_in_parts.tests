@@ -2,7 +2,8 @@
 import tasks
 import server/scenarios { Reply, day, move_clock, power_loss, start }
 import ./daily { announce, runs_of_t }
-import ./scene { closure_json, logged_in }
+import ./scene { closure_json }
+import ./scenes/requests { logged_in }
 import ./split { add_special, around, bus, in_parts, route, send, train, with_april_work }
 
 fn refusal(reply: Reply) -> Text { "{reply.status()} {reply.text_at("error")}" }

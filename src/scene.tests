@@ -1,29 +1,8 @@
 // Helpers for tests that run the real server on a simulated network, disk and clock.
 import json
-import server/scenarios { Reply, TestClient, anonymous, as_user }
-import ./main
-import ./team { Team }
-
-// The clock starts on Monday 2027-03-01, just after 09:00 UTC, which is 10:00 on this railway.
-pub fn with_server(scene: fn()) {
-  scenarios.run(
-    main.main,
-    settings: ["ADMIN_NAME=admin", "ADMIN_PASSWORD=admin password", "TIME_ZONE=Europe/Paris"],
-    scene,
-  )
-}
-
-pub fn logged_in(name: Str) -> TestClient {
-  as_user(name)
-    .with_login(anonymous().post("/login", "name={name}&password={name}+password", :form))
-}
-
-// Has the admin add someone, and logs them in.
-pub fn hire(name: Str, team: Team) -> TestClient {
-  person = json.object().put("name", name).put("password", "{name} password").put("team", team.name)
-  expect logged_in("admin").post("/people", person.finish()).status() == 201
-  logged_in(name)
-}
+import server/scenarios { Reply, TestClient }
+import ./scenes/railways { with_server }
+import ./scenes/requests { hire }
 
 // Runs a scene with a planner and an engineer, on this network:
 //

@@ -6,7 +6,9 @@
 //       E
 import json
 import server/scenarios { Reply, TestClient, day, move_clock }
-import ./scene { closure_json, hire, with_server }
+import ./scene { closure_json }
+import ./scenes/railways { with_server }
+import ./scenes/requests { hire }
 
 // A route with one time at each place, as in "A 10:00, B 10:20".
 pub fn route(way: Str) -> Text {

@@ -1,13 +1,14 @@
 import server/scenarios
-import ./daily { runs_of_t, with_daily_train }
-import ./scene { closure_json, with_network }
+import ./bodies { Closure, closure, sections }
+import ./railways { castle_network, daily_railway, with_railway }
+import ./requests { put_closure, runs }
 
 test "an engineer enters, changes and withdraws a closure" with scenarios {
-  with_network((pat, eve) => {
-    night = closure_json("Castle", "Bridge", "06-06T00:30", "06-06T05:00")
-    expect pat.put("/closures/W1", night).status() == 403
-    expect eve.put("/closures/W1", night).status() == 201
-    expect eve.put("/closures/W1", night.replace("05:00", "06:00")).status() == 200
+  with_railway(castle_network, (pat, eve) => {
+    night = closure("Castle-Bridge", "06-06T00:30", "06-06T05:00")
+    expect put_closure(pat, "W1", night).status() == 403
+    expect put_closure(eve, "W1", night).status() == 201
+    expect put_closure(eve, "W1", Closure { ..night, until: "2027-06-06T06:00" }).status() == 200
     expect pat.get("/closures").int_at("items.size") == 1
     expect pat.get("/closures/W1").text_at("until") == "2027-06-06T06:00:00"
 
@@ -18,30 +19,28 @@ test "an engineer enters, changes and withdraws a closure" with scenarios {
 }
 
 test "a closure needs known track, and whole minutes in the railway's own time" with scenarios {
-  with_network((_, eve) => {
-    night = closure_json("Bridge", "Castle", "06-06T00:30", "06-06T05:00")
-    expect eve.put("/closures/W1", night.replace("Bridge", "Avon")).status() == 422
+  with_railway(castle_network, (_, eve) => {
+    night = closure("Bridge-Castle", "06-06T00:30", "06-06T05:00")
+    expect put_closure(eve, "W1", Closure { ..night, sections: sections("Avon-Castle") }).status()
+      == 422
     for until in ["00:30", "00:00", "05:00:30", "05:00:00Z", "05:00:00+01:00"] {
-      expect eve.put("/closures/W1", night.replace("05:00", until)).status() == 400
+      expect put_closure(eve, "W1", Closure { ..night, until: "2027-06-06T{until}" }).status()
+        == 400
     }
 
     expect eve.get("/closures").int_at("items.size") == 0
   })
 }
 
-fn work_json(from: Str, until: Str) -> Text {
-  "\{\"sections\":[\{\"from\":\"A\",\"to\":\"B\"}],\"from\":\"{from}\",\"until\":\"{until}\"}"
-}
-
 test "a closure's end needs a time of day, but its start doesn't" with scenarios {
-  with_daily_train((_, eve) => {
-    refused = eve.put("/closures/W4", work_json("2027-06-05", "2027-06-06"))
+  with_railway(daily_railway, (_, eve) => {
+    refused = put_closure(eve, "W4", closure("A-B", "06-05", "06-06"))
     expect refused.status() == 400 and refused.text_at("field") == "until"
     expect eve.get("/closures/W4").status() == 404
 
-    expect eve.put("/closures/W4", work_json("2027-06-05", "2027-06-07T00:00")).status() == 201
+    expect put_closure(eve, "W4", closure("A-B", "06-05", "06-07T00:00")).status() == 201
     expect eve.get("/closures/W4").text_at("from") == "2027-06-05T00:00:00"
-    expect runs_of_t(eve, "closure=W4") == ["2027-06-05 open", "2027-06-06 open"]
+    expect runs(eve, "closure=W4") == ["06-05 open", "06-06 open"]
   })
 }
 
@@ -54,12 +53,12 @@ test "however a closure's last day is written, it only ends at a time that engin
     (each("20270606", "2027W227", "2027157"), each("", "T12", "T1200"))
   }
 
-  with_daily_train((_, eve) => {
-    reply = eve.put("/closures/W4", work_json("2027-06-05", "{date}{time}"))
+  with_railway(daily_railway, (_, eve) => {
+    reply = put_closure(eve, "W4", closure("A-B", "06-05", "{date}{time}"))
     if time == "" {
       expect reply.status() == 400 and reply.text_at("field") == "until"
     } else {
-      expect runs_of_t(eve, "closure=W4") == ["2027-06-05 open", "2027-06-06 open"]
+      expect runs(eve, "closure=W4") == ["06-05 open", "06-06 open"]
     }
   })
 }

@@ -1,5 +1,6 @@
 import server/scenarios
-import ./scene { hire, logged_in, with_server }
+import ./railways { with_server }
+import ./requests { hire, logged_in }
 
 test "only the admin adds and removes people, and removal ends their session" with scenarios {
   with_server(() => {

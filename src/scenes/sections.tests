@@ -1,8 +1,9 @@
-import json
 import random { Rng }
 import tasks
-import server/scenarios { Reply, TestClient, anonymous, power_loss, start }
-import ./scene { logged_in, with_server }
+import server/scenarios { anonymous, power_loss, start }
+import ./bodies { Section }
+import ./railways { with_server }
+import ./requests { add_section, logged_in }
 
 test "a section is kept once, whichever end is named first" with scenarios {
   with_server(() => {
@@ -19,16 +20,15 @@ test "a section is kept once, whichever end is named first" with scenarios {
   })
 }
 
-fn add_between(client: TestClient, from: Str, to: Str) -> Reply {
-  client.post("/sections", json.object().put("from", from).put("to", to).finish())
-}
-
 test "when three people add a new place at once, only one spelling gets in" with scenarios {
   with_server(() => {
     (admin, names) = (logged_in("admin"), ["York", "york", "YORK"])
     codes = simulate(
       only: [],
-      () => tasks.map_index(3, at => add_between(admin, "Selby", names[at]).status()),
+      () => tasks.map_index(
+        3,
+        at => add_section(admin, Section { from: "Selby", to: names[at] }).status(),
+      ),
     )
     expect codes.sorted() == [201, 409, 409]
   })
@@ -37,13 +37,13 @@ test "when three people add a new place at once, only one spelling gets in" with
 test "a second spelling of a place is refused" with scenarios {
   with_server(() => {
     admin = logged_in("admin")
-    expect add_between(admin, "Doncaster", "King's Cross").status() == 201
-    refused = add_between(admin, "Doncaster", "kings cross")
+    expect add_section(admin, Section { from: "Doncaster", to: "King's Cross" }).status() == 201
+    refused = add_section(admin, Section { from: "Doncaster", to: "kings cross" })
     expect refused.status() == 409 and refused.text_at("error") == "similar_place"
     expect refused.text_at("message").contains("King's Cross")
 
-    expect add_between(admin, "Selby", "selby").status() == 409
-    expect add_between(admin, "Selby", "King's Cross").status() == 201
+    expect add_section(admin, Section { from: "Selby", to: "selby" }).status() == 409
+    expect add_section(admin, Section { from: "Selby", to: "King's Cross" }).status() == 201
     expect admin.get("/sections").int_at("items.size") == 2
   })
 }
@@ -78,7 +78,7 @@ test "each place keeps the spelling that it was first given, and no other sectio
       if spellings.get(other) is some(known) and known != to { resembled.push(known) }
       if one == other { resembled.extend([from, to]) }
 
-      reply = add_between(admin, from, to)
+      reply = add_section(admin, Section { from, to })
       if resembled.is_empty() {
         expect reply.status()
           == if added.add((min(one, other), max(one, other))) { 201 } else { 200 }
