@@ -1,17 +1,18 @@
 import json
 import random
 import server/scenarios { day, move_clock }
-import ./daily { announce, runs_of_t, with_daily_train }
-import ./scene { closure_json, sleeper, with_network }
+import ./bodies { canceled, closure, days, restored }
+import ./railways { castle_network, daily_railway, sleeper, with_railway }
+import ./requests { announce, put_closure, put_train, runs }
 
 test "a closure after midnight affects the run that set out the day before, once" with scenarios {
-  with_network((pat, eve) => {
-    _ = eve.put("/closures/W1", closure_json("Bridge", "Castle", "06-06T00:30", "06-06T05:00"))
-    _ = pat.put("/trains/1S25", sleeper)
-    _ = eve.put("/closures/W2", closure_json("Avon", "Bridge", "06-05T22:00", "06-06T05:00"))
-    _ = eve.put("/closures/W3", closure_json("Avon", "Dale", "06-01T00:00", "06-30T00:00"))
+  with_railway(castle_network, (pat, eve) => {
+    _ = put_closure(eve, "W1", closure("Bridge-Castle", "06-06T00:30", "06-06T05:00"))
+    _ = put_train(pat, "T", sleeper())
+    _ = put_closure(eve, "W2", closure("Avon-Bridge", "06-05T22:00", "06-06T05:00"))
+    _ = put_closure(eve, "W3", closure("Avon-Dale", "06-01T00:00", "06-30T00:00"))
 
-    listed = pat.get("/trains/1S25/runs")
+    listed = pat.get("/trains/T/runs")
     expect listed.int_at("runs.size") == 1
     expect listed.text_at("runs.0.date") == "2027-06-05"
     expect listed.text_at("runs.0.deadline") == "2027-03-13"
@@ -20,27 +21,27 @@ test "a closure after midnight affects the run that set out the day before, once
 
     _ = eve.delete("/closures/W1")
     _ = eve.delete("/closures/W2")
-    expect pat.get("/trains/1S25/runs").int_at("runs.size") == 0
+    expect pat.get("/trains/T/runs").int_at("runs.size") == 0
   })
 }
 
 test "a run is overdue once its deadline day has ended in the railway's time zone" with scenarios {
-  with_network((pat, eve) => {
-    _ = pat.put("/trains/1S25", sleeper)
-    _ = eve.put("/closures/W1", closure_json("Avon", "Bridge", "06-05T22:00", "06-06T05:00"))
+  with_railway(castle_network, (pat, eve) => {
+    _ = put_train(pat, "T", sleeper())
+    _ = put_closure(eve, "W1", closure("Avon-Bridge", "06-05T22:00", "06-06T05:00"))
 
     move_clock(day * 12 + 13h)  // It's just after 23:00 on 13 March in Paris.
-    expect pat.get("/trains/1S25/runs").text_at("runs.0.status") == "open"
+    expect pat.get("/trains/T/runs").text_at("runs.0.status") == "open"
     move_clock(1h)
-    expect pat.get("/trains/1S25/runs").text_at("runs.0.status") == "overdue"
+    expect pat.get("/trains/T/runs").text_at("runs.0.status") == "overdue"
   })
 }
 
 test "runs are filtered by date, status and closure" with scenarios {
-  with_network((pat, eve) => {
-    _ = pat.put("/trains/1S25", sleeper)
-    _ = eve.put("/closures/W1", closure_json("Avon", "Bridge", "06-01T00:00", "06-11T00:00"))
-    _ = eve.put("/closures/W2", closure_json("Avon", "Bridge", "06-09T00:00", "06-13T00:00"))
+  with_railway(castle_network, (pat, eve) => {
+    _ = put_train(pat, "T", sleeper())
+    _ = put_closure(eve, "W1", closure("Avon-Bridge", "06-01T00:00", "06-11T00:00"))
+    _ = put_closure(eve, "W2", closure("Avon-Bridge", "06-09T00:00", "06-13T00:00"))
     move_clock(day * 11)
 
     for (query, count) in [
@@ -50,17 +51,17 @@ test "runs are filtered by date, status and closure" with scenarios {
       ("status=overdue&status=open", 12),
       ("closure=W2", 4),
     ] {
-      expect pat.get("/trains/1S25/runs?{query}").int_at("runs.size") == count
+      expect pat.get("/trains/T/runs?{query}").int_at("runs.size") == count
     }
   })
 }
 
 test "a withdrawn closure finds the runs that it reopened, until they're announced again"
     with scenarios {
-  with_daily_train((pat, eve) => {
-    _ = announce(pat, "cancel", "04-10", "04-11")
+  with_railway(daily_railway, (pat, eve) => {
+    _ = announce(pat, canceled, days("04-10", "04-11"))
     _ = eve.delete("/closures/W1")
-    expect runs_of_t(pat, "closure=W1") == ["2027-04-10 open", "2027-04-11 open"]
+    expect runs(pat, "closure=W1") == ["04-10 open", "04-11 open"]
     listed = pat.get("/trains/T/runs?closure=W1")
     expect listed.json_at("runs.0.closures") == "[]" and listed.json_at("runs.1.closures") == "[]"
 
@@ -69,24 +70,25 @@ test "a withdrawn closure finds the runs that it reopened, until they're announc
     expect grouped.text_at("items.0.groups.0.status") == "open"
     expect grouped.json_at("items.0.groups.0.closures") == "[]"
 
-    _ = (announce(pat, "restore", "04-10", "04-10"), announce(pat, "cancel", "04-11", "04-11"))
-    expect runs_of_t(pat, "closure=W1") == []
+    _ = (announce(pat, restored, days("04-10")), announce(pat, canceled, days("04-11")))
+    expect runs(pat, "closure=W1") == []
     expect pat.get("/runs?closure=W1").int_at("items.size") == 0
   })
 }
 
 test "weekly closures of the same track make one group, and another place makes another"
     with scenarios {
-  with_network((pat, eve) => {
-    _ = pat.put("/trains/1S25", sleeper)
+  with_railway(castle_network, (pat, eve) => {
+    _ = put_train(pat, "T", sleeper())
     for date in ["06", "13", "20"] {
-      _ = eve.put(
-        "/closures/W{date}",
-        closure_json("Bridge", "Castle", "06-{date}T00:30", "06-{date}T05:00"),
+      _ = put_closure(
+        eve,
+        "W{date}",
+        closure("Bridge-Castle", "06-{date}T00:30", "06-{date}T05:00"),
       )
     }
 
-    _ = eve.put("/closures/X", closure_json("Avon", "Bridge", "06-07T00:00", "06-12T00:00"))
+    _ = put_closure(eve, "X", closure("Avon-Bridge", "06-07T00:00", "06-12T00:00"))
 
     listed = pat.get("/runs")
     expect listed.int_at("items.0.groups.size") == 2
@@ -100,18 +102,16 @@ test "weekly closures of the same track make one group, and another place makes 
 }
 
 test "each affected train is on one page, and the others are on none" with scenarios {
-  with_network((pat, eve) => {
-    for name in ["A", "C", "E"] { _ = pat.put("/trains/{name}", sleeper) }
-    for name in ["B", "D"] {
-      _ = pat.put("/trains/{name}", sleeper.replace("Bridge", "Dale"))
-    }
+  with_railway(castle_network, (pat, eve) => {
+    for name in ["A", "C", "E"] { _ = put_train(pat, "{name}", sleeper()) }
+    for name in ["B", "D"] { _ = put_train(pat, "{name}", sleeper(via: "Dale")) }
 
-    _ = eve.put("/closures/W1", closure_json("Bridge", "Castle", "06-06T00:30", "06-06T05:00"))
+    _ = put_closure(eve, "W1", closure("Bridge-Castle", "06-06T00:30", "06-06T05:00"))
 
     first = pat.get("/runs?limit=2")
     expect first.text_at("items.0.train") == "A" and first.text_at("items.1.train") == "C"
 
-    _ = pat.put("/trains/A", sleeper.replace("23:00", "23:01"))
+    _ = put_train(pat, "A", sleeper(leaves: "23:01"))
     second = pat.get("/runs?limit=2&cursor={first.text_at("next")}")
     expect second.int_at("items.size") == 1 and second.text_at("items.0.train") == "E"
     expect second.json_at("next") == "null"
@@ -130,13 +130,10 @@ test "a closure is found whatever its length, and whichever period it's in" with
     ("2027-12-18T00:59", "2029-06-01T00:00", 1),
     ("1970-01-01T00:00", "9999-12-31T23:59", 17),
   )
-  with_network((pat, eve) => {
-    _ = pat.put("/trains/1S25", sleeper.replace("06-01", "12-01").replace("06-30", "12-17"))
-    work = closure_json("Bridge", "Castle", "A1", "A2")
-      .replace("2027-A1", from)
-      .replace("2027-A2", until)
-    expect eve.put("/closures/W1", work).status() == 201
-    expect pat.get("/trains/1S25/runs").int_at("runs.size") == count
+  with_railway(castle_network, (pat, eve) => {
+    _ = put_train(pat, "T", sleeper("12-01", "12-17"))
+    expect put_closure(eve, "W1", closure("Bridge-Castle", from, until)).status() == 201
+    expect pat.get("/trains/T/runs").int_at("runs.size") == count
   })
 }
 
@@ -144,15 +141,15 @@ test "a closure is found whatever its length, and whichever period it's in" with
 test "a page goes through at most 200 trains, and the pages have each match once" (seed: u64)
     with scenarios {
   set_time_limit(120s)
-  with_network((pat, eve) => {
-    _ = eve.put("/closures/W1", closure_json("Bridge", "Castle", "06-06T00:30", "06-06T05:00"))
+  with_railway(castle_network, (pat, eve) => {
+    _ = put_closure(eve, "W1", closure("Bridge-Castle", "06-06T00:30", "06-06T05:00"))
     var rng = random.new(seed), affected = List<Int>()
     (count, rarity) = (399 + rng.below(4), [2, 20, 1_000][rng.below(3)])
     for at in 0..count {
       is_affected = rng.below(if at % 200 is 0 | 199 { 2 } else { rarity }) == 0
       if is_affected { affected.push(at) }
       via = if is_affected { "Bridge" } else { "Dale" }
-      _ = pat.put("/trains/{at.zero_pad(3)}", sleeper.replace("Bridge", via))
+      _ = put_train(pat, "{at.zero_pad(3)}", sleeper(via: via))
     }
 
     for limit in [7, 50, 200] {
