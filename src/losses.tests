@@ -1,8 +1,9 @@
 import json
 import server/scenarios { TestClient }
-import ./daily { announce, runs_of_t }
 import ./parts { buses, by_way_of }
-import ./split { add_special, around, bus, in_parts, route, send, train, train_t, with_april_work }
+import ./scenes/bodies { Plan, Train, by_bus, by_train, canceled, days, in_parts, later, train }
+import ./scenes/railways { around, split_railway, split_way, with_railway }
+import ./scenes/requests { announce, put_train, runs }
 
 fn Losses.words(self) -> Text {
   "gaps [{@gaps.map(gap => "{gap.from}-{gap.to}").join(" ")}], missed [{@missed.join(" ")}]"
@@ -34,60 +35,64 @@ fn listed(client: TestClient) -> List<Text> {
 }
 
 test "a train that's cut short loses the rest of its journey" with scenarios {
-  with_april_work((pat, _) => {
+  with_railway(split_railway, (pat, _) => {
     expect listed(pat) == ["neither"]
-    _ = send(pat, in_parts(around), 10, 11)
+    _ = announce(pat, in_parts(around), days("04-10", "04-11"))
     expect listed(pat) == ["gaps [], missed []"]
-    expect send(pat, in_parts(around[..1]), 11, 11).status() == 201
+    expect announce(pat, in_parts(around[..1]), days("04-11")).status() == 201
     expect listed(pat) == ["gaps [], missed []", "gaps [B-D], missed [C D]"]
   })
 }
 
 test "a gap needn't miss a place, and a missed place needn't be in a gap" with scenarios {
-  with_april_work((pat, _) => {
-    plans: List<(Text, Text)> = [
+  with_railway(split_railway, (pat, _) => {
+    plans: List<(Plan, Text)> = [
       (in_parts(around[2..]), "gaps [A-C], missed [A B]"),
-      (in_parts([train("A 10:00, E 10:15, B 10:30"), around[2]]), "gaps [B-C], missed []"),
-      (in_parts([bus("A 10:00, D 12:00")]), "gaps [], missed [B C]"),
-      (`{"action":"cancel"}`, "neither"),
+      (in_parts([by_train("A 10:00, E 10:15, B 10:30"), around[2]]), "gaps [B-C], missed []"),
+      (in_parts([by_bus("A 10:00, D 12:00")]), "gaps [], missed [B C]"),
+      (canceled, "neither"),
     ]
     for (plan, expected) in plans {
-      expect send(pat, plan, 10, 10).status() == 201
+      expect announce(pat, plan, days("04-10")).status() == 201
       expect listed(pat) == [expected, "neither"]
     }
   })
 }
 
 fn book_from_11_april(pat: TestClient, way: Str) {
-  later = "\"later_routes\":[\{\"from\":\"2027-04-11\",\"route\":{route(way)}}]"
-  expect pat.put("/trains/T", "{train_t.trim_suffix("}")},{later}}").status() == 200
+  changed = Train { ..train(split_way), later_routes: [later("04-11", way)] }
+  expect put_train(pat, "T", changed).status() == 200
 }
 
 test "each group's losses go by its own booked route, as it is now" with scenarios {
-  with_april_work((pat, _) => {
+  with_railway(split_railway, (pat, _) => {
     book_from_11_april(pat, "A 10:00, B 10:20, C 10:40")
-    refused = send(pat, in_parts(around), 10, 11)
+    refused = announce(pat, in_parts(around), days("04-10", "04-11"))
     expect refused.status() == 422 and refused.text_at("error") == "wrong_ends"
-    expect send(pat, in_parts(around[..2]), 10, 11).status() == 201
+    expect announce(pat, in_parts(around[..2]), days("04-10", "04-11")).status() == 201
     expect listed(pat) == ["gaps [C-D], missed [D]", "gaps [], missed []"]
 
     first_group = pat.get("/runs").json_at("items.0.groups.0")
     book_from_11_april(pat, "B 10:20, C 10:40")
-    expect runs_of_t(pat) == ["2027-04-10 settled", "2027-04-11 open"]
+    expect runs(pat) == ["04-10 settled", "04-11 open"]
     expect pat.get("/trains/T/runs").text_at("runs.1.opened_by") == "planners"
     expect listed(pat) == ["gaps [C-D], missed [D]", "neither"]
     expect pat.get("/runs").json_at("items.0.groups.0") == first_group
-    expect pat.get("/runs").json_at("items.0.groups.1.announced") == in_parts(around[..2])
+    expect pat.get("/runs").json_at("items.0.groups.1.announced")
+      == json.encode(in_parts(around[..2]))
   })
 }
 
 test "on a route that doubles back, parts take the earliest visits that fit" with scenarios {
-  with_april_work((pat, _) => {
-    add_special(pat, "L", "A 12:00, B 12:20, C 12:40, B 13:00, A 13:20")
-    home = train("B 13:00, A 13:20")
-    expect send(pat, in_parts([home]), 10, 10, "L").status() == 201
+  with_railway(split_railway, (pat, _) => {
+    expect put_train(pat, "L", train("A 12:00, B 12:20, C 12:40, B 13:00, A 13:20", days("04-10")))
+        .status()
+      == 201
+    home = by_train("B 13:00, A 13:20")
+    expect announce(pat, in_parts([home]), days("04-10"), "L").status() == 201
     expect listed(pat) == ["gaps [A-B], missed [C]"]
-    expect send(pat, in_parts([bus("C 12:20, B 12:55"), home]), 10, 10, "L").status() == 201
+    expect announce(pat, in_parts([by_bus("C 12:20, B 12:55"), home]), days("04-10"), "L").status()
+      == 201
     expect listed(pat) == ["gaps [A-C], missed []"]
   })
 }
