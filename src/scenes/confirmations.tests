@@ -1,66 +1,43 @@
-// Tests of confirming a closure's plans. They start on 7 January 2027, on this network:
-//
-//     A - B - C
-//      \ /
-//       E
+// Tests of confirming a closure's plans.
 import json
 import sim
 import tasks
 import server/scenarios { Reply, TestClient, move_clock, power_loss, start }
-import ./daily
-import ./scene { closure_json }
-import ./scenes/railways { with_server }
-import ./scenes/requests { hire, logged_in }
-import ./split { bus, in_parts, send }
+import ./bodies {
+  Plan, by_bus, by_train, canceled, closure, days, diverted, in_parts, restored, train,
+}
+import ./railways { april_work, daily_railway, lettered_network, with_railway }
+import ./requests { announce, confirm, expect_saved, hire, logged_in, put_closure, put_train, runs }
 
-const canceled = `{"action":"cancel"}`
-const plan_p: Text = in_parts([bus("A 14:00, B 14:50"), split.train("B 15:00, C 15:20")])
+const plan_p: Plan = in_parts([by_bus("A 14:00, B 14:50"), by_train("B 15:00, C 15:20")])
+const plan_d: Plan = diverted("A 10:00, E 10:15-10:15, B 10:30-10:30, C 10:50")
 
-const plan_d: Text = `{"action":"divert","route":[{"place":"A","depart":"10:00"},`
-  + `{"place":"E","arrive":"10:15","depart":"10:15"},`
-  + `{"place":"B","arrive":"10:30","depart":"10:30"},{"place":"C","arrive":"10:50"}]}`
-
-fn put_daily(pat: TestClient, name: Str, way: Str) {
-  body = `{"days":[{"first":"2027-01-01","last":"2027-12-31"}],"route":` + split.route(way) + "}"
-  expect pat.put("/trains/{name}", body).status() is 200 | 201
+fn end_w1_at(eve: TestClient, until: Str) {
+  expect_saved(put_closure(eve, "W1", april_work(until: until)))
 }
 
-// Enters or changes a closure of the section from A to `to`.
-fn close(eve: TestClient, name: Str, from: Str, until: Str, to: Str = "B") {
-  expect eve.put("/closures/{name}", closure_json("A", to, from, until)).status() is 200 | 201
-}
-
-fn end_w1_at(eve: TestClient, until: Str) { close(eve, "W1", "04-10T00:00", until) }
-
-// Runs a scene with a planner and an engineer, in which W1 stops T and U from 10 to 12 April, and
-// those six runs are settled.
+// Runs a scene in which W1 stops T and U from 10 to 12 April, and those six runs are settled.
 fn with_plans(scene: fn(TestClient, TestClient)) {
-  with_server(() => {
-    move_clock(scenarios.day * -53)
-    (pat, eve) = (hire("pat", :planners), hire("eve", :engineers))
-    for (from, to) in [("A", "B"), ("B", "C"), ("A", "E"), ("E", "B")] {
-      _ = eve.post("/sections", json.object().put("from", from).put("to", to).finish())
-    }
-
-    put_daily(pat, "U", "A 14:00, B 14:20, C 14:40")
-    put_daily(pat, "T", "A 10:00, B 10:20, C 10:40")
+  with_railway(lettered_network, (pat, eve) => {
+    expect_saved(put_train(pat, "U", train("A 14:00, B 14:20, C 14:40")))
+    expect_saved(put_train(pat, "T", train("A 10:00, B 10:20, C 10:40")))
     end_w1_at(eve, "04-13T00:00")
-    expect send(pat, plan_p, 10, 12, "U").status() == 201
-    expect send(pat, canceled, 11, 11).status() == 201
-    expect send(pat, plan_d, 12, 12).status() == 201
-    expect send(pat, plan_d, 10, 10).status() == 201
+    expect announce(pat, plan_p, days("04-10", "04-12"), "U").status() == 201
+    expect announce(pat, canceled, days("04-11")).status() == 201
+    expect announce(pat, plan_d, days("04-12")).status() == 201
+    expect announce(pat, plan_d, days("04-10")).status() == 201
     scene(pat, eve)
   })
-}
-
-fn send_confirm(client: TestClient, name: Str = "W1") -> Reply {
-  client.post("/closures/{name}/confirm", "")
 }
 
 // The train, the plan and the dates of each announcement in a reply that confirms this many runs.
 fn confirmed(reply: Reply, run_count: Int) -> List<Text> {
   expect reply.status() == 200 and reply.int_at("run_count") == run_count
-  titles = Map<Text, Text>.of_pairs([(plan_d, "D"), (plan_p, "P"), (canceled, "canceled")])
+  titles = Map<Text, Text>.of_pairs([
+    (json.encode(plan_d), "D"),
+    (json.encode(plan_p), "P"),
+    (json.encode(canceled), "canceled"),
+  ])
   json.parse(reply.body)
     .at("announcements")
     .items()
@@ -76,11 +53,8 @@ const all_three: List<Text> = [
 const nothing = `{"run_count":0,"announcements":[]}`
 
 // The runs of both trains that match, as in "T 04-10".
-fn runs(client: TestClient, query: Str = "status=open") -> List<Text> {
-  ["T", "U"].flat_map(name => {
-    listed = json.parse(client.get("/trains/{name}/runs?{query}").body)
-    listed.at("runs").items().map(it => "{name} {it.at("date").text()[5..]}")
-  })
+fn both_trains(client: TestClient, query: Str) -> List<Text> {
+  ["T", "U"].flat_map(name => runs(client, query, name).map(run => "{name} {run.cut(' ').0}"))
 }
 
 const six_runs: List<Text> = ["T 04-10", "T 04-11", "T 04-12", "U 04-10", "U 04-11", "U 04-12"]
@@ -98,17 +72,18 @@ fn lateness(reply: Reply, at: Int) -> List<Text> {
 
 test "when work overruns, one request confirms each train's plans" with scenarios {
   with_plans((pat, eve) => {
-    early = send_confirm(pat)
+    early = confirm(pat, "W1")
     expect early.status() == 200 and early.body == nothing
 
     end_w1_at(eve, "04-14T00:00")
-    expect runs(pat).size == 8
-    reply = send_confirm(pat)
+    expect both_trains(pat, "status=open").size == 8
+    reply = confirm(pat, "W1")
     expect confirmed(reply, 6) == all_three
     for at in 0..3 { expect lateness(reply, at).is_empty() }
-    expect runs(pat, "status=settled") == six_runs and runs(pat) == ["T 04-13", "U 04-13"]
+    expect both_trains(pat, "status=settled") == six_runs
+      and both_trains(pat, "status=open") == ["T 04-13", "U 04-13"]
 
-    expect send_confirm(pat).body == nothing
+    expect confirm(pat, "W1").body == nothing
     expect announcement_counts(pat) == [5, 2]
     expect pat.get("/trains/U/announcements").json_at("items.1") == reply.json_at("announcements.2")
   })
@@ -117,13 +92,14 @@ test "when work overruns, one request confirms each train's plans" with scenario
 test "a run that the closure no longer touches is left for planners to restore" with scenarios {
   with_plans((pat, eve) => {
     end_w1_at(eve, "04-12T00:00")
-    expect confirmed(send_confirm(pat), 4) == [
+    expect confirmed(confirm(pat, "W1"), 4) == [
       "T D: Sat 10 Apr 2027",
       "T canceled: Sun 11 Apr 2027",
       "U P: Sat/Sun, 10 Apr 2027 to 11 Apr 2027",
     ]
-    expect runs(pat) == ["T 04-12", "U 04-12"] and runs(pat, "closure=W1&status=open") == runs(pat)
-    expect send(pat, `{"action":"restore"}`, 12, 12).status() == 201
+    expect both_trains(pat, "status=open") == ["T 04-12", "U 04-12"]
+      and both_trains(pat, "closure=W1&status=open") == both_trains(pat, "status=open")
+    expect announce(pat, restored, days("04-12")).status() == 201
   })
 }
 
@@ -131,39 +107,40 @@ const eleventh: List<Text> = ["T canceled: Sun 11 Apr 2027", "U P: Sun 11 Apr 20
 
 test "a run is confirmed though another closure reopened it" with scenarios {
   with_plans((pat, eve) => {
-    close(eve, "W2", "04-11T00:00", "04-12T00:00")
-    expect runs(pat) == ["T 04-11", "U 04-11"]
-    expect confirmed(send_confirm(pat), 2) == eleventh
-    expect runs(pat, "status=settled") == six_runs
-    expect send_confirm(pat, "W2").body == nothing
+    expect_saved(put_closure(eve, "W2", closure("A-B", "04-11T00:00", "04-12T00:00")))
+    expect both_trains(pat, "status=open") == ["T 04-11", "U 04-11"]
+    expect confirmed(confirm(pat, "W1"), 2) == eleventh
+    expect both_trains(pat, "status=settled") == six_runs
+    expect confirm(pat, "W2").body == nothing
   })
 }
 
 test "confirming one closure leaves the runs that only another touches" with scenarios {
   with_plans((pat, eve) => {
-    close(eve, "W2", "04-11T00:00", "04-12T00:00")
+    expect_saved(put_closure(eve, "W2", closure("A-B", "04-11T00:00", "04-12T00:00")))
     end_w1_at(eve, "04-13T01:00")
-    expect runs(pat) == six_runs
-    expect confirmed(send_confirm(pat, "W2"), 2) == eleventh
-    expect runs(pat, "status=settled") == ["T 04-11", "U 04-11"]
-    expect confirmed(send_confirm(pat), 4)
+    expect both_trains(pat, "status=open") == six_runs
+    expect confirmed(confirm(pat, "W2"), 2) == eleventh
+    expect both_trains(pat, "status=settled") == ["T 04-11", "U 04-11"]
+    expect confirmed(confirm(pat, "W1"), 4)
       == ["T D: Mon/Sat, 10 Apr 2027 to 12 Apr 2027", "U P: Mon/Sat, 10 Apr 2027 to 12 Apr 2027"]
-    expect runs(pat, "status=settled") == six_runs
+    expect both_trains(pat, "status=settled") == six_runs
   })
 }
 
 test "a confirmation is late through engineers who reopened the run after its deadline"
     with scenarios {
   with_plans((pat, eve) => {
-    close(eve, "W3", "03-31T00:00", "04-02T00:00")
-    expect daily.announce(pat, "cancel", "03-31", "04-01").status() == 201
-    close(eve, "W3", "03-31T00:00", "04-02T01:00")
+    expect_saved(put_closure(eve, "W3", closure("A-B", "03-31T00:00", "04-02T00:00")))
+    expect announce(pat, canceled, days("03-31", "04-01")).status() == 201
+    expect_saved(put_closure(eve, "W3", closure("A-B", "03-31T00:00", "04-02T01:00")))
 
-    reply = send_confirm(pat, "W3")
+    reply = confirm(pat, "W3")
     expect confirmed(reply, 2) == ["T canceled: Wed/Thu, 31 Mar 2027 to 1 Apr 2027"]
     expect lateness(reply, 0) == ["Wed 31 Mar 2027: 1 through engineers"]
     expect pat.get("/late-announcements").int_at("items.size") == 2
-    expect runs(pat, "status=overdue") == ["U 03-31"] and runs(pat) == ["U 04-01"]
+    expect both_trains(pat, "status=overdue") == ["U 03-31"]
+      and both_trains(pat, "status=open") == ["U 04-01"]
   })
 }
 
@@ -172,7 +149,7 @@ test "a confirmation is late through planners who let the deadline pass" with sc
     end_w1_at(eve, "04-14T00:00")
     move_clock(scenarios.day * 10)
     pat = logged_in("pat")
-    reply = send_confirm(pat)
+    reply = confirm(pat, "W1")
     expect confirmed(reply, 6) == all_three
     for at in [0, 2] {
       expect lateness(reply, at) == ["Sat 10 Apr 2027: 1 through planners"]
@@ -185,7 +162,7 @@ test "a confirmation is late through planners who let the deadline pass" with sc
     power_loss()
     start([])
     expect pat.get("/late-announcements").json_at("items") == late
-    expect runs(pat, "status=settled") == six_runs and send_confirm(pat).body == nothing
+    expect both_trains(pat, "status=settled") == six_runs and confirm(pat, "W1").body == nothing
   })
 }
 
@@ -193,51 +170,52 @@ test "only planners confirm, and only a closure that stands" with scenarios {
   with_plans((pat, eve) => {
     end_w1_at(eve, "04-14T00:00")
     for other in [eve, logged_in("admin")] {
-      for name in ["W1", "W9"] { expect send_confirm(other, name).status() == 403 }
+      for name in ["W1", "W9"] { expect confirm(other, name).status() == 403 }
     }
 
-    expect send_confirm(pat, "W9").status() == 404
+    expect confirm(pat, "W9").status() == 404
     expect eve.delete("/closures/W1").status() == 204
-    expect send_confirm(pat).status() == 404
-    expect runs(pat) == six_runs and announcement_counts(pat) == [3, 1]
+    expect confirm(pat, "W1").status() == 404
+    expect both_trains(pat, "status=open") == six_runs and announcement_counts(pat) == [3, 1]
   })
 }
 
 test "a plan that now meets a closure stays open, and the other runs are confirmed" with scenarios {
   with_plans((pat, eve) => {
     end_w1_at(eve, "04-13T01:00")
-    close(eve, "W2", "04-10T00:00", "04-11T00:00", to: "E")
-    _ = eve.put("/closures/W3", closure_json("B", "C", "04-12T15:00", "04-12T16:00"))
-    for name in ["W2", "W3"] { expect send_confirm(pat, name).body == nothing }
+    expect_saved(put_closure(eve, "W2", closure("A-E", "04-10T00:00", "04-11T00:00")))
+    _ = put_closure(eve, "W3", closure("B-C", "04-12T15:00", "04-12T16:00"))
+    for name in ["W2", "W3"] { expect confirm(pat, name).body == nothing }
 
-    expect confirmed(send_confirm(pat), 4) == [
+    expect confirmed(confirm(pat, "W1"), 4) == [
       "T canceled: Sun 11 Apr 2027",
       "T D: Mon 12 Apr 2027",
       "U P: Sat/Sun, 10 Apr 2027 to 11 Apr 2027",
     ]
-    expect runs(pat) == ["T 04-10", "U 04-12"] and send_confirm(pat).body == nothing
+    expect both_trains(pat, "status=open") == ["T 04-10", "U 04-12"]
+      and confirm(pat, "W1").body == nothing
   })
 }
 
 test "after a train is corrected, just the plans that still fit it are confirmed" with scenarios {
   with_plans((pat, _) => {
-    put_daily(pat, "T", "A 10:01, B 10:20, C 10:40")
-    put_daily(pat, "U", "A 14:01, B 14:20, C 14:40")
-    expect confirmed(send_confirm(pat), 6) == all_three
+    expect_saved(put_train(pat, "T", train("A 10:01, B 10:20, C 10:40")))
+    expect_saved(put_train(pat, "U", train("A 14:01, B 14:20, C 14:40")))
+    expect confirmed(confirm(pat, "W1"), 6) == all_three
 
-    put_daily(pat, "T", "A 10:00, B 10:20")
-    put_daily(pat, "U", "A 14:00, B 14:20")
-    expect confirmed(send_confirm(pat), 1) == ["T canceled: Sun 11 Apr 2027"]
-    expect runs(pat, "status=settled") == ["T 04-11"] and send_confirm(pat).body == nothing
+    expect_saved(put_train(pat, "T", train("A 10:00, B 10:20")))
+    expect_saved(put_train(pat, "U", train("A 14:00, B 14:20")))
+    expect confirmed(confirm(pat, "W1"), 1) == ["T canceled: Sun 11 Apr 2027"]
+    expect both_trains(pat, "status=settled") == ["T 04-11"] and confirm(pat, "W1").body == nothing
   })
 }
 
 test "a restored run has no plan to confirm" with scenarios {
   with_plans((pat, eve) => {
     end_w1_at(eve, "04-12T00:00")
-    expect send(pat, `{"action":"restore"}`, 12, 12).status() == 201
+    expect announce(pat, restored, days("04-12")).status() == 201
     end_w1_at(eve, "04-13T00:00")
-    expect send_confirm(pat).body == nothing and runs(pat) == ["T 04-12"]
+    expect confirm(pat, "W1").body == nothing and both_trains(pat, "status=open") == ["T 04-12"]
   })
 }
 
@@ -245,7 +223,7 @@ test "when three planners confirm at once, each plan is announced once" with sce
   with_plans((pat, eve) => {
     end_w1_at(eve, "04-14T00:00")
     planners = [pat, hire("paul", :planners), hire("pia", :planners)]
-    replies = simulate(only: [], () => tasks.map_index(3, at => send_confirm(planners[at])))
+    replies = simulate(only: [], () => tasks.map_index(3, at => confirm(planners[at], "W1")))
     expect replies.map(it => it.int_at("run_count")).sorted() == [0, 0, 6]
     expect announcement_counts(pat) == [5, 2]
   })
@@ -256,12 +234,16 @@ test "a confirmation that races with a new plan never brings back the old one" w
     end_w1_at(eve, "04-14T00:00")
     paul = hire("paul", :planners)
     replies = simulate(only: [], () => tasks.map_index(2, at => {
-      if at == 0 { send_confirm(pat) } else { send(paul, canceled, 10, 12, "U") }
+      if at == 0 {
+        confirm(pat, "W1")
+      } else {
+        announce(paul, canceled, days("04-10", "04-12"), "U")
+      }
     }))
 
     expect replies[0].int_at("run_count") is 3 | 6 and replies[1].status() == 201
     settled = pat.get("/runs?status=settled")
-    expect settled.json_at("items.1.groups.0.announced") == canceled
+    expect settled.json_at("items.1.groups.0.announced") == json.encode(canceled)
     expect settled.int_at("items.1.groups.0.run_count") == 3
   })
 }
@@ -269,10 +251,10 @@ test "a confirmation that races with a new plan never brings back the old one" w
 test "whatever fails, a confirmation is saved whole or not at all" with scenarios {
   with_plans((pat, eve) => {
     end_w1_at(eve, "04-14T00:00")
-    reply = simulate(() => send_confirm(pat))
+    reply = simulate(() => confirm(pat, "W1"))
     counts = announcement_counts(pat)
     expect counts == [5, 2] or (counts == [3, 1] and reply.end is not :status(200))
-    expect send_confirm(pat).status() == 200 and announcement_counts(pat) == [5, 2]
+    expect confirm(pat, "W1").status() == 200 and announcement_counts(pat) == [5, 2]
   })
 }
 
@@ -280,9 +262,9 @@ const one_date = `{"days": [{"first": "2027-04-10", "last": "2027-04-10"}]}`
 
 test "a confirmation that asks for only some runs is refused, and a plain one isn't"
     with scenarios {
-  daily.with_daily_train((pat, eve) => {
+  with_railway(daily_railway, (pat, eve) => {
     end_w1_at(eve, "04-13T00:00")
-    expect daily.announce(pat, "cancel", "04-10", "04-12").status() == 201
+    expect announce(pat, canceled, days("04-10", "04-12")).status() == 201
     end_w1_at(eve, "04-13T01:00")
 
     expect pat.post("/closures/W1/confirm", one_date).status() == 400
@@ -290,12 +272,12 @@ test "a confirmation that asks for only some runs is refused, and a plain one is
       expect pat.post("/closures/W1/confirm?{query}", "").status() == 400
     }
 
-    expect daily.runs_of_t(pat) == ["2027-04-10 open", "2027-04-11 open", "2027-04-12 open"]
+    expect runs(pat) == ["04-10 open", "04-11 open", "04-12 open"]
     expect pat.get("/trains/T/announcements").int_at("items.size") == 1
 
     expect pat.post("/closures/W1/confirm", "\{}").int_at("run_count") == 3
     end_w1_at(eve, "04-13T02:00")
-    expect send_confirm(pat).int_at("run_count") == 3
+    expect confirm(pat, "W1").int_at("run_count") == 3
   })
 }
 
@@ -321,7 +303,7 @@ test "only a confirmation with no options announces anything" (
         == 400
     }
 
-    expect runs(pat) == six_runs and announcement_counts(pat) == [3, 1]
+    expect both_trains(pat, "status=open") == six_runs and announcement_counts(pat) == [3, 1]
 
     (path, plain) = (sim.one_of(["confirm", "confirm?"]), sim.one_of(["", "\{}", "\{ }\n"]))
     expect eve.post("/closures/W1/{path}", plain).status() == 403
