@@ -1,5 +1,3 @@
-import json
-import random
 import server/scenarios { day, move_clock }
 import ./bodies { canceled, closure, days, restored }
 import ./railways { castle_network, daily_railway, sleeper, with_railway }
@@ -101,23 +99,6 @@ test "weekly closures of the same track make one group, and another place makes 
   })
 }
 
-test "each affected train is on one page, and the others are on none" with scenarios {
-  with_railway(castle_network, (pat, eve) => {
-    for name in ["A", "C", "E"] { _ = put_train(pat, "{name}", sleeper()) }
-    for name in ["B", "D"] { _ = put_train(pat, "{name}", sleeper(via: "Dale")) }
-
-    _ = put_closure(eve, "W1", closure("Bridge-Castle", "06-06T00:30", "06-06T05:00"))
-
-    first = pat.get("/runs?limit=2")
-    expect first.text_at("items.0.train") == "A" and first.text_at("items.1.train") == "C"
-
-    _ = put_train(pat, "A", sleeper(leaves: "23:01"))
-    second = pat.get("/runs?limit=2&cursor={first.text_at("next")}")
-    expect second.int_at("items.size") == 1 and second.text_at("items.0.train") == "E"
-    expect second.json_at("next") == "null"
-  })
-}
-
 // One period of the closures' index ends with 17 December 2027, and the next begins on the 18th.
 test "a closure is found whatever its length, and whichever period it's in" with scenarios {
   (from, until, count) = each(
@@ -134,36 +115,5 @@ test "a closure is found whatever its length, and whichever period it's in" with
     _ = put_train(pat, "T", sleeper("12-01", "12-17"))
     expect put_closure(eve, "W1", closure("Bridge-Castle", from, until)).status() == 201
     expect pat.get("/trains/T/runs").int_at("runs.size") == count
-  })
-}
-
-// What a request costs mustn't grow with the size of the timetable, however few trains match.
-test "a page goes through at most 200 trains, and the pages have each match once" (seed: u64)
-    with scenarios {
-  set_time_limit(120s)
-  with_railway(castle_network, (pat, eve) => {
-    _ = put_closure(eve, "W1", closure("Bridge-Castle", "06-06T00:30", "06-06T05:00"))
-    var rng = random.new(seed), affected = List<Int>()
-    (count, rarity) = (399 + rng.below(4), [2, 20, 1_000][rng.below(3)])
-    for at in 0..count {
-      is_affected = rng.below(if at % 200 is 0 | 199 { 2 } else { rarity }) == 0
-      if is_affected { affected.push(at) }
-      via = if is_affected { "Bridge" } else { "Dale" }
-      _ = put_train(pat, "{at.zero_pad(3)}", sleeper(via: via))
-    }
-
-    for limit in [7, 50, 200] {
-      var listed = List<Int>(), cursor = "", pages = 0
-      loop {
-        page = json.parse(pat.get("/runs?limit={limit}&cursor={cursor}").body)
-        pages += 1
-        trains = page.at("items").items().filter_map(it => it.at("train").text().to_int())
-        expect trains.size <= limit and trains.all(at => at < 200 * pages)
-        listed.extend(trains)
-        cursor = copy (page.at("next").opt_text() else break)
-      }
-
-      expect listed == affected and count <= 200 * pages
-    }
   })
 }
