@@ -1,4 +1,4 @@
-import ./reader { dates_in }
+import ./scenes/reader { dates_in }
 
 fn date(text: Str) -> Date { Date.parse(text) else panic("that isn't a date") }
 

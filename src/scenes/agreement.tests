@@ -2,9 +2,11 @@
 import json
 import random { Rng }
 import server/scenarios { TestClient, kill, move_clock, start }
-import ./comparison { Filter, clock, march, plan_fields, route_json }
+import ./comparison { Filter, clock, march, plan_of, route_of }
 import ./model { Answer, Hop, Journey, Model, Notice, Ride, Timetabled, Works, trains }
-import ./scene { with_network }
+import ./bodies { Closure, LaterRoute, Range, Section, Train, days }
+import ./railways { castle_network, with_railway }
+import ./requests { add_section, announce, confirm, put_closure, put_train }
 
 const network: List<(Text, Text)> = [
   ("Avon", "Bridge"),
@@ -70,24 +72,24 @@ fn any_rides(edit rng: Rng, along: Journey) -> List<Ride> {
   rides
 }
 
-fn days_json(dates: [Int]) -> Text {
-  ranges =
-    dates.map(date => json.object().put("first", march(date)).put("last", march(date)).finish())
-  "[{ranges.join(",")}]"
-}
+fn days_of(dates: [Int]) -> List<Range> { dates.flat_map(date => days(march(date))) }
 
 fn send_train(edit model: Model, pat: TestClient, train: Str, timetabled: Timetabled) {
-  later = timetabled.later
-    .map(((from, journey)) => "\{\"from\":\"{march(from)}\",\"route\":{route_json(journey)}}")
-    .join(",")
-  routes = "\"route\":{route_json(timetabled.journey)},\"later_routes\":[{later}]"
-  reply = pat.put("/trains/{train}", "\{\"days\":{days_json(timetabled.dates)},{routes}}")
+  reply = put_train(pat, train, Train {
+    days: days_of(timetabled.dates),
+    route: route_of(timetabled.journey),
+    later_routes: timetabled.later.map(((from, journey)) => LaterRoute {
+      from: march(from),
+      route: route_of(journey),
+    }),
+  })
+
   is_accepted = model.set_train(train, timetabled)
   expect if is_accepted { reply.status() is 200 | 201 } else { reply.status() == 409 }
 }
 
 // A train often keeps some of its journeys, on the same dates or on others.
-fn put_train(edit rng: Rng, edit model: Model, pat: TestClient, train: Str) {
+fn put_any_train(edit rng: Rng, edit model: Model, pat: TestClient, train: Str) {
   var dates = List<Int>()
   for date in 8..=17 {
     if date == 12 or rng.below(8) > 0 { dates.push(date) }
@@ -143,22 +145,28 @@ fn any_works(edit rng: Rng, model: Model) -> Works {
   Works { sections, from, until: max(until, from + 1) }
 }
 
+fn time_of(minute: Int) -> Text { "{march(minute / 1_440)}T{clock(minute % 1_440)}" }
+
 // Some of these only reword a closure, or put back one that was there before.
-fn put_closure(edit rng: Rng, edit model: Model, edit past: List<(Text, Works)>, eve: TestClient) {
+fn put_any_closure(
+  edit rng: Rng,
+  edit model: Model,
+  edit past: List<(Text, Works)>,
+  eve: TestClient,
+) {
   (name, works) = if rng.below(4) == 0 and not past.is_empty() {
     pick(edit rng, past.last_items(3))
   } else {
     ("W{rng.below(3)}", any_works(edit rng, model))
   }
 
-  ends =
-    works.sections.map(((a, b)) => json.object().put("from", b).put("to", a).finish()).join(",")
-  times =
-    [works.from, works.until].map(minute => "\"{march(minute / 1_440)}T{clock(minute % 1_440)}\"")
-  reply = eve.put(
-    "/closures/{name}",
-    "\{\"sections\":[{ends}],\"from\":{times[0]},\"until\":{times[1]},\"reason\":\"{rng.below(9)}\"}",
-  )
+  reply = put_closure(eve, name, Closure {
+    sections: works.sections.map(((a, b)) => Section { from: b, to: a }),
+    from: time_of(works.from),
+    until: time_of(works.until),
+    reason: "{rng.below(9)}",
+  })
+
   expect reply.status() == if model.works.has(name) { 200 } else { 201 }
   past.push((name, works))
   model.works[name] = works
@@ -172,7 +180,7 @@ fn withdraw(edit rng: Rng, edit model: Model, eve: TestClient) {
   model.update("engineers")
 }
 
-fn announce(edit rng: Rng, edit model: Model, pat: TestClient, train: Str) {
+fn announce_any(edit rng: Rng, edit model: Model, pat: TestClient, train: Str) {
   var dates = List<Int>()
   for date in 8..=17 {
     if rng.below(if model.status(train, date) is none { 60 } else { 3 }) == 0 { dates.push(date) }
@@ -187,10 +195,7 @@ fn announce(edit rng: Rng, edit model: Model, pat: TestClient, train: Str) {
     else => :split(any_rides(edit rng, model.booked(train, dates[0]) else any_journey(edit rng)))
   }
 
-  reply = pat.post(
-    "/trains/{train}/announcements",
-    "\{\"days\":{days_json(dates)},{plan_fields(answer)}}",
-  )
+  reply = announce(pat, plan_of(answer), days_of(dates), train)
   expected = model.announce(train, dates, answer)
   refusal = if model.has_wrong_ends(train, dates, answer) { 422 } else { 409 }
   expect reply.status()
@@ -204,9 +209,9 @@ fn announce(edit rng: Rng, edit model: Model, pat: TestClient, train: Str) {
 }
 
 // Whatever the model says, a second confirmation finds nothing left.
-fn confirm(edit rng: Rng, edit model: Model, pat: TestClient) {
+fn confirm_any(edit rng: Rng, edit model: Model, pat: TestClient) {
   (name, first) = ("W{rng.below(3)}", model.notices.size)
-  reply = pat.post("/closures/{name}/confirm", "")
+  reply = confirm(pat, name)
   expect reply.status() == if model.works.has(name) { 200 } else { 404 }
   if not model.works.has(name) { return }
 
@@ -220,7 +225,7 @@ fn confirm(edit rng: Rng, edit model: Model, pat: TestClient) {
     comparison.expect_notice(item, model.notices[at])
   }
 
-  expect pat.post("/closures/{name}/confirm", "").body == `{"run_count":0,"announcements":[]}`
+  expect confirm(pat, name).body == `{"run_count":0,"announcements":[]}`
 }
 
 // The clock goes on to the first or the last hour of the railway's next day.
@@ -251,31 +256,29 @@ fn any_filter(edit rng: Rng) -> Filter {
 
 test "the server agrees with a plain model" (seed: u64) with scenarios {
   set_time_limit(5m)
-  with_network((pat, eve) => {
-    for (from, to) in network {
-      _ = eve.post("/sections", json.object().put("from", from).put("to", to).finish())
-    }
+  with_railway(castle_network, (pat, eve) => {
+    for (from, to) in network { _ = add_section(eve, Section { from, to }) }
 
     var rng = random.new(seed), model = Model {}, past = List<(Text, Works)>(), hour = 10
     restart(edit model, 1)
-    for train in trains { put_train(edit rng, edit model, pat, train) }
+    for train in trains { put_any_train(edit rng, edit model, pat, train) }
 
     for _ in 0..58 {
       train = trains[rng.below(2)]
       if not model.trains.has(train) and rng.below(2) == 0 {
-        put_train(edit rng, edit model, pat, train)
+        put_any_train(edit rng, edit model, pat, train)
       }
 
       match rng.below(22) {
-        0 => put_train(edit rng, edit model, pat, train)
+        0 => put_any_train(edit rng, edit model, pat, train)
         1 => remove_train(edit model, pat, train)
         2 => withdraw(edit rng, edit model, eve)
-        3..=6 => put_closure(edit rng, edit model, edit past, eve)
+        3..=6 => put_any_closure(edit rng, edit model, edit past, eve)
         7..=10 => pass_a_day(edit rng, edit model, edit hour)
         11 => restart(edit model, pick(edit rng, [0, 1, 1, 2]))
         12 => add_later_route(edit rng, edit model, pat, train)
-        13..=15 => confirm(edit rng, edit model, pat)
-        else => announce(edit rng, edit model, pat, train)
+        13..=15 => confirm_any(edit rng, edit model, pat)
+        else => announce_any(edit rng, edit model, pat, train)
       }
 
       comparison.expect_runs(model, eve, Filter {}, 50)

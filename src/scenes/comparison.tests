@@ -3,20 +3,19 @@ import json { Node }
 import server/scenarios { TestClient }
 import ./model { Answer, Journey, Listed, Model, Notice, trains }
 import ./reader { dates_in }
+import ./bodies { Part, Plan, Stop, canceled, in_parts, restored }
 
 pub fn clock(minute: Int) -> Text { "{(minute / 60).zero_pad(2)}:{(minute % 60).zero_pad(2)}" }
 
-pub fn route_json(journey: Journey) -> Text {
-  stops = List.filled_by(journey.hops.size + 1, at => {
+pub fn route_of(journey: Journey) -> List<Stop> {
+  List.filled_by(journey.hops.size + 1, at => {
     (before, after) = (journey.hops.get(at - 1), journey.hops.get(at))
-    place = if before is some(hop) { hop.to } else { journey.hops[0].from }
-    var stop = json.object().put("place", place)
-    if before is some(hop) { stop = stop.put("arrive", clock(hop.arrives)) }
-    if after is some(hop) { stop = stop.put("depart", clock(hop.leaves)) }
-    stop.finish()
+    Stop {
+      place: before?.to else journey.hops[0].from,
+      arrive: before.map(hop => clock(hop.arrives)),
+      depart: after.map(hop => clock(hop.leaves)),
+    }
   })
-
-  "[{stops.join(",")}]"
 }
 
 // A date of 0 or less is in February.
@@ -79,20 +78,18 @@ fn dates_of(item: Node) -> List<Int> {
   found
 }
 
-// The fields of a plan, as it's both sent and shown.
-pub fn plan_fields(answer: Answer) -> Text {
+// A plan as it's both sent and shown.
+pub fn plan_of(answer: Answer) -> Plan {
   match answer {
-    :divert(journey) => "\"action\":\"divert\",\"route\":{route_json(journey)}"
-    :split(rides) => {
-      parts = rides.map(ride => "\{\"by\":\"{ride.by}\",\"route\":{route_json(ride.journey)}}")
-      "\"action\":\"run_in_parts\",\"parts\":[{parts.join(",")}]"
-    }
-    :cancel => `"action":"cancel"`
-    :restore => `"action":"restore"`
+    :divert(journey) => Plan { action: "divert", route: route_of(journey) }
+    :split(rides) =>
+      in_parts(rides.map(ride => Part { by: ride.by, route: route_of(ride.journey) }))
+    :cancel => canceled
+    :restore => restored
   }
 }
 
-fn expect_plan(plan: Node, answer: Answer) { expect plan.json() == "\{{plan_fields(answer)}}" }
+fn expect_plan(plan: Node, answer: Answer) { expect plan.json() == json.encode(plan_of(answer)) }
 
 pub fn expect_runs(model: Model, client: TestClient, filter: Filter, limit: Int) {
   var affected = List<(Text, List<Listed>)>()
