@@ -1,5 +1,5 @@
-import server/scenarios
-import ./railways { with_server }
+import server/scenarios { anonymous }
+import ./railways { daily_railway, with_railway, with_server }
 import ./requests { hire, logged_in }
 
 test "only the admin adds and removes people, and removal ends their session" with scenarios {
@@ -28,5 +28,14 @@ test "people can replace the password that the admin gave them" with scenarios {
     expect changed.status() == 200
     expect pat.get("/sections").status() == 401
     expect pat.with_login(changed).get("/sections").status() == 200
+  })
+}
+
+test "logging out ends just that session, and only the health check needs none" with scenarios {
+  with_railway(daily_railway, (pat, eve) => {
+    expect pat.post("/logout", "").status() == 204
+    expect pat.get("/runs").status() == 401 and anonymous().get("/runs").status() == 401
+    expect eve.get("/runs").status() == 200
+    expect anonymous().get("/healthz").status() == 200
   })
 }

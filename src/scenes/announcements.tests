@@ -1,7 +1,10 @@
+import json
 import server/scenarios
 import ./bodies { Plan, canceled, closure, days, diverted, restored }
-import ./railways { by_dale, sleeper, sleeper_railway, with_railway }
-import ./requests { announce, put_closure, put_train, runs }
+import ./railways {
+  Railway, april_work, by_dale, daily_railway, sleeper, sleeper_railway, with_railway,
+}
+import ./requests { announce, logged_in, put_closure, put_train, runs }
 
 test "a diversion or a cancellation settles just its own runs" with scenarios {
   with_railway(sleeper_railway, (pat, eve) => {
@@ -84,5 +87,17 @@ test "an announced run can't be taken out of the timetable" with scenarios {
     expect pat.delete("/trains/T").text_at("error") == "announced_run"
     expect put_train(pat, "T", sleeper(first: "06-06")).text_at("error") == "announced_run"
     expect put_train(pat, "T", sleeper(first: "06-05")).status() == 200
+  })
+}
+
+test "an announcement names its planner by the id that the admin sees" with scenarios {
+  with_railway(Railway { ..daily_railway, closure: april_work(until: "04-13T00:00") }, (pat, _) => {
+    announced = announce(pat, canceled, days("04-10", "04-12"))
+    people = json.parse(logged_in("admin").get("/people").body)
+    ids = Map.of(
+      people.at("items").items().list(),
+      it => (it.at("name").text(), it.at("id").text()),
+    )
+    expect announced.text_at("announced_by") == ids["pat"]
   })
 }

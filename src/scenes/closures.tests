@@ -1,7 +1,7 @@
 import server/scenarios
-import ./bodies { Closure, closure, sections }
-import ./railways { castle_network, daily_railway, with_railway }
-import ./requests { put_closure, runs }
+import ./bodies { Closure, canceled, closure, days, sections }
+import ./railways { Railway, april_work, castle_network, daily_railway, with_railway }
+import ./requests { announce, put_closure, runs }
 
 test "an engineer enters, changes and withdraws a closure" with scenarios {
   with_railway(castle_network, (pat, eve) => {
@@ -60,5 +60,23 @@ test "however a closure's last day is written, it only ends at a time that engin
     } else {
       expect runs(eve, "closure=W4") == ["06-05 open", "06-06 open"]
     }
+  })
+}
+
+test "a section that's named twice counts once, and a reason has up to 2,000 bytes" with scenarios {
+  work = april_work(until: "04-13T00:00")
+  with_railway(Railway { ..daily_railway, closure: work }, (pat, eve) => {
+    expect announce(pat, canceled, days("04-10", "04-12")).status() == 201
+    reason = "x".repeat(2_000)
+    again = Closure { ..work, sections: sections("A-B B-A"), reason }
+    expect put_closure(eve, "W1", again).status() == 200
+
+    shown = eve.get("/closures/W1")
+    expect shown.json_at("sections") == `[{"from":"A","to":"B"}]`
+    expect shown.text_at("reason") == reason
+    expect runs(pat) == ["04-10 settled", "04-11 settled", "04-12 settled"]
+
+    refused = put_closure(eve, "W1", Closure { ..again, reason: reason + "x" })
+    expect refused.status() == 400 and refused.text_at("field") == "reason"
   })
 }

@@ -4,7 +4,8 @@ import random { Rng }
 import server/scenarios { Reply, TestClient }
 import ./bodies { Closure, Train, closure, later, train }
 import ./railways {
-  Railway, april_work, castle_network, lettered_network, sleeper, way_at, with_railway,
+  Railway, april_work, castle_network, daily_railway, lettered_network, sleeper, way_at,
+  with_railway,
 }
 import ./requests { expect_saved, put_closure, put_train }
 
@@ -180,5 +181,31 @@ test "a page goes through at most 200 trains, and the pages have each match once
 
       expect listed == affected and count <= 200 * pages
     }
+  })
+}
+
+test "each list takes a limit of 1 to 200" with scenarios {
+  with_railway(Railway { ..daily_railway, track: "A-B B-C" }, (pat, _) => {
+    for path in [
+      "/runs", "/trains", "/closures", "/sections", "/late-announcements",
+      "/trains/T/announcements",
+    ] {
+      statuses = [0, 1, 200, 201].map(limit => pat.get("{path}?limit={limit}").status())
+      expect statuses == [400, 200, 200, 400]
+    }
+
+    first = pat.get("/sections?limit=1")
+    expect first.json_at("items") == `[{"from":"A","to":"B"}]`
+    expect pat.get("/sections?limit=1&cursor={first.text_at("next")}").body
+      == `{"items":[{"from":"B","to":"C"}],"next":null}`
+  })
+}
+
+test "a cursor from an older release still works" with scenarios {
+  with_railway(Railway { ..lettered_network, track: "A-B" }, (_, eve) => {
+    for name in ["W", "X", "Y", "Z"] { expect_saved(put_closure(eve, name, work)) }
+
+    // The release at 6ceb642 gave this one after X.
+    expect names_on(eve.get("/closures?limit=2&cursor=tcFl7VgAgKEC"), "closure") == ["Y", "Z"]
   })
 }

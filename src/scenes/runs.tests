@@ -1,7 +1,7 @@
 import server/scenarios { day, move_clock }
-import ./bodies { canceled, closure, days, restored }
+import ./bodies { canceled, closure, days, restored, train }
 import ./railways { castle_network, daily_railway, sleeper, with_railway }
-import ./requests { announce, put_closure, put_train, runs }
+import ./requests { announce, expect_saved, put_closure, put_train, runs }
 
 test "a closure after midnight affects the run that set out the day before, once" with scenarios {
   with_railway(castle_network, (pat, eve) => {
@@ -115,5 +115,17 @@ test "a closure is found whatever its length, and whichever period it's in" with
     _ = put_train(pat, "T", sleeper("12-01", "12-17"))
     expect put_closure(eve, "W1", closure("Bridge-Castle", from, until)).status() == 201
     expect pat.get("/trains/T/runs").int_at("runs.size") == count
+  })
+}
+
+test "the longest journey meets a closure in its last minute, on its tenth day" with scenarios {
+  with_railway(daily_railway, (pat, eve) => {
+    expect_saved(put_train(pat, "N", train("A 23:59, B 24:00, C 239:59", days("05-01"))))
+    expect_saved(put_closure(eve, "X", closure("B-C", "05-10T23:58", "05-11T05:00")))
+    expect_saved(put_closure(eve, "Y", closure("B-C", "05-10T23:59", "05-11T05:00")))
+
+    expect runs(pat, train: "N") == ["05-01 open"]
+    expect pat.get("/trains/N/runs").json_at("runs.0.closures") == `["X"]`
+    expect runs(pat, "closure=X", "N") == ["05-01 open"] and runs(pat, "closure=Y", "N") == []
   })
 }

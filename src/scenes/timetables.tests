@@ -2,7 +2,7 @@
 import json
 import server/scenarios { Reply, TestClient }
 import ./bodies { LaterRoute, Train, canceled, closure, days, diverted, later, route, train }
-import ./railways { Railway, daily_railway, way_at, with_railway }
+import ./railways { Railway, daily_railway, lettered_network, way_at, with_railway }
 import ./requests { announce, put_closure, put_train, runs }
 
 // T also ran in December 2026.
@@ -100,5 +100,16 @@ test "a train has up to 20 later routes, in order, and each is checked as its fi
 
     expect put_timetables(pat, many[..20]).int_at("later_routes.size") == 20
     expect put_train(pat, "T", since_december).json_at("later_routes") == "[]"
+  })
+}
+
+test "an unknown section is counted through the first route, and then the later ones"
+    with scenarios {
+  with_railway(lettered_network, (pat, _) => {
+    direct = Train { ..train(way_at(10)), later_routes: [later("09-06", "A 11:00, C 11:40")] }
+    refused = put_train(pat, "V", direct)
+    expect refused.status() == 422 and refused.text_at("error") == "unknown_section"
+    expect refused.text_at("message") == "section 3 of 3 isn't in the network"
+    expect pat.get("/trains/V").status() == 404
   })
 }

@@ -1,6 +1,6 @@
 import server/scenarios
-import ./bodies { Train, train }
-import ./railways { castle_network, sleeper, with_railway }
+import ./bodies { Train, days, train }
+import ./railways { castle_network, lettered_network, sleeper, way_at, with_railway }
 import ./requests { put_train }
 
 test "a planner enters, corrects and removes a train" with scenarios {
@@ -32,5 +32,13 @@ test "a train needs known track, some days, and a start on its own date" with sc
     after_midnight = train("Avon 24:00, Bridge 24:40-24:50, Castle 25:00")
     expect put_train(pat, "1", after_midnight).status() == 400
     expect pat.get("/trains").int_at("items.size") == 0
+  })
+}
+
+test "a train's days span at most 3,660" with scenarios {
+  with_railway(lettered_network, (pat, _) => {
+    expect put_train(pat, "L", train(way_at(10), days("01-01", "2037-01-07"))).status() == 201
+    refused = put_train(pat, "L", train(way_at(10), days("01-01", "2037-01-08")))
+    expect refused.status() == 400 and refused.text_at("field") == "days"
   })
 }
