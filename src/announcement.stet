@@ -1,7 +1,7 @@
 // What passengers are told about some runs of one train.
 import ./days { Day, Days }
+import ./finding/journeys { Journeys }
 import ./history { Stamp }
-import ./journeys { Journeys }
 import ./notice { Weeks }
 import ./parts { Parts }
 import ./route { Route }

@@ -9,15 +9,16 @@ import server/config
 import server/http
 import server/members
 import server/saved_state
-import ./accounts
-import ./announcements
-import ./closures
+import ./api/accounts
+import ./api/announcements
+import ./api/closures
+import ./api/confirmations
+import ./api/request_size
+import ./api/runs
+import ./api/sections
+import ./api/trains
 import ./railway { Railway }
-import ./request_size
-import ./runs
-import ./sections
 import ./state { admin_role, database }
-import ./trains
 
 fn add_routes(edit router: http.Router<Text>) {
   accounts.add_routes(edit router)
@@ -26,6 +27,7 @@ fn add_routes(edit router: http.Router<Text>) {
   closures.add_routes(edit router)
   runs.add_routes(edit router)
   announcements.add_routes(edit router)
+  confirmations.add_routes(edit router)
   router.health("/healthz", () => true)
 }
 

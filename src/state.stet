@@ -1,15 +1,15 @@
 // The stored data, and the rules that every change to it has to follow.
-part confirmations, finding, network, proofs/confirmations, proofs/state
+part state/confirmations, finding, state/network, proofs/confirmations, proofs/state
 
 import server/saved_state { Tx }
 import server/store
 import ./announcement { Announcement, Plan }
-import ./announcing
 import ./closure { Closure, Work }
-import ./confirming
 import ./days { Day, Days }
+import ./decisions/announcing
+import ./decisions/confirming
+import ./finding/journeys { Journeys }
 import ./history { Name, Stamp, Version }
-import ./journeys { Journeys }
 import ./notice { Weeks }
 import ./openings
 import ./periods { Hour, HourKey, PlaceKey, Slot, Span, has_hour_key, has_place_key }

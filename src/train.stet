@@ -1,6 +1,6 @@
 // A train in the timetable. A run is one train on one of its days.
 import ./days { Day, Days }
-import ./journeys { Journeys }
+import ./finding/journeys { Journeys }
 import ./route { Route, minutes_per_day }
 import ./track { Section }
 

@@ -1,6 +1,6 @@
 // All that bears on one train's runs. A run's state is never stored. It's worked out from this each
 // time, so it can't go stale, and a closure of any length is one small change.
-part nearby, waiting, proofs/train_file
+part finding/nearby, proofs/waiting, proofs/train_file
 
 import ./announcement { Announcement, Plan }
 import ./closure { Closure }

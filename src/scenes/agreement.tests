@@ -2,9 +2,9 @@
 import json
 import random { Rng }
 import server/scenarios { TestClient, kill, move_clock, start }
+import ./bodies { Closure, LaterRoute, Range, Section, Train, days }
 import ./comparison { Filter, clock, march, plan_of, route_of }
 import ./model { Answer, Hop, Journey, Model, Notice, Ride, Timetabled, Works, trains }
-import ./bodies { Closure, LaterRoute, Range, Section, Train, days }
 import ./railways { castle_network, with_railway }
 import ./requests { add_section, announce, confirm, put_closure, put_train }
 

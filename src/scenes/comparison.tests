@@ -1,9 +1,9 @@
 // Compares what the server lists with what the model says that it should.
 import json { Node }
 import server/scenarios { TestClient }
+import ./bodies { Part, Plan, Stop, canceled, in_parts, restored }
 import ./model { Answer, Journey, Listed, Model, Notice, trains }
 import ./reader { dates_in }
-import ./bodies { Part, Plan, Stop, canceled, in_parts, restored }
 
 pub fn clock(minute: Int) -> Text { "{(minute / 60).zero_pad(2)}:{(minute % 60).zero_pad(2)}" }
 

@@ -1,10 +1,10 @@
 // A plan as clients write and read it.
 import error
 import json { Json }
-import ./announcement { Plan }
-import ./parts { Part, Parts, Vehicle }
+import ../announcement { Plan }
+import ../parts { Part, Parts, Vehicle }
+import ../route { Route, Stop, Stops }
 import ./request_size
-import ./route { Route, Stop, Stops }
 
 pub type Action = divert | cancel | restore | run_in_parts
 

@@ -1,13 +1,13 @@
 // Decides whether a planner's announcement is accepted.
-import ./announcement { Announcement, Plan }
-import ./days { Day, Days }
-import ./history { Name, Stamp }
-import ./notice { Promise, Weeks }
-import ./openings { has_sound_history, is_to_blame }
-import ./parts { Stretch, is_fit }
-import ./route { Route }
-import ./track { Place }
-import ./train_file { TrainFile }
+import ../announcement { Announcement, Plan }
+import ../days { Day, Days }
+import ../history { Name, Stamp }
+import ../notice { Promise, Weeks }
+import ../openings { has_sound_history, is_to_blame }
+import ../parts { Stretch, is_fit }
+import ../route { Route }
+import ../track { Place }
+import ../train_file { TrainFile }
 
 // `blocked` has the names of the closures that the plan would meet on that day.
 pub type Refusal = wrong_ends | not_affected(Day) | blocked(Day, List<Name>) | already_announced

@@ -5,9 +5,9 @@ import server/account
 import server/http { Anyone, NoLimit, Request, Response, SignedIn, Staff }
 import server/members
 import server/verbs { Verbs }
+import ../state { database }
+import ../team { Team }
 import ./paging { Listing, Paging }
-import ./state { database }
-import ./team { Team }
 
 pub fn add_routes(edit router: http.Router<Text>) {
   router.write("POST /logout", log_out)

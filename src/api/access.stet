@@ -2,8 +2,8 @@
 // of change. The admin is in neither team.
 import error
 import server/saved_state { Tx }
-import ./state { State }
-import ./team { Team }
+import ../state { State }
+import ../team { Team }
 
 // Fails with 403 unless the change is made by a member of `team`.
 pub fn require_team(state: State, tx: Tx, team: Team) {

@@ -1,35 +1,30 @@
-// The routes for announcing revised journeys.
+// The routes for announcing revised journeys, and for listing what was announced.
 import error
 import json { Json }
 import time { Date }
 import server/http { Request, Response, SignedIn }
 import server/verbs { Verbs }
+import ../announcement { Announcement }
+import ../days { DateRange, Day, SentRanges }
+import ../decisions/announcing { Refusal }
+import ../history { Name }
+import ../notice
+import ../railway
+import ../route { Stops }
+import ../state { database }
+import ../team { Team }
 import ./access
-import ./announcement { Announcement }
-import ./announcing { Refusal }
-import ./days { DateRange, Day, SentRanges }
-import ./history { Name }
-import ./notice
 import ./paging { Listing, Paging }
 import ./plan_json { Action, PlanReply, SentParts }
-import ./railway
-import ./route { Stops }
 import ./sections
-import ./state { database }
-import ./team { Team }
 
 pub fn add_routes(edit router: http.Router<Text>) {
   router.read("GET /trains/:name/announcements", list)
   router.write("POST /trains/:name/announcements", announce)
   router.read("GET /late-announcements", list_late)
-
-  // A confirmation can't be sent in pieces, so it gets more than a change's usual second.
-  router.with(http.Options { cpu: 20s, time_limit: 60s }, group => {
-    group.write("POST /closures/:name/confirm", confirm)
-  })
 }
 
-data AnnouncementReply is Json {
+pub data AnnouncementReply is Json {
   number: Int,
   train: Text,
   announced_at: Moment,
@@ -41,7 +36,7 @@ data AnnouncementReply is Json {
 }
 
 // The runs of an announcement that were late through one team.
-data LateRuns is Json {
+pub data LateRuns is Json {
   caused_by: Team,
   dates: Text,
   days: List<DateRange>,
@@ -68,7 +63,7 @@ fn late_runs(announced: Announcement, team: Team) -> LateRuns? {
   }
 }
 
-fn reply(train: Str, announced: Announcement) -> AnnouncementReply {
+pub fn reply(train: Str, announced: Announcement) -> AnnouncementReply {
   claim every day: Day {
     result.days.any(range => range.covers(day)) == announced.days.has(day)
   }
@@ -147,35 +142,6 @@ fn announce(
 
     http.json_of(201, reply(name, announced))
   })
-}
-
-data ConfirmReply is Json { run_count: Int, announcements: List<AnnouncementReply> }
-
-fn confirm(caller: SignedIn<Text>, request: Request, name: Name, body: http.Body) -> Response {
-  require_no_options(request, body)
-  settings = railway.current()
-  database.write(request, caller, (state, tx) => {
-    access.require_team(state, tx, :planners)
-    made = state.confirm(error.found(state.closure(name)).work, tx, settings)
-    http.json_of(200, ConfirmReply {
-      run_count: made.sum(it => it.announced.days.size),
-      announcements: made.map(it => reply(it.train, it.announced)),
-    })
-  })
-}
-
-data NoOptions is Json {}
-
-// An option that was ignored would announce more than was asked for, and that can't be taken back.
-fn require_no_options(request: Request, body: http.Body) {
-  if request.target().cut('?').1 is some(query) and query != "" {
-    fail error.bad_request("a confirmation takes no query parameters")
-  }
-
-  if body.bytes.is_empty() { return }
-  _ = json.decode_strict<NoOptions>(body.bytes) catch _ {
-    fail error.bad_request("a confirmation takes no body, or just an empty object")
-  }
 }
 
 // The server's usual error, with the date of the first run that it's about, and the closures that

@@ -4,9 +4,9 @@ import error
 import json
 import server/http { Request, Response, SignedIn }
 import server/verbs { Verbs }
+import ../state { SimilarPlace, State, database }
+import ../track { Ends, Place, Section }
 import ./paging { Listing, Paging }
-import ./state { SimilarPlace, State, database }
-import ./track { Ends, Place, Section }
 
 pub fn add_routes(edit router: http.Router<Text>) {
   router.read("GET /sections", list)

@@ -1,7 +1,7 @@
 // The journeys that a train makes, which decide the closures that matter to it.
-import ./closure { Work }
-import ./days { Day, Days }
-import ./route { Route, minutes_per_day }
+import ../closure { Work }
+import ../days { Day, Days }
+import ../route { Route, minutes_per_day }
 
 // One route, as it's followed on each of some days.
 pub data Journeys { route: Frozen<Route>, days: Days }

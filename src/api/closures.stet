@@ -4,14 +4,14 @@ import json { Json }
 import zone { LocalTime }
 import server/http { Request, Response, SignedIn }
 import server/verbs { Verbs }
+import ../closure { Closure, Work, local_time, wall_minute }
+import ../history { Name }
+import ../railway
+import ../state { database }
+import ../track { Ends, Section }
 import ./access
-import ./closure { Closure, Work, local_time, wall_minute }
-import ./history { Name }
 import ./paging { Listing, Named, Paging }
-import ./railway
 import ./sections
-import ./state { database }
-import ./track { Ends, Section }
 
 pub fn add_routes(edit router: http.Router<Text>) {
   router.read("GET /closures", list)

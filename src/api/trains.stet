@@ -4,15 +4,15 @@ import json { Json }
 import time { Date }
 import server/http { Request, Response, SignedIn }
 import server/verbs { Verbs }
+import ../days { DateRange, Days, SentRanges }
+import ../history { Name, Version }
+import ../railway
+import ../route { Route, Stop, Stops, minutes_per_day }
+import ../state { State, database }
+import ../train { LaterRoute, LaterRoutes, Train }
 import ./access
-import ./days { DateRange, Days, SentRanges }
-import ./history { Name, Version }
 import ./paging { Listing, Named, Paging }
-import ./railway
-import ./route { Route, Stop, Stops, minutes_per_day }
 import ./sections
-import ./state { State, database }
-import ./train { LaterRoute, LaterRoutes, Train }
 
 pub fn add_routes(edit router: http.Router<Text>) {
   router.read("GET /trains", list)

@@ -2,7 +2,7 @@
 import json { Json }
 import server/http
 import server/store
-import ./history { Name }
+import ../history { Name }
 
 pub type PageSize = Int where 1 <= it <= 200
 pub data Paging is http.Query { cursor: Text = "", limit: PageSize = 50 }

@@ -4,23 +4,23 @@ import json { Json }
 import time { Date }
 import server/http { Request, SignedIn }
 import server/verbs { Verbs }
-import ./announcement { Plan }
-import ./days { DateRange, Day, are_apart }
-import ./groups { Group }
-import ./history { Name }
-import ./losses { Losses }
-import ./notice { Promise, Status }
-import ./openings { has_sound_history, is_to_blame }
+import ../announcement { Plan }
+import ../days { DateRange, Day, are_apart }
+import ../groups { Group }
+import ../history { Name }
+import ../losses { Losses }
+import ../notice { Promise, Status }
+import ../openings { has_sound_history, is_to_blame }
+import ../parts
+import ../railway
+import ../route { Route }
+import ../state { State, database }
+import ../team { Team }
+import ../track { Ends, Place }
+import ../train { Train }
+import ../train_file { Run, Situation, TrainFile, are_in_order }
 import ./paging { Listing, Named, Paging }
-import ./parts
 import ./plan_json { PlanReply }
-import ./railway
-import ./route { Route }
-import ./state { State, database }
-import ./team { Team }
-import ./track { Ends, Place }
-import ./train { Train }
-import ./train_file { Run, Situation, TrainFile, are_in_order }
 
 pub fn add_routes(edit router: http.Router<Text>) {
   router.read("GET /runs", list_grouped)

@@ -1,15 +1,15 @@
 // Decides which of a train's runs are settled again when planners confirm a closure's plans.
-import ./announcement { Announcement, Plan }
+import ../announcement { Announcement, Plan }
+import ../closure { Work }
+import ../days { Day }
+import ../history { Stamp }
+import ../notice { Weeks }
+import ../openings { has_sound_history, is_to_blame }
+import ../periods { Span }
+import ../route { Route }
+import ../train { Train }
+import ../train_file { TrainFile }
 import ./announcing
-import ./closure { Work }
-import ./days { Day }
-import ./history { Stamp }
-import ./notice { Weeks }
-import ./openings { has_sound_history, is_to_blame }
-import ./periods { Span }
-import ./route { Route }
-import ./train { Train }
-import ./train_file { TrainFile }
 
 // Returns the announcements to save, one for each plan, in the order of their first runs. They're
 // numbered on from `first`.
