@@ -5,7 +5,7 @@ part proofs/openings
 import ./days { Day }
 import ./history { AsOf, Stamp, Version }
 import ./notice { Opening, Promise, Weeks }
-import ./periods { Span }
+import ./span { Span }
 import ./team { Team }
 import ./train_file { TrainFile, is_in_any_way, is_same_at }
 

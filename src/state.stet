@@ -1,5 +1,10 @@
 // The stored data, and the rules that every change to it has to follow.
-part state/confirmations, finding, state/network, proofs/confirmations, proofs/state
+part finding/search
+part state/confirmations
+part state/train_files
+part state/network
+part proofs/confirmations
+part proofs/state
 
 import server/saved_state { Tx }
 import server/store
@@ -9,12 +14,13 @@ import ./days { Day, Days }
 import ./decisions/announcing
 import ./decisions/confirming
 import ./finding/journeys { Journeys }
+import ./finding/keys { Hour, HourKey, PlaceKey, Slot, has_hour_key, has_place_key }
 import ./history { Name, Stamp, Version }
 import ./notice { Weeks }
 import ./openings
-import ./periods { Hour, HourKey, PlaceKey, Slot, Span, has_hour_key, has_place_key }
 import ./railway { Railway }
 import ./route { Route }
+import ./span { Span }
 import ./team { Team }
 import ./track { Place, Section, look_of }
 import ./train { Train }
@@ -80,9 +86,9 @@ pub ClosureIndexes is store.Indexes<Int, Version<Closure>> {
 
     if version.ended is none { @current.add_unique(version.name) }
     work = version.value.work
-    for key in periods.keys_of(work.sections, work) { @place_and_time.add(key) }
+    for key in keys.keys_of(work.sections, work) { @place_and_time.add(key) }
 
-    hours = periods.keys_of(periods.hours_of(work), work)
+    hours = keys.keys_of(keys.hours_of(work), work)
     for at, key in hours {
       invariant every done in hours[..at] { @time_of_day.has(done) }
 

@@ -7,8 +7,8 @@ import ./closure { Closure }
 import ./days { Day }
 import ./history { AsOf, Name, Stamp, Version }
 import ./notice { Promise, Status }
-import ./periods { Span }
 import ./route { Route }
+import ./span { Span }
 import ./train { Train }
 
 pub type TrainFile {

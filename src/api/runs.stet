@@ -232,7 +232,7 @@ fn group_reply(file: TrainFile, group: Group, runs: [Run], promise: Promise) -> 
     run_count: members.size,
     first_deadline: deadline_of(file, members[0], promise),
     closures,
-    closed: closed_legs(group.situation),
+    closed: closed_track(group.situation),
     announced: group.situation.announced.map(plan => plan_json.reply(plan)),
     gaps: lost?.gaps,
     missed: lost?.missed,
@@ -245,7 +245,7 @@ fn losses_of(situation: Situation) -> Losses? {
 }
 
 // The legs on which a group's runs meet a closure, as booked and then as diverted.
-fn closed_legs(situation: Situation) -> List<Ends> {
+fn closed_track(situation: Situation) -> List<Ends> {
   var closed = situation.closed_legs.map(at => situation.booked.legs[at].ends())
   for index, route in situation.announced?.train_routes() else [] {
     for at in situation.closed_diverted_legs[index] { closed.push_unique(route.legs[at].ends()) }

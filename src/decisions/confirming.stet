@@ -5,8 +5,8 @@ import ../days { Day }
 import ../history { Stamp }
 import ../notice { Weeks }
 import ../openings { has_sound_history, is_to_blame }
-import ../periods { Span }
 import ../route { Route }
+import ../span { Span }
 import ../train { Train }
 import ../train_file { TrainFile }
 import ./announcing

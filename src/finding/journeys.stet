@@ -1,4 +1,5 @@
-// The journeys that a train makes, which decide the closures that matter to it.
+// The journeys that a train makes, which decide the closures that matter to it. search.stet says
+// how the files of this folder fit together.
 import ../closure { Work }
 import ../days { Day, Days }
 import ../route { Route, minutes_per_day }

@@ -1,9 +1,12 @@
-// Closures are indexed by period, so that a train's are found without reading those of other years.
-// It's done by exact keys, since a proof can't follow a walk over a range of that index.
-import ./closure { Work }
-import ./days { Day, Days }
-import ./route { Leg, Route, minutes_per_day }
-import ./track { Section }
+// The keys under which closures are indexed. Each is a period of about a year, with either a
+// section that the closure shuts or an hour of the day in which it does. A train's closures are
+// looked up by its slots, which say in which hours it's on each section. That's done by exact keys,
+// since a proof can't follow a walk over a range of an index.
+import ../closure { Work }
+import ../days { Day }
+import ../route { Leg, minutes_per_day }
+import ../span { Span }
+import ../track { Section }
 
 // A count of 365 days from the start of 1970, or `long_work`.
 type Period = Int
@@ -27,59 +30,27 @@ const long_work = -1
 
 fn period_of(minute: Int) -> Period { minute.floor_div(365 * minutes_per_day) }
 
-// Some time on the railway's wall clock, in the minutes that `Work` uses.
-pub data Span { from: Int, until: Int } where from < until
-
-// The time in which runs on these days can be under way, by any route.
-pub fn Span.of_runs(days: Days) -> Span {
-  require days.size > 0
-
-  Span { from: days[0] * minutes_per_day, until: (days[days.size - 1] + 10) * minutes_per_day }
-}
-
-pub fn Span.of_journey(route: Route, day: Day) -> Span {
-  midnight = day * minutes_per_day
-  Span { from: midnight + route.first_leg().depart, until: midnight + route.last_leg().arrive + 1 }
-}
-
-// No run is under way in this time unless its date is from `first_run` to `last_run`.
-pub fn Span.first_run(self) -> Int { @from.floor_div(minutes_per_day) - 9 }
-pub fn Span.last_run(self) -> Int { (@until - 1).floor_div(minutes_per_day) }
-
-pub fn Span.stretched_over(self, work: Work) -> Span {
-  Span { from: min(@from, work.from), until: max(@until, work.until) }
-}
-
-pub spec fn Span.covers(self, work: Work) -> Bool { @from <= work.from and work.until <= @until }
-
-pub fn Span.overlaps(self, work: Work) -> Bool { work.from < @until and @from < work.until }
-
-// Whether any of it is in this hour of some day.
-fn Span.has_hour(self, hour: Hour) -> Bool {
-  (first, last) = (@from.floor_div(60), (@until - 1).floor_div(60))
+// Whether any of the span is in this hour of some day.
+fn has_hour(span: Span, hour: Hour) -> Bool {
+  (first, last) = (span.from.floor_div(60), (span.until - 1).floor_div(60))
   (hour - first).floor_mod(24) <= last - first
-}
-
-fn Span.hours(self) -> Set<Hour> {
-  claim every hour: Hour { result.has(hour) == @has_hour(hour) }
-
-  var hours = Set<Hour>()
-  for hour in 0..24 {
-    if @has_hour(hour) { hours.add(hour) }
-  }
-
-  hours
 }
 
 // The hours of the day in which this work shuts its sections.
 pub fn hours_of(work: Work) -> Set<Hour> {
   claim every hour: Hour { result.has(hour) == is_in_hour(work, hour) }
 
-  Span { from: work.from, until: work.until }.hours()
+  span = Span { from: work.from, until: work.until }
+  var hours = Set<Hour>()
+  for hour in 0..24 {
+    if has_hour(span, hour) { hours.add(hour) }
+  }
+
+  hours
 }
 
 pub spec fn is_in_hour(work: Work, hour: Hour) -> Bool {
-  Span { from: work.from, until: work.until }.has_hour(hour)
+  has_hour(Span { from: work.from, until: work.until }, hour)
 }
 
 // A section, and an hour of the day in which a train is on it.
@@ -129,7 +100,11 @@ pub fn keys_of<T: Key + Copy + Owned>(parts: Set<T>, work: Work) -> List<(T, Per
   }
 
   (first, last) = (period_of(work.from), period_of(work.until))
-  if last > first + 1 { keys(parts, long_work, long_work) } else { keys(parts, first, last) }
+  if last > first + 1 {
+    in_periods(parts, long_work, long_work)
+  } else {
+    in_periods(parts, first, last)
+  }
 }
 
 pub fn keys_to_search<T: Key + Copy + Owned>(parts: Set<T>, span: Span) -> List<(T, Period)> {
@@ -141,8 +116,8 @@ pub fn keys_to_search<T: Key + Copy + Owned>(parts: Set<T>, span: Span) -> List<
     }
   }
 
-  found =
-    keys(parts, long_work, long_work) + keys(parts, period_of(span.from), period_of(span.until))
+  found = in_periods(parts, long_work, long_work)
+    + in_periods(parts, period_of(span.from), period_of(span.until))
 
   // Work that overlaps the span is under the period in which it first does, unless it's long.
   prove every work: Work {
@@ -158,7 +133,11 @@ pub fn keys_to_search<T: Key + Copy + Owned>(parts: Set<T>, span: Span) -> List<
   found
 }
 
-fn keys<T: Key + Copy + Owned>(parts: Set<T>, first: Period, last: Period) -> List<(T, Period)> {
+fn in_periods<T: Key + Copy + Owned>(
+  parts: Set<T>,
+  first: Period,
+  last: Period,
+) -> List<(T, Period)> {
   claim every key: (T, Period) {
     result.has(key) == (parts.has(key.0) and first <= key.1 <= last)
   }
