@@ -1,10 +1,12 @@
 // The stored data, and the rules that every change to it has to follow.
 part finding/search
-part state/confirmations
-part state/train_files
-part state/network
 part proofs/confirmations
 part proofs/state
+part state/confirmations
+part state/indexes
+part state/network
+part state/train_files
+part state/versions
 
 import server/saved_state { Tx }
 import server/store
@@ -52,64 +54,6 @@ pub type State {
 
 pub State is store.Tables
 
-pub data TrainIndexes { current: store.Index<Text>, name: store.Index<Text> }
-
-pub TrainIndexes is store.Indexes<Int, Version<Train>> {
-  fn add_keys(edit self, _number: Int, version: Version<Train>) {
-    if version.ended is none { @current.add_unique(version.name) }
-    @name.add(version.name)
-  }
-}
-
-// In each of a version's periods, `place_and_time` has it under each of its sections, and
-// `time_of_day` under each of its hours.
-pub data ClosureIndexes {
-  current: store.Index<Text>,
-  place_and_time: store.Index<PlaceKey>,
-  time_of_day: store.Index<HourKey>,
-}
-
-pub ClosureIndexes is store.Indexes<Int, Version<Closure>> {
-  fn add_keys(edit self, _number: Int, version: Version<Closure>) {
-    claim every name: Text {
-      @current.has(name)
-        == ((old @current).has(name) or (version.ended is none and name == version.name))
-    }
-
-    claim every key: PlaceKey {
-      if has_place_key(version.value.work, key) { @place_and_time.has(key) }
-    }
-
-    claim every key: HourKey {
-      if has_hour_key(version.value.work, key) { @time_of_day.has(key) }
-    }
-
-    if version.ended is none { @current.add_unique(version.name) }
-    work = version.value.work
-    for key in keys.keys_of(work.sections, work) { @place_and_time.add(key) }
-
-    hours = keys.keys_of(keys.hours_of(work), work)
-    for at, key in hours {
-      invariant every done in hours[..at] { @time_of_day.has(done) }
-
-      @time_of_day.add(key)
-    }
-  }
-}
-
-// `late` has the announcements with any late run, by number.
-pub data AnnouncementIndexes { late: store.Index<Int> }
-
-pub AnnouncementIndexes is store.Indexes<(Text, Int), Announcement> {
-  fn add_keys(edit self, _key: (Text, Int), announced: Announcement) {
-    claim if announced.late_by_engineers.size + announced.late_by_planners.size > 0 {
-      @late.has(announced.stamp.number)
-    }
-
-    if Team.all.any(team => announced.is_late_by(team)) { @late.add(announced.stamp.number) }
-  }
-}
-
 pub const database = saved_state.Database<State>.new()
 
 pub fn State.is_in_team(self, member_id: Str, team: Team) -> Bool {
@@ -127,75 +71,6 @@ pub fn State.new_stamp(edit self, tx: Tx, settings: Railway) -> Stamp {
 
 fn State.next_stamp(self, tx: Tx, settings: Railway) -> Stamp {
   Stamp { number: @last_change + 1, at: tx.now, day: settings.day_at(tx.now), by: tx.user_id }
-}
-
-pub fn State.train(self, name: Str) -> Train? {
-  claim every train: Train { (result == train) == @has_train(name, train) }
-
-  (try @trains.find(it => it.current, name)).1.value
-}
-
-// The timetable now has this train under this name.
-pub spec fn State.has_train(self, name: Str, train: Train) -> Bool {
-  any _, version in @trains.contents() {
-    version.name == name and version.ended is none and version.value == train
-  }
-}
-
-// Replaces a train, or removes it if `train` is none.
-pub fn State.set_train(edit self, name: Name, train: Train?, stamp: Stamp) {
-  claim every other: Train { @has_train(name, other) == (train == other) }
-  claim @train(name)?.days == train?.days
-  claim every other: Stamp {
-    if @has_change(other, :planners) { other == stamp or (old self).has_change(other, :planners) }
-  }
-
-  claim every number, version in @trains.contents() {
-    version.name == name or (old @trains).row(number) == version
-  }
-
-  if @trains.find(it => it.current, name) is some((number, version)) {
-    @trains.put(number, Version { ..version, ended: stamp })
-  }
-
-  if train is some(value) {
-    @trains.insert(stamp.number, Version { name, value, entered: stamp })
-  }
-}
-
-pub fn State.closure(self, name: Str) -> Closure? {
-  claim if result is some(closure) {
-    any _, version in @closures.contents() {
-      version.name == name and version.ended is none and identical(version.value, closure)
-    }
-  }
-
-  claim every _, version in @closures.contents() {
-    if version.name == name and version.ended is none { identical(result, some(version.value)) }
-  }
-
-  (try @closures.find(it => it.current, name)).1.value
-}
-
-// Replaces a closure, or withdraws it if `closure` is none.
-pub fn State.set_closure(edit self, name: Name, closure: Closure?, stamp: Stamp) {
-  claim if closure is some(value) {
-    identical(@closures.row(stamp.number), some(Version { name, value, entered: stamp }))
-  }
-
-  // The closure that had this name is ended, and no other is.
-  claim every number, was in (old @closures).contents() {
-    @closures.row(number) is some(now)
-      and now.ended == if was.name == name and was.ended is none { some(stamp) } else { was.ended }
-  }
-
-  if @closures.find(it => it.current, name) is some((number, version)) {
-    @closures.put(number, Version { ..version, ended: stamp })
-  }
-
-  if closure is some(value) {
-    @closures.insert(stamp.number, Version { name, value, entered: stamp })
-  }
 }
 
 // Saves an announcement for a train that's in the timetable, or fails with the reason why not.

@@ -2,17 +2,6 @@
 // would miss the trains that use the other.
 part of state
 
-pub data SectionIndexes { place: store.Index<Text>, look: store.Index<Text> }
-
-pub SectionIndexes is store.Indexes<Section, Moment> {
-  fn add_keys(edit self, section: Section, _added: Moment) {
-    @place.add(section.low)
-    @place.add(section.high)
-    @look.add(look_of(section.low))
-    @look.add(look_of(section.high))
-  }
-}
-
 // A place that's new to the network, and the name that it looks like.
 pub data SimilarPlace { new: Place, other: Place }
 
