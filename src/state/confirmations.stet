@@ -1,4 +1,4 @@
-// Confirms a closure's plans for every train at once.
+// Saves a closure's confirmation for every train at once, as decisions/confirming.stet decides it.
 part of state
 
 // An announcement that confirms a plan for some of this train's runs.
