@@ -40,9 +40,8 @@ fn reply(name: Str, closure: Closure) -> ClosureReply {
 
 fn list(_: SignedIn<Text>, request: Request, wanted: Paging) -> Listing<ClosureReply> {
   database.read(request, state => {
-    rows = state.closures.all_by(it => it.current).after(Named.closures.last_seen(wanted))
-    page = rows.page(wanted.cursor, wanted.limit, (_, it) => reply(it.name, it.value))
-    Named.closures.listing(page, it => it.closure)
+    rows = state.closures.all_by(it => it.current)
+    Named.closures.page(rows, wanted, it => reply(it.name, it.value))
   })
 }
 

@@ -18,10 +18,6 @@ pub fn add_routes(edit router: http.Router<Text>) {
 
 data TrainGroups is Json { train: Text, groups: List<GroupReply> }
 
-// The most trains that one page goes through, however few of them match. That's as many as the
-// largest page can have.
-const max_searched = 200
-
 // Each item is a train with all of its groups, so that no run can be on two pages.
 fn list_grouped(
   _: SignedIn<Text>,
@@ -30,26 +26,14 @@ fn list_grouped(
   wanted: Paging,
 ) -> Listing<TrainGroups> {
   promise = railway.current().promise_at(Clock.now())
-  seen = Named.trains.last_seen(wanted)
   database.read(request, state => {
-    left = state.trains.all_by(it => it.current).after(seen)
-    searched = left.page(wanted.cursor, max_searched, (_, it) => it.name)
-    last = searched.items.last() else return Listing { items: [], next: none }
-    trains = state.trains.all_by(it => it.current).after(seen).through(last)
-    page = trains.page(wanted.cursor, wanted.limit, (_, train) => {
+    Named.trains.page(state.trains.all_by(it => it.current), wanted, train => {
       file =
         state.train_file(train.name, promise.today) else panic("this train is in the timetable")
       found = group_replies(file, filter, promise)
       if found.is_empty() { return none }
       TrainGroups { train: train.name, groups: found }
     })
-
-    var listed = Named.trains.listing(page, it => it.train)
-    if listed.next is none {
-      listed.next = Named.trains.listing(searched, name => name).next
-    }
-
-    listed
   })
 }
 

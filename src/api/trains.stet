@@ -47,9 +47,8 @@ fn reply(name: Str, train: Train) -> TrainReply {
 
 fn list(_: SignedIn<Text>, request: Request, wanted: Paging) -> Listing<TrainReply> {
   database.read(request, state => {
-    rows = state.trains.all_by(it => it.current).after(Named.trains.last_seen(wanted))
-    page = rows.page(wanted.cursor, wanted.limit, (_, it) => reply(it.name, it.value))
-    Named.trains.listing(page, it => it.train)
+    rows = state.trains.all_by(it => it.current)
+    Named.trains.page(rows, wanted, it => reply(it.name, it.value))
   })
 }
 

@@ -202,10 +202,19 @@ test "each list takes a limit of 1 to 200" with scenarios {
 }
 
 test "a cursor from an older release still works" with scenarios {
-  with_railway(Railway { ..lettered_network, track: "A-B" }, (_, eve) => {
+  with_railway(Railway { ..lettered_network, track: "A-B" }, (pat, eve) => {
     for name in ["W", "X", "Y", "Z"] { expect_saved(put_closure(eve, name, work)) }
 
     // The release at 6ceb642 gave this one after X.
     expect names_on(eve.get("/closures?limit=2&cursor=tcFl7VgAgKEC"), "closure") == ["Y", "Z"]
+
+    // And it gave this one after T, in both lists.
+    for name in ["S", "T", "U", "V"] {
+      expect_saved(put_train(pat, name, train("A 10:00, B 10:20")))
+    }
+
+    for path in ["/trains", "/runs"] {
+      expect names_on(pat.get("{path}?limit=2&cursor=IKLPf1QAgKEG"), "train") == ["U", "V"]
+    }
   })
 }
