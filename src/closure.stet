@@ -6,7 +6,7 @@ import ./route { Leg, Route, minutes_per_day }
 import ./track { Section }
 
 // A time on the railway's wall clock, in minutes from the start of 1970-01-01.
-pub type WallMinute = Int where 0 <= it < 2_932_897 * minutes_per_day
+pub type WallMinute = Int where 0 <= it < (days.last_day + 1) * minutes_per_day
 
 // Returns none for a time before 1970, or one that isn't a whole minute.
 pub fn wall_minute(local: LocalTime) -> WallMinute? {

@@ -7,6 +7,9 @@ import zone
 // A date as a count of days from 1970-01-01.
 pub type Day = time.DayNumber
 
+// The calendar ends here, since a Date's year has at most four digits.
+pub const last_day: Day = Date { year: 9999, month: 12, day: 31 }.day_number()
+
 pub table Weekday | title: Str {
   mon             | "Mon"
   tue             | "Tue"

@@ -13,7 +13,7 @@ import ./train_file { Run, TrainFile, are_in_order }
 // A run has to match all that's given. `from` and `to` are its first and last possible dates.
 pub data Filter {
   from: Date = Date { year: 0, month: 1, day: 1 },
-  to: Date = Date { year: 9999, month: 12, day: 31 },
+  to: Date = Date.from_day_number(days.last_day),
   status: List<Status> = [],
   closure: Name? = none,
 }

@@ -14,8 +14,8 @@ pub data Stamp { number: Int, at: Moment, day: Day, by: Text }
 pub data Version<T> { name: Name, value: T, entered: Stamp, ended: Stamp? = none }
 
 // A point in the history. It has the changes up to `number`, apart from any that came after change
-// `since` and are dated after `day`.
-pub data AsOf { number: Int, since: Int = 0, day: Day = 2_932_896 }
+// `since` and are dated after `day`. By default, no change is left out for its date.
+pub data AsOf { number: Int, since: Int = 0, day: Day = days.last_day }
 
 pub const now = AsOf { number: Int.max_value() }
 

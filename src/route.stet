@@ -5,8 +5,11 @@ import ./track { Ends, Place, Section }
 
 pub const minutes_per_day = 1_440
 
-// Minutes after the midnight that begins a run's date. A journey may go on into its tenth day.
-pub type Minutes = Int where 0 <= it < 10 * minutes_per_day
+// A journey is over within this many days, counting its run's own date.
+pub const max_journey_days = 10
+
+// Minutes after the midnight that begins a run's date.
+pub type Minutes = Int where 0 <= it < max_journey_days * minutes_per_day
 
 // A train's trip over one section. It's ascending if it goes from the section's low end to its
 // high.
@@ -58,7 +61,7 @@ pub ClockTime is Shown {
 }
 
 pub ClockTime is FromText {
-  misfit = "must be a time from 00:00 to 239:59"
+  misfit = "must be a time from 00:00 to {max_journey_days * 24 - 1}:59"
 
   fn read(text: Str) -> ClockTime? {
     (hours, some(minutes)) = text.cut(':') else return none

@@ -1,7 +1,7 @@
 // Stretches of time, for telling quickly which closures are anywhere near some runs.
 import ./closure { Work }
 import ./days { Day, Days }
-import ./route { Route, minutes_per_day }
+import ./route { Route, max_journey_days, minutes_per_day }
 
 // Some time on the railway's wall clock, in the minutes that `Work` uses.
 pub data Span { from: Int, until: Int } where from < until
@@ -10,7 +10,8 @@ pub data Span { from: Int, until: Int } where from < until
 pub fn Span.of_runs(days: Days) -> Span {
   require days.size > 0
 
-  Span { from: days[0] * minutes_per_day, until: (days[days.size - 1] + 10) * minutes_per_day }
+  (first, last) = (days[0], days[days.size - 1])
+  Span { from: first * minutes_per_day, until: (last + max_journey_days) * minutes_per_day }
 }
 
 pub fn Span.of_journey(route: Route, day: Day) -> Span {
@@ -19,7 +20,7 @@ pub fn Span.of_journey(route: Route, day: Day) -> Span {
 }
 
 // No run is under way in this time unless its date is from `first_run` to `last_run`.
-pub fn Span.first_run(self) -> Int { @from.floor_div(minutes_per_day) - 9 }
+pub fn Span.first_run(self) -> Int { @from.floor_div(minutes_per_day) - (max_journey_days - 1) }
 pub fn Span.last_run(self) -> Int { (@until - 1).floor_div(minutes_per_day) }
 
 pub fn Span.stretched_over(self, work: Work) -> Span {
