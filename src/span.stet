@@ -19,6 +19,8 @@ pub fn Span.of_journey(route: Route, day: Day) -> Span {
   Span { from: midnight + route.first_leg().depart, until: midnight + route.last_leg().arrive + 1 }
 }
 
+pub fn Span.of_work(work: Work) -> Span { Span { from: work.from, until: work.until } }
+
 // No run is under way in this time unless its date is from `first_run` to `last_run`.
 pub fn Span.first_run(self) -> Int { @from.floor_div(minutes_per_day) - (max_journey_days - 1) }
 pub fn Span.last_run(self) -> Int { (@until - 1).floor_div(minutes_per_day) }
@@ -29,4 +31,5 @@ pub fn Span.stretched_over(self, work: Work) -> Span {
 
 pub spec fn Span.covers(self, work: Work) -> Bool { @from <= work.from and work.until <= @until }
 
-pub fn Span.overlaps(self, work: Work) -> Bool { work.from < @until and @from < work.until }
+pub fn Span.overlaps(self, other: Span) -> Bool { other.from < @until and @from < other.until }
+pub fn Span.overlaps_work(self, work: Work) -> Bool { @overlaps(Span.of_work(work)) }

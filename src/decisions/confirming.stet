@@ -120,7 +120,7 @@ fn can_confirm(file: TrainFile, work: Work, day: Day) -> Bool {
   claim if file.train.days.has(day) { result == is_confirmable(file, work, day) }
 
   // Most runs are on other days, and this saves looking for their announcements.
-  if not Span.of_runs([day]).overlaps(work) { return false }
+  if not Span.of_runs([day]).overlaps_work(work) { return false }
 
   (plan, booked) = ((file.revision(day) else return false).plan, file.train.route_on(day))
   touches(work, booked, plan, day)

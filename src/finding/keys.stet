@@ -40,7 +40,7 @@ fn has_hour(span: Span, hour: Hour) -> Bool {
 pub fn hours_of(work: Work) -> Set<Hour> {
   claim every hour: Hour { result.has(hour) == is_in_hour(work, hour) }
 
-  span = Span { from: work.from, until: work.until }
+  span = Span.of_work(work)
   var hours = Set<Hour>()
   for hour in 0..24 {
     if has_hour(span, hour) { hours.add(hour) }
@@ -110,7 +110,7 @@ pub fn keys_of<T: Key + Copy + Owned>(parts: Set<T>, work: Work) -> List<(T, Per
 pub fn keys_to_search<T: Key + Copy + Owned>(parts: Set<T>, span: Span) -> List<(T, Period)> {
   claim every work: Work {
     every part in parts {
-      if span.overlaps(work) {
+      if span.overlaps_work(work) {
         any key in result { key.0 == part and is_under(work, key.1) }
       }
     }
@@ -122,7 +122,7 @@ pub fn keys_to_search<T: Key + Copy + Owned>(parts: Set<T>, span: Span) -> List<
   // Work that overlaps the span is under the period in which it first does, unless it's long.
   prove every work: Work {
     every part in parts {
-      if span.overlaps(work) {
+      if span.overlaps_work(work) {
         shared = (part, period_of(max(span.from, work.from)))
         (found.has(shared) and is_under(work, shared.1))
           or (found.has((part, long_work)) and is_under(work, long_work))

@@ -17,7 +17,7 @@ fn spans_of_blocks(closures: [Version<Closure>]) -> List<Span> {
     invariant cover(blocks, closures[..at])
 
     work = version.value.work
-    if at % block_size == 0 { blocks.push(Span { from: work.from, until: work.until }) }
+    if at % block_size == 0 { blocks.push(Span.of_work(work)) }
     blocks[at / block_size] = blocks[at / block_size].stretched_over(work)
   }
 
@@ -30,7 +30,7 @@ pub fn TrainFile.closures_during(self, span: Span) -> List<read Version<Closure>
   }
 
   claim every version in @closures {
-    if span.overlaps(version.value.work) {
+    if span.overlaps_work(version.value.work) {
       any found in result { identical(found, version) }
     }
   }
@@ -39,12 +39,12 @@ pub fn TrainFile.closures_during(self, span: Span) -> List<read Version<Closure>
   for index in 0..@blocks.size {
     for offset, version in @block_during(index, span) {
       invariant every at in 0..min(index * block_size + offset, @closures.size) {
-        if span.overlaps(@closures[at].value.work) {
+        if span.overlaps_work(@closures[at].value.work) {
           any kept in found { identical(kept, @closures[at]) }
         }
       }
 
-      if span.overlaps(version.value.work) { found.push(version) }
+      if span.overlaps_work(version.value.work) { found.push(version) }
     }
   }
 
@@ -63,7 +63,7 @@ fn TrainFile.meets_any(
   journey = Span.of_journey(route, day)
   for index in 0..@blocks.size {
     for it in @block_during(index, journey) {
-      if journey.overlaps(it.value.work) and test(it) and it.value.work.blocks(route, day) {
+      if journey.overlaps_work(it.value.work) and test(it) and it.value.work.blocks(route, day) {
         return true
       }
     }
@@ -76,7 +76,7 @@ fn TrainFile.meets_any(
 fn TrainFile.block_during(self, index: Int, span: Span) -> [Version<Closure>] {
   require 0 <= index < @blocks.size
 
-  if @blocks[index].until <= span.from or span.until <= @blocks[index].from { return [] }
+  if not span.overlaps(@blocks[index]) { return [] }
   @closures[index * block_size..].first_items(block_size)
 }
 
@@ -90,7 +90,7 @@ pub fn TrainFile.span_of(self, name: Name) -> Span? {
   for version in @closures {
     work = version.value.work
     if version.name != name { continue }
-    span = span?.stretched_over(work) else Span { from: work.from, until: work.until }
+    span = span?.stretched_over(work) else Span.of_work(work)
   }
 
   span

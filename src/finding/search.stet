@@ -50,7 +50,7 @@ fn State.closures_stopping(self, journeys: Set<Journeys>, span: Span) -> List<Ve
   }
 
   claim every _, version in @closures.contents() {
-    if span.overlaps(version.value.work) and are_met(journeys, version.value.work) {
+    if span.overlaps_work(version.value.work) and are_met(journeys, version.value.work) {
       any found in result { identical(found, version) }
     }
   }
@@ -79,7 +79,7 @@ spec fn are_met(journeys: Set<Journeys>, work: Work) -> Bool {
 // for each hour of the journeys, either index will do.
 fn State.closure_numbers(self, journeys: Set<Journeys>, span: Span) -> Set<Int> {
   claim every number, version in @closures.contents() {
-    if span.overlaps(version.value.work) and are_met(journeys, version.value.work) {
+    if span.overlaps_work(version.value.work) and are_met(journeys, version.value.work) {
       result.has(number)
     }
   }

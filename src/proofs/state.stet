@@ -32,7 +32,7 @@ proof fn has_closures_of_journeys(
 ) {
   require are_made(journeys, file.train.days, file.versions, file.announcements, proposed)
   require every _, version in state.closures.contents() {
-    if Span.of_runs(file.train.days).overlaps(version.value.work)
+    if Span.of_runs(file.train.days).overlaps_work(version.value.work)
         and are_met(journeys, version.value.work) {
       any found in file.closures { identical(found, version) }
     }
