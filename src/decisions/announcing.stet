@@ -22,9 +22,8 @@ pub fn announce(
   weeks: Weeks,
 ) -> Announcement {
   claim succeeds == is_acceptable(file, plan, wanted)
-  claim if succeeds {
-    result.plan == plan and result.stamp == stamp and result.notice_weeks == weeks
-  }
+  claim if succeeds { result.plan == plan and result.stamp == stamp }
+  claim if succeeds { is_judged(file, result, weeks) }
 
   claim if succeeds {
     every day: Day {
@@ -45,30 +44,6 @@ pub fn announce(
   // A blocked plan is told just the closures that it would meet.
   claim if fails :blocked(day, names) {
     wanted.has(day) and every name: Name { names.has(name) == file.would_meet(name, plan, day) }
-  }
-
-  // Each run with too little notice is put down to one team, and no other run is.
-  claim if succeeds {
-    every day: Day {
-      (engineers, planners) = (result.late_by_engineers.has(day), result.late_by_planners.has(day))
-      if result.days.has(day) and day - stamp.day < 7 * weeks {
-        engineers != planners
-      } else {
-        not engineers and not planners
-      }
-    }
-  }
-
-  claim if succeeds {
-    every day in result.late_by_engineers {
-      if has_sound_history(file, day) { is_to_blame(file, day, weeks, :engineers) }
-    }
-  }
-
-  claim if succeeds {
-    every day in result.late_by_planners {
-      if has_sound_history(file, day) { is_to_blame(file, day, weeks, :planners) }
-    }
   }
 
   if wanted.any(day => not fits(plan, file.train.route_on(day))) { fail Refusal.wrong_ends }
@@ -127,6 +102,23 @@ spec fn has_right_ends(plan: Plan, booked: Route) -> Bool {
       is_fit(stretches, all_parts, booked)
     }
     :cancel | :restore => true
+  }
+}
+
+// Each run with too little notice is put down to the team that's to blame, and no other run is.
+// An announcement and a confirmation are both judged by this.
+pub spec fn is_judged(file: TrainFile, announced: Announcement, weeks: Weeks) -> Bool {
+  announced.notice_weeks == weeks and every day: Day {
+    (engineers, planners) =
+      (announced.late_by_engineers.has(day), announced.late_by_planners.has(day))
+    if announced.days.has(day) and day - announced.stamp.day < 7 * weeks {
+      engineers != planners
+        and if has_sound_history(file, day) {
+          is_to_blame(file, day, weeks, if engineers { :engineers } else { :planners })
+        }
+    } else {
+      not engineers and not planners
+    }
   }
 }
 

@@ -4,12 +4,11 @@ import ../closure { Work }
 import ../days { Day }
 import ../history { Stamp }
 import ../notice { Weeks }
-import ../openings { has_sound_history, is_to_blame }
 import ../route { Route }
 import ../span { Span }
 import ../train { Train }
 import ../train_file { TrainFile }
-import ./announcing
+import ./announcing { is_judged }
 
 // Returns the announcements to save, one for each plan, in the order of their first runs. They're
 // numbered on from `first`.
@@ -78,22 +77,6 @@ pub spec fn is_touched(work: Work, booked: Route, plan: Plan, day: Day) -> Bool 
 // Each run is given the plan that it already has.
 pub spec fn repeats_plan(file: TrainFile, announced: Announcement) -> Bool {
   every day in announced.days { file.revision(day)?.plan == announced.plan }
-}
-
-// Each run with too little notice is put down to the team that's to blame, and no other run is.
-pub spec fn is_judged(file: TrainFile, announced: Announcement, weeks: Weeks) -> Bool {
-  announced.notice_weeks == weeks and every day: Day {
-    (engineers, planners) =
-      (announced.late_by_engineers.has(day), announced.late_by_planners.has(day))
-    if announced.days.has(day) and day - announced.stamp.day < 7 * weeks {
-      engineers != planners
-        and if has_sound_history(file, day) {
-          is_to_blame(file, day, weeks, if engineers { :engineers } else { :planners })
-        }
-    } else {
-      not engineers and not planners
-    }
-  }
 }
 
 // No two have the same plan, and they're in the order of their first runs.

@@ -52,7 +52,7 @@ fn State.confirmations(self, work: Work, first: Stamp, weeks: Weeks) -> List<Con
   claim every it in result {
     if @train_file(it.train, first.day) returns some(file) {
       confirming.repeats_plan(file, it.announced)
-        and confirming.is_judged(file, it.announced, weeks)
+        and announcing.is_judged(file, it.announced, weeks)
         and every day in it.announced.days { confirming.is_confirmable(file, work, day) }
     }
   }
@@ -106,7 +106,7 @@ fn State.confirm_train(
   claim every it in result { @is_clear(name, it) }
   claim if @train_file(name, first.day) returns some(file) {
     every it in result {
-      confirming.repeats_plan(file, it) and confirming.is_judged(file, it, weeks)
+      confirming.repeats_plan(file, it) and announcing.is_judged(file, it, weeks)
     }
   }
 
