@@ -66,3 +66,10 @@ proof fn is_in_way_when_met(
   require are_met(journeys, closure.value.work)
   claim is_in_way_of(file, proposed, closure)
 }
+
+// The prover finds this by itself, but only after a long search.
+proof fn keeps_changes_distinct(state: State, name: Str, file: TrainFile) {
+  require state.has_all_versions(file.versions, name)
+  require every closure in file.closures { state.has_closure(closure) }
+  claim if state.has_distinct_changes() { openings.has_distinct_changes(file) }
+}

@@ -37,6 +37,7 @@ pub fn State.train_file(self, name: Str, today: Day, proposed: Plan? = none) -> 
   journeys = journeys_made(train.days, versions, announcements, proposed)
   closures = @closures_stopping(journeys, Span.of_runs(train.days))
   file = TrainFile(train, versions, closures, announcements, today)
+  proof keeps_changes_distinct(self, name, file)
   proof has_closures_of_journeys(self, file, journeys, proposed)
   prove every version in file.closures { is_in_way_of(file, proposed, version) } by {
     is_in_way_when_met(file, journeys, proposed, version)
